@@ -1,0 +1,38 @@
+// The lines that the relay reads and writes. README.md describes them.
+import ./rank { Rank }
+
+pub const max_line_size = 16 << 10
+
+pub type Greeting = shopper(name: Text)
+pub type ShopperCommand = begin(journey: Text)
+
+// A well-formed command that makes no sense just now. It changes nothing.
+pub type Mistake = unknown_journey | visit_in_progress
+
+pub type Reply = begun(Rank) | mistake(Mistake)
+
+pub fn parse_greeting(line: [u8]) -> Greeting? {
+  match (try printable(line)).words().list() {
+    ["shopper", name] => :shopper(name)
+    else => none
+  }
+}
+
+pub fn parse_shopper_command(line: [u8]) -> ShopperCommand? {
+  match (try printable(line)).cut(' ') {
+    ("begin", some(journey)) => :begin(journey)
+    else => none
+  }
+}
+
+// With a control character, such as CR, text that's relayed could pass for a line of the relay's.
+fn printable(line: [u8]) -> Str? {
+  if line.any(byte => byte < ' ') { none } else { line.utf8() }
+}
+
+pub fn Reply.line(self) -> Text {
+  match self {
+    :begun(rank) => "begun {rank}\n"
+    :mistake(mistake) => "error {mistake.name}\n"
+  }
+}
