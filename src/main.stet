@@ -2,6 +2,7 @@ import cli
 import net
 import shared_state
 import tasks
+import server/config
 import server/listener
 import ./journey { Journey }
 import ./rank { Period }
@@ -26,13 +27,14 @@ fn has_distinct_names(journeys: [Journey]) -> Bool {
 // The exit code is 2 for a bad option, and 1 for any other failure.
 fn main() {
   options = cli.read<Options>("relay")
+  tokens = config.tokens_from_env("TOKENS")
   with Shared = shared_state.new(Relay(options.journeys), Relay.visit_tables) {
     has_listened = listener.serve(
       options.listen.host,
       options.listen.port,
       talk.options,
       port => Console.line("listening on {options.listen.line_with_port(port)}"),
-      connection => talk.handle_connection(edit connection, options.rotate_every),
+      connection => talk.handle_connection(edit connection, tokens, options.rotate_every),
       talk.send_goodbye,
     )
     if not has_listened { tasks.quit(1) }

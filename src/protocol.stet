@@ -3,7 +3,8 @@ import ./rank { Rank }
 
 pub const max_line_size = 16 << 10
 
-pub type Greeting = shopper(name: Text)
+pub type Role = shopper(name: Text)
+pub data Greeting { token: Text, role: Role }
 pub type ShopperCommand = begin(journey: Text)
 
 // A well-formed command that makes no sense just now. It changes nothing.
@@ -11,9 +12,16 @@ pub type Mistake = unknown_journey | visit_in_progress
 
 pub type Reply = begun(Rank) | mistake(Mistake)
 
+// The name that this role's tokens have in TOKENS.
+pub fn Role.token_name(self) -> Str {
+  match self {
+    :shopper(_) => "shopper"
+  }
+}
+
 pub fn parse_greeting(line: [u8]) -> Greeting? {
   match (try printable(line)).words().list() {
-    ["shopper", name] => :shopper(name)
+    ["shopper", token, name] => Greeting { token, role: :shopper(name) }
     else => none
   }
 }

@@ -2,6 +2,8 @@
 import net
 import shared_state
 import tasks
+import server/auth_throttle
+import server/config
 import server/listener { Connection }
 import ./protocol { max_line_size }
 import ./rank { Period, group_at }
@@ -26,11 +28,17 @@ fn remove_shopper(id: ShopperId) {
   shared_state.change(Shared, (state, _) => state.remove_shopper(id))
 }
 
-pub fn handle_connection(edit connection: Connection, rotate_every: Period) {
+pub fn handle_connection(edit connection: Connection, tokens: config.Tokens, rotate_every: Period) {
   connection.mark_idle()
   line = connection.read_line(max_line_size)
   greeting = protocol.parse_greeting(line) else return connection.send(bad_line)
-  match greeting {
+  match auth_throttle.verify_token_text(connection.socket, greeting.token, tokens) {
+    :valid(name) if name == greeting.role.token_name() => {}
+    :valid(_) | :invalid => return connection.send("bye denied\n")
+    :try_later => return connection.send("bye try_later\n")
+  }
+
+  match greeting.role {
     :shopper(name) => serve_shopper(edit connection, name, rotate_every)
   }
 }
