@@ -1,14 +1,13 @@
 // The state that all connections share. Nothing here waits or reads a clock, and each change runs
 // on a draft, so one that panics leaves the state as it was.
 import shared_state { SharedState, Table, Visitor }
+import ./ids { ShopperId }
 import ./journey { Journey }
 import ./protocol { Reply }
 import ./rank { Group }
 import ./visit { Visit }
 
 pub shared port Shared = SharedState<Relay>
-
-pub type ShopperId = distinct Int
 
 type Shopper { name: Text, visit: Visit? = none }
 

@@ -5,9 +5,10 @@ import tasks
 import server/auth_throttle
 import server/config
 import server/listener { Connection }
+import ./ids { ShopperId }
 import ./protocol { max_line_size }
 import ./rank { Period, group_at }
-import ./relay { Shared, ShopperId }
+import ./relay { Shared }
 
 // A shopper may take a while between two steps.
 const shopper_idle_timeout = 15m

@@ -1,0 +1,2 @@
+// Each connection has an id that's never used again.
+pub type ShopperId = distinct Int
