@@ -10,7 +10,14 @@ pub type ShopperCommand = begin(journey: Text)
 // A well-formed command that makes no sense just now. It changes nothing.
 pub type Mistake = unknown_journey | visit_in_progress
 
-pub type Reply = begun(Rank) | mistake(Mistake)
+pub type Reply =
+  | begun(Rank)
+  | answer(Text)    // The step is done, and the visit goes on.
+  | finished(Text)  // The last step is done.
+  | mistake(Mistake)
+
+// What a worker is told of a request.
+pub data Order { shopper: Text, rank: Rank, payload: Text }
 
 // The name that this role's tokens have in TOKENS.
 pub fn Role.token_name(self) -> Str {
@@ -41,6 +48,14 @@ fn printable(line: [u8]) -> Str? {
 pub fn Reply.line(self) -> Text {
   match self {
     :begun(rank) => "begun {rank}\n"
+    :answer(payload) => line_with("answer", payload)
+    :finished(payload) => line_with("finished", payload)
     :mistake(mistake) => "error {mistake.name}\n"
   }
+}
+
+pub fn Order.line(self) -> Text { line_with("job {@shopper} {@rank}", @payload) }
+
+fn line_with(head: Str, payload: Str) -> Text {
+  if payload.is_empty() { "{head}\n" } else { "{head} {payload}\n" }
 }

@@ -5,11 +5,10 @@ import ./ids { ShopperId }
 import ./journey { Journey }
 import ./protocol { Reply }
 import ./rank { Group }
+import ./shopper { Shopper }
 import ./visit { Visit }
 
 pub shared port Shared = SharedState<Relay>
-
-type Shopper { name: Text, visit: Visit? = none }
 
 pub type Relay {
   journeys: Table<Text, Frozen<Journey>> = Table(),
@@ -31,7 +30,7 @@ pub fn Relay.visit_tables(edit self, edit visitor: Visitor) {
 
 pub fn Relay.add_shopper(edit self, name: Str) -> ShopperId {
   @last_id += 1
-  @shoppers.put(ShopperId(@last_id), Shopper { name })
+  @shoppers.put(ShopperId(@last_id), Shopper(ShopperId(@last_id), name))
   ShopperId(@last_id)
 }
 
@@ -41,6 +40,6 @@ pub fn Relay.begin(edit self, id: ShopperId, journey_name: Str, group: Group) ->
   if @shoppers.at(id).visit is not none { return :mistake(:visit_in_progress) }
   journey = @journeys.get(journey_name) else return :mistake(:unknown_journey)
   visit = Visit(journey, group)
-  @shoppers.at_to_edit(id).visit = visit
+  @shoppers.at_to_edit(id).begin(visit)
   :begun(visit.rank)
 }

@@ -2,8 +2,22 @@
 import ./journey { Journey }
 import ./rank { Group, Rank, rank_of }
 
-pub type Visit { pub readonly journey: Frozen<Journey>, pub readonly rank: Rank }
+pub type Visit {
+  pub readonly journey: Frozen<Journey>,
+  pub readonly rank: Rank,
+  steps_done: Size = 0,
+} where steps_done < journey.steps.size
 
 pub fn Visit.new(take journey: Frozen<Journey>, group: Group) -> Visit {
   Visit { rank: rank_of(journey.importance, group), journey }
+}
+
+pub fn Visit.next_service(self) -> Text { @journey.steps[@steps_done] }
+
+pub fn Visit.is_at_last_step(self) -> Bool { @steps_done + 1 == @journey.steps.size }
+
+pub fn Visit.advance(edit self) {
+  require not @is_at_last_step()
+
+  @steps_done += 1
 }

@@ -1,0 +1,74 @@
+// One shopper's connection: its visit, and the one command that it has in progress. The `require`
+// lines keep a request from being started twice, and a reply from replacing another.
+import ./backlog { Ticket }
+import ./ids { ShopperId, WorkerId }
+import ./protocol { Order, Reply }
+import ./visit { Visit }
+
+pub type Stage = idle | queued(Ticket, payload: Text) | running(WorkerId) | replied(Reply)
+
+pub type Shopper {
+  id: ShopperId,
+  name: Text,
+  pub readonly visit: Visit? = none,
+  pub readonly stage: Stage = :idle,
+}
+  // A request waits in line at its visit's rank.
+  claim if @stage is :queued(ticket, _) { @visit is some(visit) and ticket.rank == visit.rank }
+
+  // Nothing changes the rank of a visit that goes on.
+  claim every method {
+    if (old self).visit is some(was) and @visit is some(now) { now.rank == was.rank }
+  }
+
+pub fn Shopper.new(id: ShopperId, name: Str) -> Shopper { Shopper { id, name } }
+
+pub fn Shopper.current_visit(self) -> Visit { @visit else panic("the shopper has a visit") }
+
+pub fn Shopper.begin(edit self, take visit: Visit) {
+  require @visit is none
+
+  @visit = visit
+}
+
+pub fn Shopper.queue(edit self, payload: Str, now: MonotonicTime) -> Ticket {
+  require @stage is :idle
+
+  ticket = Ticket { shopper: @id, rank: @current_visit().rank, queued_at: now }
+  @stage = :queued(ticket, payload)
+  ticket
+}
+
+// Gives the queued request to a worker, and returns what to tell that worker.
+pub fn Shopper.start(edit self, worker: WorkerId) -> Order {
+  claim @visit is some(visit) and result.rank == visit.rank
+
+  :queued(ticket, payload) =
+    replace(edit @stage, :running(worker)) else panic("only a queued request is started")
+  Order { shopper: @name, rank: ticket.rank, payload }
+}
+
+pub fn Shopper.reply(edit self, take reply: Reply) {
+  require @stage is not :replied(_)
+
+  @stage = :replied(reply)
+}
+
+// Replies to a step other than the last, and moves on to the next.
+pub fn Shopper.advance(edit self, take reply: Reply) {
+  @reply(reply)
+  edit visit = @visit else panic("the shopper has a visit")
+  visit.advance()
+}
+
+// Gives the visit its last reply, and returns it.
+pub fn Shopper.end_visit(edit self, take reply: Reply) -> Visit {
+  @reply(reply)
+  @visit.take() else panic("the shopper has a visit")
+}
+
+pub fn Shopper.take_reply(edit self) -> Reply? {
+  :replied(reply) = copy @stage else return none
+  @stage = :idle
+  reply
+}
