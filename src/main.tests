@@ -1,9 +1,11 @@
 // These tests run the real main on a simulated network and clock.
-import server/scenarios { checkpoint, send_sigterm, write_bytes }
+import tasks
+import server/scenarios { checkpoint, close, send_sigterm, write_bytes }
 import ./rank { group_at }
 
 const shopper_token = "the-shoppers-test-token"
-const tokens = "TOKENS=shopper:{shopper_token}"
+const worker_token = "the-workers-test-token"
+const tokens = "TOKENS=shopper:{shopper_token},worker:{worker_token}"
 
 fn with_relay(scene: fn()) {
   scenarios.run(
@@ -20,6 +22,103 @@ fn send(connection: Str, text: Str) -> Text {
 
 fn connect_shopper(name: Str) {
   expect send(name, "shopper {shopper_token} {name}\n") == "welcome\n"
+}
+
+fn receive(connection: Str) -> Text { send(connection, "") }
+
+// Connects one worker for each service, on a connection with the service's name.
+fn with_workers(scene: fn()) {
+  with_relay(() => {
+    for name in ["cart", "pay"] {
+      expect send(name, "worker {worker_token} {name}\n") == "welcome\n"
+    }
+
+    scene()
+  })
+}
+
+// Connects a shopper, begins a visit and returns its rank.
+fn begin(name: Str, journey: Str) -> Int {
+  connect_shopper(name)
+  send(name, "begin {journey}\n").trim().trim_prefix("begun ").to_int()
+    else panic("the visit didn't begin")
+}
+
+test "a purchase goes through its services in order" with scenarios {
+  with_workers(() => {
+    rank = begin("ann", "buy")
+    expect send("ann", "ask pay card 42\n") == "error wrong_service\n"
+    expect send("ann", "ask cart two socks\nask pay card 42\n") == ""
+    expect send("pay", "ready\n") == ""
+    expect send("cart", "ready\n") == "job ann {rank} two socks\n"
+    expect send("cart", "done\n") == ""
+    expect receive("ann") == "answer\n"
+    expect receive("pay") == "job ann {rank} card 42\n"
+    expect send("pay", "done receipt 7\n") == ""
+    expect receive("ann") == "finished receipt 7\n"
+    expect send("ann", "ask pay again\n") == "error no_visit\n"
+  })
+}
+
+test "a step that fails ends the visit" with scenarios {
+  with_workers(() => {
+    _ = begin("ann", "buy")
+    _ = send("ann", "ask cart hat\nask pay card\n")
+    _ = send("cart", "ready\n")
+    _ = send("cart", "failed sold out\n")
+    expect receive("ann") == "failed sold out\nerror no_visit\n"
+  })
+}
+
+test "a lost worker's job is refused, and not given to another" with scenarios {
+  with_workers(() => {
+    _ = begin("ann", "buy")
+    _ = send("ann", "ask cart hat\n")
+    _ = send("cart", "ready\n")
+    expect send("spare", "worker {worker_token} cart\nready\n") == "welcome\n"
+    if each(true, false) {
+      close("cart")
+    } else {
+      expect send("cart", "done a\rfinished b\n") == "bye bad_line\n"
+    }
+
+    expect receive("ann") == "refused worker_lost cart\n"
+    expect receive("spare") == ""
+  })
+}
+
+test "the request of a shopper who leaves is taken out of the queue" with scenarios {
+  with_workers(() => {
+    _ = begin("ann", "buy")
+    _ = send("ann", "ask cart hat\n")
+    close("ann")
+    expect receive("cart") == ""
+    expect send("cart", "ready\n") == ""
+  })
+}
+
+test "shoppers and workers that act at once each get their own line" with scenarios {
+  with_relay(() => {
+    for i in 0..3 { _ = send("worker-{i}", "worker {worker_token} cart\n") }
+    for i in 0..3 { _ = begin("shopper-{i}", "browse") }
+
+    simulate(only: [], () => {
+      (_, jobs) = tasks.all(
+        () => tasks.map_index(3, i => send("shopper-{i}", "ask cart {i}\n")),
+        () => tasks.map_index(3, i => send("worker-{i}", "ready\n")),
+      )
+      _ = tasks.map_index(3, i => send("worker-{i}", "done {jobs[i].last_bytes(2)}"))
+    })
+
+    for i in 0..3 { expect receive("shopper-{i}") == "finished {i}\n" }
+  })
+}
+
+test "a worker needs a worker's token and a known service" with scenarios {
+  with_relay(() => {
+    expect send("eve", "worker {shopper_token} pay\n") == "bye denied\n"
+    expect send("typo", "worker {worker_token} pya\n") == "bye unknown_service\n"
+  })
 }
 
 test "a visit is ranked by its journey's importance and its shopper's group" with scenarios {

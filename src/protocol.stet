@@ -3,17 +3,25 @@ import ./rank { Rank }
 
 pub const max_line_size = 16 << 10
 
-pub type Role = shopper(name: Text)
+pub type Role = shopper(name: Text) | worker(service: Text)
 pub data Greeting { token: Text, role: Role }
-pub type ShopperCommand = begin(journey: Text)
+pub type ShopperCommand = begin(journey: Text) | ask(service: Text, payload: Text)
+
+// What a worker made of a job.
+pub type Outcome = done(Text) | failed(Text)
 
 // A well-formed command that makes no sense just now. It changes nothing.
-pub type Mistake = unknown_journey | visit_in_progress
+pub type Mistake = unknown_journey | visit_in_progress | no_visit | wrong_service
+
+pub type Reason = worker_lost | left
+pub data Refusal { reason: Reason, service: Text }
 
 pub type Reply =
   | begun(Rank)
   | answer(Text)    // The step is done, and the visit goes on.
   | finished(Text)  // The last step is done.
+  | failed(Text)
+  | refused(Refusal)
   | mistake(Mistake)
 
 // What a worker is told of a request.
@@ -23,12 +31,14 @@ pub data Order { shopper: Text, rank: Rank, payload: Text }
 pub fn Role.token_name(self) -> Str {
   match self {
     :shopper(_) => "shopper"
+    :worker(_) => "worker"
   }
 }
 
 pub fn parse_greeting(line: [u8]) -> Greeting? {
   match (try printable(line)).words().list() {
     ["shopper", token, name] => Greeting { token, role: :shopper(name) }
+    ["worker", token, service] => Greeting { token, role: :worker(service) }
     else => none
   }
 }
@@ -36,6 +46,18 @@ pub fn parse_greeting(line: [u8]) -> Greeting? {
 pub fn parse_shopper_command(line: [u8]) -> ShopperCommand? {
   match (try printable(line)).cut(' ') {
     ("begin", some(journey)) => :begin(journey)
+    ("ask", some(request)) => {
+      (service, payload) = request.cut(' ')
+      :ask(service, payload else "")
+    }
+    else => none
+  }
+}
+
+pub fn parse_outcome(line: [u8]) -> Outcome? {
+  match (try printable(line)).cut(' ') {
+    ("done", payload) => :done(payload else "")
+    ("failed", payload) => :failed(payload else "")
     else => none
   }
 }
@@ -50,6 +72,8 @@ pub fn Reply.line(self) -> Text {
     :begun(rank) => "begun {rank}\n"
     :answer(payload) => line_with("answer", payload)
     :finished(payload) => line_with("finished", payload)
+    :failed(payload) => line_with("failed", payload)
+    :refused(refusal) => "refused {refusal.reason.name} {refusal.service}\n"
     :mistake(mistake) => "error {mistake.name}\n"
   }
 }

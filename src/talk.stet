@@ -1,17 +1,18 @@
 // Handles one connection, whose first line says who has dialed in.
+part talk_shopper, talk_worker
+
 import net
 import shared_state
 import tasks
 import server/auth_throttle
 import server/config
 import server/listener { Connection }
-import ./ids { ShopperId }
-import ./protocol { max_line_size }
-import ./rank { Period, group_at }
+import ./ids { ShopperId, WorkerId }
+import ./protocol { Order, Reply, ShopperCommand, max_line_size }
+import ./rank { Group, Period, group_at }
 import ./relay { Shared }
 
-// A shopper may take a while between two steps.
-const shopper_idle_timeout = 15m
+const welcome = "welcome\n"
 
 // A bad line closes the connection, since the client may be speaking some other protocol.
 const bad_line = "bye bad_line\n"
@@ -19,14 +20,9 @@ const bad_line = "bye bad_line\n"
 pub const options: listener.Options = listener.Options {
   shutdown_timeout: 4s,
   limits: tasks.Limits { cpu: :per_slice(10s), memory: (1 << 20) + 16 * max_line_size },
+  read_timeout: 60s,
   files_per_connection: 0,
-}
-
-// However a connection ends, its session is dropped, and that removes it from the relay.
-unique type ShopperSession { id: ShopperId } cleanup remove_shopper(id)
-
-fn remove_shopper(id: ShopperId) {
-  shared_state.change(Shared, (state, _) => state.remove_shopper(id))
+  memory_per_connection: 4 * max_line_size,  // A line is also held while it waits in the relay.
 }
 
 pub fn handle_connection(edit connection: Connection, tokens: config.Tokens, rotate_every: Period) {
@@ -41,27 +37,7 @@ pub fn handle_connection(edit connection: Connection, tokens: config.Tokens, rot
 
   match greeting.role {
     :shopper(name) => serve_shopper(edit connection, name, rotate_every)
-  }
-}
-
-fn serve_shopper(edit connection: Connection, name: Str, rotate_every: Period) {
-  session = ShopperSession {
-    id: shared_state.change(Shared, (state, _) => state.add_shopper(name)),
-  }
-
-  connection.idle_timeout = shopper_idle_timeout
-  connection.send("welcome\n")
-  loop {
-    connection.mark_idle()
-    line = connection.read_line(max_line_size)
-    command = protocol.parse_shopper_command(line) else return connection.send(bad_line)
-    group = group_at(name, Clock.now(), rotate_every)
-    reply = match command {
-      :begin(journey) =>
-        shared_state.change(Shared, (state, _) => state.begin(session.id, journey, group))
-    }
-
-    connection.send(reply.line())
+    :worker(service) => serve_worker(edit connection, service)
   }
 }
 

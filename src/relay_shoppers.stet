@@ -1,0 +1,100 @@
+// What the relay does for shoppers.
+part of relay
+
+pub fn Relay.add_shopper(edit self, name: Str) -> ShopperId {
+  id = ShopperId(@next_id())
+  @shoppers.put(id, Shopper(id, name))
+  id
+}
+
+pub fn Relay.remove_shopper(edit self, edit tx: Tx, id: ShopperId) {
+  if not @shoppers.has(id) { return }  // A cleanup may run twice.
+  @give_up(edit tx, id)
+  @shoppers.remove(id)
+}
+
+// Starts a command. The caller has to take its reply before it submits another.
+pub fn Relay.submit(
+  edit self,
+  edit tx: Tx,
+  id: ShopperId,
+  command: ShopperCommand,
+  group: Group,
+  now: MonotonicTime,
+) {
+  match command {
+    :begin(journey) => @begin(id, journey, group)
+    :ask(service, payload) => @ask(edit tx, id, service, payload, now)
+  }
+}
+
+pub fn Relay.has_reply(self, id: ShopperId) -> Bool { @shoppers.at(id).stage is :replied(_) }
+
+pub fn Relay.take_reply(edit self, id: ShopperId) -> Reply? {
+  @shoppers.at_to_edit(id).take_reply()
+}
+
+// The shopper has stopped waiting, so refuse its request if that has no reply yet.
+pub fn Relay.give_up(edit self, edit tx: Tx, id: ShopperId) {
+  if @shoppers.at(id).stage is :queued(_, _) | :running(_) { @refuse(edit tx, id, :left) }
+}
+
+fn Relay.begin(edit self, id: ShopperId, journey_name: Str, group: Group) {
+  if @shoppers.at(id).visit is not none { return @correct(id, :visit_in_progress) }
+  journey = @journeys.get(journey_name) else return @correct(id, :unknown_journey)
+  visit = Visit(journey, group)
+
+  edit shopper = @shoppers.at_to_edit(id)
+  shopper.reply(:begun(visit.rank))
+  shopper.begin(visit)
+}
+
+fn Relay.ask(
+  edit self,
+  edit tx: Tx,
+  id: ShopperId,
+  service: Str,
+  payload: Str,
+  now: MonotonicTime,
+) {
+  visit = copy @shoppers.at(id).visit else return @correct(id, :no_visit)
+  if service != visit.next_service() { return @correct(id, :wrong_service) }
+
+  ticket = @shoppers.at_to_edit(id).queue(payload, now)
+  @services.at_to_edit(service).backlog.add(ticket)
+  @dispatch(edit tx, service)
+}
+
+fn Relay.correct(edit self, id: ShopperId, mistake: Mistake) {
+  @shoppers.at_to_edit(id).reply(:mistake(mistake))
+}
+
+// Passes on what a worker made of the shopper's request.
+fn Relay.answer(edit self, edit tx: Tx, id: ShopperId, outcome: Outcome) {
+  is_last = @shoppers.at(id).current_visit().is_at_last_step()
+  match outcome {
+    :done(payload) if is_last => @end_visit(id, :finished(payload))
+    :done(payload) => @shoppers.at_to_edit(id).advance(:answer(payload))
+    :failed(payload) => @end_visit(id, :failed(payload))
+  }
+
+  tx.wake_all(reply_added.derive(Int(id)))
+}
+
+// Refuses a request that was admitted. It's first taken from its queue or its worker, so that
+// neither can answer it later.
+fn Relay.refuse(edit self, edit tx: Tx, id: ShopperId, reason: Reason) {
+  service = @shoppers.at(id).current_visit().next_service()
+  match @shoppers.at(id).stage {
+    :queued(ticket, _) => @services.at_to_edit(service).backlog.remove(ticket)
+    :running(worker) => @workers.at_to_edit(worker).forget_shopper()
+    :idle | :replied(_) => panic("only a request in progress is refused")
+  }
+
+  @end_visit(id, :refused(Refusal { reason, service }))
+  tx.wake_all(reply_added.derive(Int(id)))
+}
+
+fn Relay.end_visit(edit self, id: ShopperId, take reply: Reply) {
+  _ = @shoppers.at_to_edit(id).end_visit(reply)
+}

@@ -1,0 +1,59 @@
+// What the relay does for workers. A worker has one job at a time.
+part of relay
+
+// `shopper` is none once nobody is waiting for the answer.
+type Job { shopper: ShopperId? }
+
+type Worker { service: Text, job: Job? = none, unsent: Order? = none }
+
+fn Worker.forget_shopper(edit self) {
+  edit job = @job else panic("a running request's worker has a job")
+  job.shopper = none
+}
+
+// Returns none if no journey needs this service.
+pub fn Relay.add_worker(edit self, service: Str) -> WorkerId? {
+  if not @services.has(service) { return none }
+  id = WorkerId(@next_id())
+  @workers.put(id, Worker { service })
+  @services.at_to_edit(service).worker_count += 1
+  id
+}
+
+pub fn Relay.remove_worker(edit self, edit tx: Tx, id: WorkerId) {
+  worker = copy @workers.get(id) else return  // A cleanup may run twice.
+
+  // The job may have been done, so giving it to another worker could charge a card twice.
+  if worker.job?.shopper is some(shopper) { @refuse(edit tx, shopper, :worker_lost) }
+  @workers.remove(id)
+
+  edit service = @services.at_to_edit(worker.service)
+  service.ready.remove(id)
+  service.worker_count -= 1
+}
+
+pub fn Relay.mark_ready(edit self, edit tx: Tx, id: WorkerId) {
+  require @workers.at(id).job is none
+
+  service = copy @workers.at(id).service
+  @services.at_to_edit(service).ready.push_back(id)
+  @dispatch(edit tx, service)
+}
+
+pub fn Relay.has_order(self, id: WorkerId) -> Bool { @workers.at(id).unsent is not none }
+
+pub fn Relay.take_order(edit self, id: WorkerId) -> Order? { @workers.at_to_edit(id).unsent.take() }
+
+pub fn Relay.finish_job(edit self, edit tx: Tx, id: WorkerId, outcome: Outcome) {
+  job = @workers.at_to_edit(id).job.take() else panic("only a worker with a job finishes one")
+  if job.shopper is some(shopper) { @answer(edit tx, shopper, outcome) }
+}
+
+// Call this after adding a request or a ready worker to a service.
+fn Relay.dispatch(edit self, edit tx: Tx, service: Str) {
+  (id, ticket) = @services.at_to_edit(service).take_pair() else return
+  edit worker = @workers.at_to_edit(id)
+  worker.job = Job { shopper: ticket.shopper }
+  worker.unsent = @shoppers.at_to_edit(ticket.shopper).start(id)
+  tx.wake_all(order_added.derive(Int(id)))
+}

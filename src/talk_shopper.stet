@@ -1,0 +1,61 @@
+// A shopper's connection, on which each command gets one reply before the next is read.
+part of talk
+
+// A shopper may take a while between two steps.
+const shopper_idle_timeout = 15m
+
+// However a connection ends, its session is dropped, and that removes it from the relay.
+unique type ShopperSession { id: ShopperId } cleanup remove_shopper(id)
+
+fn remove_shopper(id: ShopperId) {
+  shared_state.change(Shared, (state, tx) => state.remove_shopper(edit tx, id))
+}
+
+fn serve_shopper(edit connection: Connection, name: Str, rotate_every: Period) {
+  session = ShopperSession {
+    id: shared_state.change(Shared, (state, _) => state.add_shopper(name)),
+  }
+
+  connection.idle_timeout = shopper_idle_timeout
+  connection.send(welcome)
+  loop {
+    connection.mark_idle()
+    line = connection.read_line(max_line_size)
+    command = protocol.parse_shopper_command(line) else return connection.send(bad_line)
+    serve_command(edit connection, session.id, command, group_at(name, Clock.now(), rotate_every))
+  }
+}
+
+fn serve_command(
+  edit connection: Connection,
+  id: ShopperId,
+  command: ShopperCommand,
+  group: Group,
+) {
+  // A command never gets two replies, and isn't over until it has had one.
+  claim Connection.send.calls.size <= 1
+  claim if succeeds { Connection.send returned _ }
+
+  now = Clock.monotonic()
+  shared_state.change(Shared, (state, tx) => state.submit(edit tx, id, command, group, now))
+  reply = wait_for_reply(edit connection, id)
+  connection.send(reply.line())
+}
+
+fn wait_for_reply(edit connection: Connection, id: ShopperId) -> Reply {
+  loop {
+    if shared_state.change(Shared, (state, _) => state.take_reply(id)) is some(reply) {
+      return reply
+    }
+
+    connection.flush()
+    wait_end = connection.wait_for(
+      relay.reply_added.derive(Int(id)),
+      forever,
+      () => shared_state.read(Shared, state => state.has_reply(id)),
+    )
+    if wait_end is :peer_closed {
+      shared_state.change(Shared, (state, tx) => state.give_up(edit tx, id))
+    }
+  }
+}
