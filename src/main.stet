@@ -4,6 +4,7 @@ import shared_state
 import tasks
 import server/config
 import server/listener
+import ./gate { Tuning }
 import ./journey { Journey }
 import ./rank { Period }
 import ./relay { Relay, Shared }
@@ -13,6 +14,8 @@ import ./talk
 data Options {
   listen: net.Address,        // where shoppers and workers connect
   journeys: List<Journey>,    // a kind of visit, as NAME:IMPORTANCE:SERVICE,SERVICE,...
+  max_delay: Period = 250ms,  // the queue delay at which a service's cutoff rises
+  window: Period = 1s,        // how long a service must keep up before its cutoff falls a step
   rotate_every: Period = 1h,  // how often shoppers change groups
 }
   where journeys.size > 0, "give at least one journey",
@@ -24,11 +27,19 @@ fn has_distinct_names(journeys: [Journey]) -> Bool {
   journeys.all(one => journeys.count(other => other.name == one.name) == 1)
 }
 
+fn keep_time() {
+  while tasks.sleep(relay.tick_interval) is :woke {
+    now = Clock.monotonic()
+    shared_state.change(Shared, (state, tx) => state.tick(edit tx, now))
+  }
+}
+
 // The exit code is 2 for a bad option, and 1 for any other failure.
 fn main() {
   options = cli.read<Options>("relay")
   tokens = config.tokens_from_env("TOKENS")
-  with Shared = shared_state.new(Relay(options.journeys), Relay.visit_tables) {
+  tuning = Tuning { max_delay: options.max_delay, window: options.window }
+  with Shared = shared_state.new(Relay(options.journeys, tuning), Relay.visit_tables) {
     has_listened = listener.serve(
       options.listen.host,
       options.listen.port,
@@ -36,6 +47,7 @@ fn main() {
       port => Console.line("listening on {options.listen.line_with_port(port)}"),
       connection => talk.handle_connection(edit connection, tokens, options.rotate_every),
       talk.send_goodbye,
+      background: keep_time,
     )
     if not has_listened { tasks.quit(1) }
   }

@@ -1,6 +1,6 @@
 // These tests run the real main on a simulated network and clock.
 import tasks
-import server/scenarios { checkpoint, close, send_sigterm, write_bytes }
+import server/scenarios { checkpoint, close, move_clock, send_sigterm, wait, write_bytes }
 import ./rank { group_at }
 
 const shopper_token = "the-shoppers-test-token"
@@ -57,6 +57,55 @@ test "a purchase goes through its services in order" with scenarios {
     expect send("pay", "done receipt 7\n") == ""
     expect receive("ann") == "finished receipt 7\n"
     expect send("ann", "ask pay again\n") == "error no_visit\n"
+  })
+}
+
+// Takes a shopper who has begun to buy through the cart.
+fn fill_cart(name: Str) {
+  _ = send("cart", "ready\n")
+  _ = send(name, "ask cart socks\n")
+  _ = send("cart", "done\n")
+  expect receive(name) == "answer\n"
+}
+
+test "an overloaded later step turns away lower ranks early, until it recovers" with scenarios {
+  with_workers(() => {
+    ranked = ["ann", "bo", "cy"].map(name => (begin(name, "buy"), name)).sorted()
+    (low, middle, high) = (ranked[0].1, ranked[1].1, ranked[2].1)
+
+    // The worker for pay isn't ready, so this request waits too long.
+    fill_cart(middle)
+    expect write_bytes(middle, "ask pay\n", 1s).bytes() == "refused overloaded pay\n"
+
+    expect send(low, "ask cart hat\nbegin buy\n") == "refused overloaded pay\n".repeat(2)
+    expect send(low, "begin browse\n").starts_with("begun ")
+    fill_cart(high)
+
+    wait(3s)
+    expect send(middle, "begin buy\n") == "begun {ranked[1].0}\n"
+  })
+}
+
+test "a rotation changes a shopper's next visit, and not the one in progress" with scenarios {
+  with_workers(() => {
+    rank = begin("ann", "browse")
+    move_clock(1h)
+    _ = send("ann", "ask cart\n")
+    expect send("cart", "ready\n") == "job ann {rank}\n"
+    _ = send("cart", "done\n")
+    expect send("ann", "begin browse\n") == "finished\nbegun {128 + (rank + 79) % 128}\n"
+  })
+}
+
+test "a service with no workers refuses its queue, and every visit that needs it" with scenarios {
+  with_workers(() => {
+    for name in ["ann", "bo"] { _ = begin(name, "buy") }
+
+    fill_cart("ann")
+    _ = send("ann", "ask pay\n")
+    close("pay")
+    expect receive("ann") == "refused no_workers pay\n"
+    expect send("bo", "ask cart\nbegin buy\n") == "refused no_workers pay\n".repeat(2)
   })
 }
 
@@ -122,7 +171,7 @@ test "a worker needs a worker's token and a known service" with scenarios {
 }
 
 test "a visit is ranked by its journey's importance and its shopper's group" with scenarios {
-  with_relay(() => {
+  with_workers(() => {
     connect_shopper("ann")
     expect send("ann", "begin steal\n") == "error unknown_journey\n"
     expect send("ann", "begin buy\n") == "begun {9 * 128 + group_at("ann", Clock.now(), 1h)}\n"

@@ -13,7 +13,7 @@ pub type Outcome = done(Text) | failed(Text)
 // A well-formed command that makes no sense just now. It changes nothing.
 pub type Mistake = unknown_journey | visit_in_progress | no_visit | wrong_service
 
-pub type Reason = worker_lost | left
+pub type Reason = overloaded | no_workers | worker_lost | left
 pub data Refusal { reason: Reason, service: Text }
 
 pub type Reply =

@@ -1,9 +1,11 @@
 // The state that all connections share. Nothing here waits or reads a clock, and each change runs
 // on a draft, so one that panics leaves the state as it was.
-part relay_shoppers, relay_workers
+part relay_shoppers, relay_ticks, relay_workers
 
 import shared_state { SharedState, Table, Tx, Visitor }
 import tasks
+import ./admission
+import ./gate { Tuning }
 import ./ids { ShopperId, WorkerId }
 import ./journey { Journey }
 import ./protocol { Mistake, Order, Outcome, Reason, Refusal, Reply, ShopperCommand }
@@ -19,6 +21,7 @@ pub const reply_added = tasks.Notify.new()
 pub const order_added = tasks.Notify.new()
 
 pub type Relay {
+  tuning: Tuning,
   journeys: Table<Text, Frozen<Journey>> = Table(),
   services: Table<Text, Service> = Table(),
   shoppers: Table<ShopperId, Shopper> = Table(),
@@ -26,8 +29,8 @@ pub type Relay {
   last_id: Int = 0,
 }
 
-pub fn Relay.new(journeys: [Journey]) -> Relay {
-  var relay = Relay {}
+pub fn Relay.new(journeys: [Journey], tuning: Tuning) -> Relay {
+  var relay = Relay { tuning }
   for journey in journeys {
     relay.journeys.put(journey.name, Frozen.of(journey))
     for name in journey.steps { relay.services.put(name, Service {}) }

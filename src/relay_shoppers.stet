@@ -43,10 +43,11 @@ fn Relay.begin(edit self, id: ShopperId, journey_name: Str, group: Group) {
   if @shoppers.at(id).visit is not none { return @correct(id, :visit_in_progress) }
   journey = @journeys.get(journey_name) else return @correct(id, :unknown_journey)
   visit = Visit(journey, group)
-
-  edit shopper = @shoppers.at_to_edit(id)
-  shopper.reply(:begun(visit.rank))
-  shopper.begin(visit)
+  @shoppers.at_to_edit(id).begin(visit)
+  match admission.first_refusal(@services, visit.route(), visit.rank) {
+    some(refusal) => @turn_away(id, refusal)
+    none => @shoppers.at_to_edit(id).reply(:begun(visit.rank))
+  }
 }
 
 fn Relay.ask(
@@ -59,7 +60,19 @@ fn Relay.ask(
 ) {
   visit = copy @shoppers.at(id).visit else return @correct(id, :no_visit)
   if service != visit.next_service() { return @correct(id, :wrong_service) }
+  match admission.first_refusal(@services, visit.route(), visit.rank) {
+    some(refusal) => @turn_away(id, refusal)
+    none => @admit(edit tx, id, payload, now)
+  }
+}
 
+// This is the only way into a service's queue.
+fn Relay.admit(edit self, edit tx: Tx, id: ShopperId, payload: Str, now: MonotonicTime) {
+  proved require @shoppers.get(id) is some(shopper)
+    and shopper.visit is some(visit)
+    and admission.is_clear(@services, visit.route(), visit.rank)
+
+  service = @shoppers.at(id).current_visit().next_service()
   ticket = @shoppers.at_to_edit(id).queue(payload, now)
   @services.at_to_edit(service).backlog.add(ticket)
   @dispatch(edit tx, service)
@@ -91,8 +104,21 @@ fn Relay.refuse(edit self, edit tx: Tx, id: ShopperId, reason: Reason) {
     :idle | :replied(_) => panic("only a request in progress is refused")
   }
 
-  @end_visit(id, :refused(Refusal { reason, service }))
+  @turn_away(id, Refusal { reason, service })
   tx.wake_all(reply_added.derive(Int(id)))
+}
+
+fn Relay.refuse_backlog(edit self, edit tx: Tx, service: Str, reason: Reason) {
+  for ticket in @services.at(service).backlog.tickets() { @refuse(edit tx, ticket.shopper, reason) }
+}
+
+fn Relay.turn_away(edit self, id: ShopperId, refusal: Refusal) {
+  rank = @shoppers.at(id).current_visit().rank
+  if refusal.reason is :overloaded {
+    @services.at_to_edit(refusal.service).gate.note_refusal(rank)
+  }
+
+  @end_visit(id, :refused(refusal))
 }
 
 fn Relay.end_visit(edit self, id: ShopperId, take reply: Reply) {

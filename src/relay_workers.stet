@@ -30,6 +30,7 @@ pub fn Relay.remove_worker(edit self, edit tx: Tx, id: WorkerId) {
   edit service = @services.at_to_edit(worker.service)
   service.ready.remove(id)
   service.worker_count -= 1
+  if service.worker_count == 0 { @refuse_backlog(edit tx, worker.service, :no_workers) }
 }
 
 pub fn Relay.mark_ready(edit self, edit tx: Tx, id: WorkerId) {

@@ -1,9 +1,11 @@
-// One service: its workers, and the requests that are waiting for them.
+// One service: its cutoff, its workers, and the requests that are waiting for them.
 import shared_state { KeyQueue, Visitor }
 import ./backlog { Backlog, Ticket }
+import ./gate { Gate, Sample, Tuning }
 import ./ids { WorkerId }
 
 pub data Service {
+  gate: Gate = Gate(),
   worker_count: Size = 0,
   ready: KeyQueue<WorkerId> = KeyQueue(),  // the workers that have asked for a job
   backlog: Backlog = Backlog(),
@@ -20,4 +22,15 @@ pub fn Service.take_pair(edit self) -> (WorkerId, Ticket)? {
   ticket = try @backlog.take_next()
   @ready.remove(worker)
   (worker, ticket)
+}
+
+pub fn Service.sample(self) -> Sample {
+  Sample { waiting: @backlog.tickets(), workers: @worker_count, idle_workers: @ready.size() }
+}
+
+// Returns the waiting requests that are now below the cutoff, for the caller to refuse.
+pub fn Service.adjust_cutoff(edit self, now: MonotonicTime, tuning: Tuning) -> List<Ticket> {
+  sample = @sample()
+  @gate.adjust(sample, now, tuning)
+  sample.waiting.filter(ticket => not @gate.admits(ticket.rank))
 }

@@ -14,6 +14,9 @@ pub fn Visit.new(take journey: Frozen<Journey>, group: Group) -> Visit {
 
 pub fn Visit.next_service(self) -> Text { @journey.steps[@steps_done] }
 
+// The services that the visit still needs, starting with the next.
+pub fn Visit.route(self) -> [Text] { @journey.steps[@steps_done..] }
+
 pub fn Visit.is_at_last_step(self) -> Bool { @steps_done + 1 == @journey.steps.size }
 
 pub fn Visit.advance(edit self) {
