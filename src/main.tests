@@ -5,7 +5,8 @@ import ./rank { group_at }
 
 const shopper_token = "the-shoppers-test-token"
 const worker_token = "the-workers-test-token"
-const tokens = "TOKENS=shopper:{shopper_token},worker:{worker_token}"
+const report_token = "the-reports-test-token"
+const tokens = "TOKENS=shopper:{shopper_token},worker:{worker_token},report:{report_token}"
 
 fn with_relay(scene: fn()) {
   scenarios.run(
@@ -167,6 +168,37 @@ test "a worker needs a worker's token and a known service" with scenarios {
   with_relay(() => {
     expect send("eve", "worker {shopper_token} pay\n") == "bye denied\n"
     expect send("typo", "worker {worker_token} pya\n") == "bye unknown_service\n"
+  })
+}
+
+test "the report counts finished purchases and wasted work" with scenarios {
+  with_workers(() => {
+    for name in ["ann", "bo", "cy"] {
+      _ = begin(name, "buy")
+      fill_cart(name)
+    }
+
+    _ = send("pay", "ready\n")
+    _ = send("ann", "ask pay\n")
+    _ = send("pay", "done\n")
+    close("pay")
+    close("bo")
+    _ = send("cy", "ask pay\nbegin buy\nbegin browse\n")
+
+    // The times depend on the network's latency, so relay.tests checks those.
+    lines = send("owner", "report {report_token}\n")
+      .lines()
+      .map(line => line.words().filter(word => not word.contains("_ms=")).join(" "))
+    expect lines == [
+      "journey browse visits=1 open=1 finished=0 turned_away=0 cut_short=0 failed=0 abandoned=0"
+        + " useful_jobs=0 wasted_jobs=0",
+      "journey buy visits=4 open=0 finished=1 turned_away=1 cut_short=1 failed=0 abandoned=1"
+        + " useful_jobs=2 wasted_jobs=2",
+      "service cart cutoff=0 workers=1 idle=0 waiting=0",
+      "service pay cutoff=0 workers=0 idle=0 waiting=0",
+      "end",
+    ]
+    expect send("eve", "report {shopper_token}\n") == "bye denied\n"
   })
 }
 

@@ -3,7 +3,7 @@ import ./rank { Rank }
 
 pub const max_line_size = 16 << 10
 
-pub type Role = shopper(name: Text) | worker(service: Text)
+pub type Role = shopper(name: Text) | worker(service: Text) | report
 pub data Greeting { token: Text, role: Role }
 pub type ShopperCommand = begin(journey: Text) | ask(service: Text, payload: Text)
 
@@ -32,6 +32,7 @@ pub fn Role.token_name(self) -> Str {
   match self {
     :shopper(_) => "shopper"
     :worker(_) => "worker"
+    :report => "report"
   }
 }
 
@@ -39,6 +40,7 @@ pub fn parse_greeting(line: [u8]) -> Greeting? {
   match (try printable(line)).words().list() {
     ["shopper", token, name] => Greeting { token, role: :shopper(name) }
     ["worker", token, service] => Greeting { token, role: :worker(service) }
+    ["report", token] => Greeting { token, role: :report }
     else => none
   }
 }

@@ -10,6 +10,7 @@ import ./ids { ShopperId, WorkerId }
 import ./journey { Journey }
 import ./protocol { Mistake, Order, Outcome, Reason, Refusal, Reply, ShopperCommand }
 import ./rank { Group }
+import ./report { Ending, Tally, Work }
 import ./service { Service }
 import ./shopper { Shopper }
 import ./visit { Visit }
@@ -23,6 +24,7 @@ pub const order_added = tasks.Notify.new()
 pub type Relay {
   tuning: Tuning,
   journeys: Table<Text, Frozen<Journey>> = Table(),
+  tallies: Table<Text, Tally> = Table(),  // by journey
   services: Table<Text, Service> = Table(),
   shoppers: Table<ShopperId, Shopper> = Table(),
   workers: Table<WorkerId, Worker> = Table(),
@@ -33,6 +35,7 @@ pub fn Relay.new(journeys: [Journey], tuning: Tuning) -> Relay {
   var relay = Relay { tuning }
   for journey in journeys {
     relay.journeys.put(journey.name, Frozen.of(journey))
+    relay.tallies.put(journey.name, Tally())
     for name in journey.steps { relay.services.put(name, Service {}) }
   }
 
@@ -41,9 +44,16 @@ pub fn Relay.new(journeys: [Journey], tuning: Tuning) -> Relay {
 
 pub fn Relay.visit_tables(edit self, edit visitor: Visitor) {
   @journeys.visit(edit visitor)
+  @tallies.visit(edit visitor)
   @services.visit_with_rows(edit visitor, Service.visit_tables)
   @shoppers.visit(edit visitor)
   @workers.visit(edit visitor)
+}
+
+pub fn Relay.report(self, now: MonotonicTime) -> Text {
+  journeys = @tallies.keys().sorted().map(name => @tallies.at(name).line(name))
+  services = @services.keys().sorted().map(name => @services.at(name).line(name, now))
+  "{journeys.join("")}{services.join("")}end\n"
 }
 
 fn Relay.next_id(edit self) -> Int {

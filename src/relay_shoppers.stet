@@ -10,6 +10,10 @@ pub fn Relay.add_shopper(edit self, name: Str) -> ShopperId {
 pub fn Relay.remove_shopper(edit self, edit tx: Tx, id: ShopperId) {
   if not @shoppers.has(id) { return }  // A cleanup may run twice.
   @give_up(edit tx, id)
+  if @shoppers.at(id).visit is some(visit) {
+    @tallies.at_to_edit(visit.journey.name).end_visit(:abandoned, visit.work)
+  }
+
   @shoppers.remove(id)
 }
 
@@ -44,6 +48,7 @@ fn Relay.begin(edit self, id: ShopperId, journey_name: Str, group: Group) {
   journey = @journeys.get(journey_name) else return @correct(id, :unknown_journey)
   visit = Visit(journey, group)
   @shoppers.at_to_edit(id).begin(visit)
+  @tallies.at_to_edit(journey_name).begin_visit()
   match admission.first_refusal(@services, visit.route(), visit.rank) {
     some(refusal) => @turn_away(id, refusal)
     none => @shoppers.at_to_edit(id).reply(:begun(visit.rank))
@@ -75,7 +80,7 @@ fn Relay.admit(edit self, edit tx: Tx, id: ShopperId, payload: Str, now: Monoton
   service = @shoppers.at(id).current_visit().next_service()
   ticket = @shoppers.at_to_edit(id).queue(payload, now)
   @services.at_to_edit(service).backlog.add(ticket)
-  @dispatch(edit tx, service)
+  @dispatch(edit tx, service, now)
 }
 
 fn Relay.correct(edit self, id: ShopperId, mistake: Mistake) {
@@ -86,9 +91,9 @@ fn Relay.correct(edit self, id: ShopperId, mistake: Mistake) {
 fn Relay.answer(edit self, edit tx: Tx, id: ShopperId, outcome: Outcome) {
   is_last = @shoppers.at(id).current_visit().is_at_last_step()
   match outcome {
-    :done(payload) if is_last => @end_visit(id, :finished(payload))
+    :done(payload) if is_last => @end_visit(id, :finished, :finished(payload))
     :done(payload) => @shoppers.at_to_edit(id).advance(:answer(payload))
-    :failed(payload) => @end_visit(id, :failed(payload))
+    :failed(payload) => @end_visit(id, :failed, :failed(payload))
   }
 
   tx.wake_all(reply_added.derive(Int(id)))
@@ -118,9 +123,10 @@ fn Relay.turn_away(edit self, id: ShopperId, refusal: Refusal) {
     @services.at_to_edit(refusal.service).gate.note_refusal(rank)
   }
 
-  @end_visit(id, :refused(refusal))
+  @end_visit(id, if refusal.reason is :left { :abandoned } else { :refused }, :refused(refusal))
 }
 
-fn Relay.end_visit(edit self, id: ShopperId, take reply: Reply) {
-  _ = @shoppers.at_to_edit(id).end_visit(reply)
+fn Relay.end_visit(edit self, id: ShopperId, ending: Ending, take reply: Reply) {
+  visit = @shoppers.at_to_edit(id).end_visit(reply)
+  @tallies.at_to_edit(visit.journey.name).end_visit(ending, visit.work)
 }

@@ -2,7 +2,7 @@
 part of relay
 
 // `shopper` is none once nobody is waiting for the answer.
-type Job { shopper: ShopperId? }
+type Job { shopper: ShopperId?, journey: Text, started_at: MonotonicTime }
 
 type Worker { service: Text, job: Job? = none, unsent: Order? = none }
 
@@ -20,11 +20,15 @@ pub fn Relay.add_worker(edit self, service: Str) -> WorkerId? {
   id
 }
 
-pub fn Relay.remove_worker(edit self, edit tx: Tx, id: WorkerId) {
+pub fn Relay.remove_worker(edit self, edit tx: Tx, id: WorkerId, now: MonotonicTime) {
   worker = copy @workers.get(id) else return  // A cleanup may run twice.
+  if worker.job is some(job) {
+    @count_time(job, now)
 
-  // The job may have been done, so giving it to another worker could charge a card twice.
-  if worker.job?.shopper is some(shopper) { @refuse(edit tx, shopper, :worker_lost) }
+    // The job may have been done, so giving it to another worker could charge a card twice.
+    if job.shopper is some(shopper) { @refuse(edit tx, shopper, :worker_lost) }
+  }
+
   @workers.remove(id)
 
   edit service = @services.at_to_edit(worker.service)
@@ -33,28 +37,51 @@ pub fn Relay.remove_worker(edit self, edit tx: Tx, id: WorkerId) {
   if service.worker_count == 0 { @refuse_backlog(edit tx, worker.service, :no_workers) }
 }
 
-pub fn Relay.mark_ready(edit self, edit tx: Tx, id: WorkerId) {
+pub fn Relay.mark_ready(edit self, edit tx: Tx, id: WorkerId, now: MonotonicTime) {
   require @workers.at(id).job is none
 
   service = copy @workers.at(id).service
   @services.at_to_edit(service).ready.push_back(id)
-  @dispatch(edit tx, service)
+  @dispatch(edit tx, service, now)
 }
 
 pub fn Relay.has_order(self, id: WorkerId) -> Bool { @workers.at(id).unsent is not none }
 
 pub fn Relay.take_order(edit self, id: WorkerId) -> Order? { @workers.at_to_edit(id).unsent.take() }
 
-pub fn Relay.finish_job(edit self, edit tx: Tx, id: WorkerId, outcome: Outcome) {
+pub fn Relay.finish_job(
+  edit self,
+  edit tx: Tx,
+  id: WorkerId,
+  outcome: Outcome,
+  now: MonotonicTime,
+) {
   job = @workers.at_to_edit(id).job.take() else panic("only a worker with a job finishes one")
+  @count_time(job, now)
   if job.shopper is some(shopper) { @answer(edit tx, shopper, outcome) }
 }
 
+fn Relay.count_time(edit self, job: Job, now: MonotonicTime) {
+  work = Work.of_time(now - job.started_at)
+  match job.shopper {
+    some(shopper) => @shoppers.at_to_edit(shopper).add_work(work)
+    none => @tallies.at_to_edit(job.journey).waste(work)
+  }
+}
+
 // Call this after adding a request or a ready worker to a service.
-fn Relay.dispatch(edit self, edit tx: Tx, service: Str) {
+fn Relay.dispatch(edit self, edit tx: Tx, service: Str, now: MonotonicTime) {
   (id, ticket) = @services.at_to_edit(service).take_pair() else return
+  edit shopper = @shoppers.at_to_edit(ticket.shopper)
+  shopper.add_work(Work { jobs: 1 })
+
   edit worker = @workers.at_to_edit(id)
-  worker.job = Job { shopper: ticket.shopper }
-  worker.unsent = @shoppers.at_to_edit(ticket.shopper).start(id)
+  worker.job = Job {
+    shopper: ticket.shopper,
+    journey: shopper.current_visit().journey.name,
+    started_at: now,
+  }
+
+  worker.unsent = shopper.start(id)
   tx.wake_all(order_added.derive(Int(id)))
 }

@@ -34,3 +34,9 @@ pub fn Service.adjust_cutoff(edit self, now: MonotonicTime, tuning: Tuning) -> L
   @gate.adjust(sample, now, tuning)
   sample.waiting.filter(ticket => not @gate.admits(ticket.rank))
 }
+
+pub fn Service.line(self, name: Str, now: MonotonicTime) -> Text {
+  sample = @sample()
+  "service {name} cutoff={@gate.cutoff} workers={sample.workers} idle={sample.idle_workers}"
+    + " waiting={sample.waiting.size} delay_ms={sample.longest_delay(now).ms()}\n"
+}

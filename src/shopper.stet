@@ -3,6 +3,7 @@
 import ./backlog { Ticket }
 import ./ids { ShopperId, WorkerId }
 import ./protocol { Order, Reply }
+import ./report { Work }
 import ./visit { Visit }
 
 pub type Stage = idle | queued(Ticket, payload: Text) | running(WorkerId) | replied(Reply)
@@ -46,6 +47,11 @@ pub fn Shopper.start(edit self, worker: WorkerId) -> Order {
   :queued(ticket, payload) =
     replace(edit @stage, :running(worker)) else panic("only a queued request is started")
   Order { shopper: @name, rank: ticket.rank, payload }
+}
+
+pub fn Shopper.add_work(edit self, work: Work) {
+  edit visit = @visit else panic("the shopper has a visit")
+  visit.work.add(work)
 }
 
 pub fn Shopper.reply(edit self, take reply: Reply) {

@@ -38,6 +38,7 @@ pub fn handle_connection(edit connection: Connection, tokens: config.Tokens, rot
   match greeting.role {
     :shopper(name) => serve_shopper(edit connection, name, rotate_every)
     :worker(service) => serve_worker(edit connection, service)
+    :report => connection.send(shared_state.read(Shared, state => state.report(Clock.monotonic())))
   }
 }
 

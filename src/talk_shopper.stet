@@ -36,8 +36,10 @@ fn serve_command(
   claim Connection.send.calls.size <= 1
   claim if succeeds { Connection.send returned _ }
 
-  now = Clock.monotonic()
-  shared_state.change(Shared, (state, tx) => state.submit(edit tx, id, command, group, now))
+  shared_state.change(
+    Shared,
+    (state, tx) => state.submit(edit tx, id, command, group, Clock.monotonic()),
+  )
   reply = wait_for_reply(edit connection, id)
   connection.send(reply.line())
 }

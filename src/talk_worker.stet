@@ -4,7 +4,7 @@ part of talk
 unique type WorkerSession { id: WorkerId } cleanup remove_worker(id)
 
 fn remove_worker(id: WorkerId) {
-  shared_state.change(Shared, (state, tx) => state.remove_worker(edit tx, id))
+  shared_state.change(Shared, (state, tx) => state.remove_worker(edit tx, id, Clock.monotonic()))
 }
 
 fn serve_worker(edit connection: Connection, service: Str) {
@@ -21,13 +21,16 @@ fn serve_worker(edit connection: Connection, service: Str) {
 fn serve_job(edit connection: Connection, id: WorkerId) -> Bool {
   connection.mark_idle()
   if connection.read_line(max_line_size) != "ready" { return false }
-  shared_state.change(Shared, (state, tx) => state.mark_ready(edit tx, id))
+  shared_state.change(Shared, (state, tx) => state.mark_ready(edit tx, id, Clock.monotonic()))
 
   order = wait_for_order(edit connection, id) else return false
   connection.send(order.line())
 
   outcome = protocol.parse_outcome(connection.read_line(max_line_size)) else return false
-  shared_state.change(Shared, (state, tx) => state.finish_job(edit tx, id, outcome))
+  shared_state.change(
+    Shared,
+    (state, tx) => state.finish_job(edit tx, id, outcome, Clock.monotonic()),
+  )
   true
 }
 

@@ -1,10 +1,12 @@
 // One shopper's way through one journey.
 import ./journey { Journey }
 import ./rank { Group, Rank, rank_of }
+import ./report { Work }
 
 pub type Visit {
   pub readonly journey: Frozen<Journey>,
   pub readonly rank: Rank,
+  pub work: Work = Work {},
   steps_done: Size = 0,
 } where steps_done < journey.steps.size
 
