@@ -16,6 +16,7 @@ data Options {
   journeys: List<Journey>,    // a kind of visit, as NAME:IMPORTANCE:SERVICE,SERVICE,...
   max_delay: Period = 250ms,  // the queue delay at which a service's cutoff rises
   window: Period = 1s,        // how long a service must keep up before its cutoff falls a step
+  job_timeout: Period = 10s,  // how long a worker has to answer
   rotate_every: Period = 1h,  // how often shoppers change groups
 }
   where journeys.size > 0, "give at least one journey",
@@ -30,6 +31,10 @@ fn has_distinct_names(journeys: [Journey]) -> Bool {
 fn keep_time() {
   while tasks.sleep(relay.tick_interval) is :woke {
     now = Clock.monotonic()
+    if listener.is_draining() {
+      shared_state.change(Shared, (state, tx) => state.shut_down(edit tx, now))
+    }
+
     shared_state.change(Shared, (state, tx) => state.tick(edit tx, now))
   }
 }
@@ -39,7 +44,8 @@ fn main() {
   options = cli.read<Options>("relay")
   tokens = config.tokens_from_env("TOKENS")
   tuning = Tuning { max_delay: options.max_delay, window: options.window }
-  with Shared = shared_state.new(Relay(options.journeys, tuning), Relay.visit_tables) {
+  initial = Relay(options.journeys, tuning, options.job_timeout)
+  with Shared = shared_state.new(initial, Relay.visit_tables) {
     has_listened = listener.serve(
       options.listen.host,
       options.listen.port,

@@ -240,3 +240,41 @@ test "a shutdown doesn't wait for an idle shopper" with scenarios {
     expect checkpoint().at - since.at < 1000
   })
 }
+
+test "a slow job is refused once, and its late answer goes to nobody" with scenarios {
+  with_workers(() => {
+    rank = begin("ann", "browse")
+    _ = send("cart", "ready\n")
+    _ = send("ann", "ask cart first\n")
+    wait(9s)
+    expect receive("ann") == ""
+    wait(1s)
+    expect send("ann", "begin browse\n") == "refused timed_out cart\nbegun {rank}\n"
+
+    _ = send("ann", "ask cart second\n")
+    _ = send("cart", "done first\nready\n")
+    _ = send("cart", "done second\n")
+    expect receive("ann") == "finished second\n"
+  })
+}
+
+test "a shutdown answers or refuses every request in progress" with scenarios {
+  with_workers(() => {
+    for name in ["ann", "bo", "cy"] { _ = begin(name, "browse") }
+
+    _ = send("cart", "ready\n")
+    _ = send("stuck", "worker {worker_token} cart\nready\n")
+    for name in ["ann", "bo", "cy"] { _ = send(name, "ask cart\n") }
+
+    since = checkpoint()
+    _ = tasks.all(send_sigterm, () => {
+      _ = tasks.sleep(1s)
+      send("cart", "done in time\n")
+    })
+
+    expect since.exit_codes() == [0]
+    expect receive("ann") == "finished in time\nbye shutting_down\n"
+    expect receive("bo") == "refused timed_out cart\nbye shutting_down\n"
+    expect receive("cy") == "refused shutting_down cart\nbye shutting_down\n"
+  })
+}

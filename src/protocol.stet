@@ -13,7 +13,8 @@ pub type Outcome = done(Text) | failed(Text)
 // A well-formed command that makes no sense just now. It changes nothing.
 pub type Mistake = unknown_journey | visit_in_progress | no_visit | wrong_service
 
-pub type Reason = overloaded | no_workers | worker_lost | left
+// With the first three, no worker has seen the request. With the others, one may have acted on it.
+pub type Reason = overloaded | no_workers | shutting_down | timed_out | worker_lost | left
 pub data Refusal { reason: Reason, service: Text }
 
 pub type Reply =

@@ -23,6 +23,8 @@ pub const order_added = tasks.Notify.new()
 
 pub type Relay {
   tuning: Tuning,
+  job_timeout: Duration,
+  stops_at: MonotonicTime? = none,  // This is set once a shutdown has begun.
   journeys: Table<Text, Frozen<Journey>> = Table(),
   tallies: Table<Text, Tally> = Table(),  // by journey
   services: Table<Text, Service> = Table(),
@@ -31,8 +33,8 @@ pub type Relay {
   last_id: Int = 0,
 }
 
-pub fn Relay.new(journeys: [Journey], tuning: Tuning) -> Relay {
-  var relay = Relay { tuning }
+pub fn Relay.new(journeys: [Journey], tuning: Tuning, job_timeout: Duration) -> Relay {
+  var relay = Relay { tuning, job_timeout }
   for journey in journeys {
     relay.journeys.put(journey.name, Frozen.of(journey))
     relay.tallies.put(journey.name, Tally())

@@ -8,6 +8,7 @@ fn new_relay() -> Relay {
       Journey { name: "browse", importance: 0, steps: ["cart"] },
     ],
     Tuning { max_delay: 100ms, window: 300ms },
+    1s,
   )
 }
 

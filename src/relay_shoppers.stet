@@ -49,7 +49,7 @@ fn Relay.begin(edit self, id: ShopperId, journey_name: Str, group: Group) {
   visit = Visit(journey, group)
   @shoppers.at_to_edit(id).begin(visit)
   @tallies.at_to_edit(journey_name).begin_visit()
-  match admission.first_refusal(@services, visit.route(), visit.rank) {
+  match @refusal_of(visit) {
     some(refusal) => @turn_away(id, refusal)
     none => @shoppers.at_to_edit(id).reply(:begun(visit.rank))
   }
@@ -65,10 +65,18 @@ fn Relay.ask(
 ) {
   visit = copy @shoppers.at(id).visit else return @correct(id, :no_visit)
   if service != visit.next_service() { return @correct(id, :wrong_service) }
-  match admission.first_refusal(@services, visit.route(), visit.rank) {
+  match @refusal_of(visit) {
     some(refusal) => @turn_away(id, refusal)
     none => @admit(edit tx, id, payload, now)
   }
+}
+
+fn Relay.refusal_of(self, visit: Visit) -> Refusal? {
+  if @stops_at is not none {
+    return Refusal { reason: :shutting_down, service: visit.next_service() }
+  }
+
+  admission.first_refusal(@services, visit.route(), visit.rank)
 }
 
 // This is the only way into a service's queue.

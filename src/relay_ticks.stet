@@ -3,10 +3,31 @@ part of relay
 
 pub const tick_interval = 25ms
 
+// How long the jobs in progress have to finish, once a shutdown has begun.
+pub const shutdown_grace = 2s
+
 // Call this every `tick_interval`.
 pub fn Relay.tick(edit self, edit tx: Tx, now: MonotonicTime) {
   for name in @services.keys() {
     shut_out = @services.at_to_edit(name).adjust_cutoff(now, @tuning)
     for ticket in shut_out { @refuse(edit tx, ticket.shopper, :overloaded) }
   }
+
+  for id in @workers.keys() {
+    job = @workers.at(id).job else continue
+    if job.shopper is some(shopper) and now >= @deadline_of(job) {
+      @refuse(edit tx, shopper, :timed_out)
+    }
+  }
+}
+
+fn Relay.deadline_of(self, job: Job) -> MonotonicTime {
+  min(job.started_at + @job_timeout, @stops_at else MonotonicTime.distant_future())
+}
+
+// Refuses every request that no worker has yet, now and from here on.
+pub fn Relay.shut_down(edit self, edit tx: Tx, now: MonotonicTime) {
+  if @stops_at is not none { return }
+  @stops_at = now + shutdown_grace
+  for name in @services.keys() { @refuse_backlog(edit tx, name, :shutting_down) }
 }

@@ -18,7 +18,7 @@ const welcome = "welcome\n"
 const bad_line = "bye bad_line\n"
 
 pub const options: listener.Options = listener.Options {
-  shutdown_timeout: 4s,
+  shutdown_timeout: relay.shutdown_grace + 3s,
   limits: tasks.Limits { cpu: :per_slice(10s), memory: (1 << 20) + 16 * max_line_size },
   read_timeout: 60s,
   files_per_connection: 0,
