@@ -15,13 +15,15 @@ pub data Tuning { max_delay: Period, window: Period }
 // A service at one moment.
 pub data Sample { waiting: List<Ticket>, workers: Size, idle_workers: Size }
 
-// What has been seen since the cutoff was last reviewed. The counts are summed over the samples.
+// What has been seen since the cutoff was last reviewed. Workers are summed over the samples.
 type Window {
   opened_at: MonotonicTime,
   longest_delay: Duration = 0s,
   best_refused: Rank? = none,
   workers: Size = 0,
   idle_workers: Size = 0,
+  arrivals: Size = 0,
+  total_lead: Duration = 0s,
 }
 
 pub type Gate { pub readonly cutoff: Cutoff, window: Window }
@@ -37,6 +39,12 @@ pub fn Gate.note_refusal(edit self, rank: Rank) {
   require not @admits(rank)
 
   @window.best_refused = max(rank, @window.best_refused else rank)
+}
+
+// `lead` is how long an admitted request's visit took to get here.
+pub fn Gate.note_arrival(edit self, lead: Duration) {
+  @window.arrivals += 1
+  @window.total_lead += lead
 }
 
 pub fn Gate.adjust(edit self, sample: Sample, now: MonotonicTime, tuning: Tuning) {
@@ -58,7 +66,7 @@ pub fn Gate.adjust(edit self, sample: Sample, now: MonotonicTime, tuning: Tuning
   }
 
   @window.add(sample, now)
-  if now - @window.opened_at < tuning.window { return }
+  if now - @window.opened_at < max(tuning.window, @window.time_to_settle()) { return }
   if @window.longest_delay <= tuning.max_delay / 2 { @cutoff = @window.relaxed_cutoff() }
   @window = Window { opened_at: now }
 }
@@ -73,11 +81,20 @@ fn Window.add(edit self, sample: Sample, now: MonotonicTime) {
   @idle_workers += sample.idle_workers
 }
 
+fn Window.idle_percent(self) -> Int {
+  if @workers == 0 { 0 } else { 100 * @idle_workers / @workers }
+}
+
+// The shoppers that one step lets in take a while to get here. Unless there's plenty of room, the
+// next step waits for them, or the cutoff would fall far too low before any delay showed it.
+fn Window.time_to_settle(self) -> Duration {
+  if @arrivals == 0 or @idle_percent() >= 50 { 0s } else { @total_lead / @arrivals }
+}
+
 // Counting down from the best rank that was refused skips the ranks that nobody has.
 fn Window.relaxed_cutoff(self) -> Cutoff {
   best = @best_refused else return 0
-  idle_percent = if @workers == 0 { 0 } else { 100 * @idle_workers / @workers }
-  max(best + 1 - groups_to_readmit(idle_percent), 0)
+  max(best + 1 - groups_to_readmit(@idle_percent()), 0)
 }
 
 table groups_to_readmit(idle_percent: Int) -> Int {

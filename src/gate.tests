@@ -56,3 +56,15 @@ test "the cutoff skips unused ranks, and opens once nobody is being refused" {
   gate.see(2s)
   expect gate.cutoff == 0
 }
+
+test "a busy service's window lasts until the shoppers who were let in can have reached it" {
+  (idle_workers, length) = each((1, 5s), (5, 1s))
+  var gate = gate_at_700()
+  gate.note_refusal(699)
+  gate.note_arrival(4s)
+  gate.note_arrival(6s)
+  gate.see(length - 1ms, idle_workers: idle_workers)
+  expect gate.cutoff == 700
+  gate.see(length, idle_workers: idle_workers)
+  expect gate.cutoff < 700
+}

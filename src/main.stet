@@ -14,7 +14,7 @@ import ./talk
 data Options {
   listen: net.Address,        // where shoppers and workers connect
   journeys: List<Journey>,    // a kind of visit, as NAME:IMPORTANCE:SERVICE,SERVICE,...
-  max_delay: Period = 250ms,  // the queue delay at which a service's cutoff rises
+  max_delay: Period = 1s,     // the queue delay at which a service's cutoff rises
   window: Period = 1s,        // how long a service must keep up before its cutoff falls a step
   job_timeout: Period = 10s,  // how long a worker has to answer
   rotate_every: Period = 1h,  // how often shoppers change groups

@@ -76,7 +76,7 @@ test "an overloaded later step turns away lower ranks early, until it recovers" 
 
     // The worker for pay isn't ready, so this request waits too long.
     fill_cart(middle)
-    expect write_bytes(middle, "ask pay\n", 1s).bytes() == "refused overloaded pay\n"
+    expect write_bytes(middle, "ask pay\n", 2s).bytes() == "refused overloaded pay\n"
 
     expect send(low, "ask cart hat\nbegin buy\n") == "refused overloaded pay\n".repeat(2)
     expect send(low, "begin browse\n").starts_with("begun ")

@@ -27,7 +27,7 @@ pub fn Relay.submit(
   now: MonotonicTime,
 ) {
   match command {
-    :begin(journey) => @begin(id, journey, group)
+    :begin(journey) => @begin(id, journey, group, now)
     :ask(service, payload) => @ask(edit tx, id, service, payload, now)
   }
 }
@@ -43,10 +43,10 @@ pub fn Relay.give_up(edit self, edit tx: Tx, id: ShopperId) {
   if @shoppers.at(id).stage is :queued(_, _) | :running(_) { @refuse(edit tx, id, :left) }
 }
 
-fn Relay.begin(edit self, id: ShopperId, journey_name: Str, group: Group) {
+fn Relay.begin(edit self, id: ShopperId, journey_name: Str, group: Group, now: MonotonicTime) {
   if @shoppers.at(id).visit is not none { return @correct(id, :visit_in_progress) }
   journey = @journeys.get(journey_name) else return @correct(id, :unknown_journey)
-  visit = Visit(journey, group)
+  visit = Visit(journey, group, now)
   @shoppers.at_to_edit(id).begin(visit)
   @tallies.at_to_edit(journey_name).begin_visit()
   match @refusal_of(visit) {
@@ -85,7 +85,9 @@ fn Relay.admit(edit self, edit tx: Tx, id: ShopperId, payload: Str, now: Monoton
     and shopper.visit is some(visit)
     and admission.is_clear(@services, visit.route(), visit.rank)
 
-  service = @shoppers.at(id).current_visit().next_service()
+  visit = @shoppers.at(id).current_visit()
+  service = visit.next_service()
+  @services.at_to_edit(service).gate.note_arrival(now - visit.began_at)
   ticket = @shoppers.at_to_edit(id).queue(payload, now)
   @services.at_to_edit(service).backlog.add(ticket)
   @dispatch(edit tx, service, now)

@@ -2,7 +2,13 @@ import ./journey { Journey }
 
 test "each step is ordered at the visit's rank, and its reply is taken once" {
   var shopper = Shopper(ShopperId(1), "ann")
-  shopper.begin(Visit(Frozen.of(Journey { name: "buy", importance: 1, steps: ["cart", "pay"] }), 5))
+  shopper.begin(
+    Visit(
+      Frozen.of(Journey { name: "buy", importance: 1, steps: ["cart", "pay"] }),
+      5,
+      Clock.monotonic(),
+    )
+  )
 
   expect shopper.queue("socks", Clock.monotonic()).rank == 133
   expect shopper.start(WorkerId(2)) == Order { shopper: "ann", rank: 133, payload: "socks" }

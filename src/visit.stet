@@ -6,12 +6,13 @@ import ./report { Work }
 pub type Visit {
   pub readonly journey: Frozen<Journey>,
   pub readonly rank: Rank,
+  pub readonly began_at: MonotonicTime,
   pub work: Work = Work {},
   steps_done: Size = 0,
 } where steps_done < journey.steps.size
 
-pub fn Visit.new(take journey: Frozen<Journey>, group: Group) -> Visit {
-  Visit { rank: rank_of(journey.importance, group), journey }
+pub fn Visit.new(take journey: Frozen<Journey>, group: Group, now: MonotonicTime) -> Visit {
+  Visit { rank: rank_of(journey.importance, group), journey, began_at: now }
 }
 
 pub fn Visit.next_service(self) -> Text { @journey.steps[@steps_done] }

@@ -1,0 +1,160 @@
+// Plays a sale against the relay, a millisecond at a time, to see whether admitted shoppers finish.
+// A purchase needs six services, whose workers take 20 ms a job on average.
+import random
+import shared_state { Tx }
+import ./gate { Tuning }
+import ./ids { ShopperId, WorkerId }
+import ./journey { Journey }
+import ./relay { Relay, tick_interval }
+
+const checkout: List<Text> = ["catalog", "cart", "stock", "pricing", "payment", "shipping"]
+
+// How many visits of each kind begin in a second.
+type Crowd { buyers: Size, browsers: Size = 0 }
+type Guest { id: ShopperId, step: Size = 0 }
+type Event = ask(Guest) | finish(WorkerId)
+
+type Sale {
+  relay: Relay,
+  tx: Tx,
+  rng: random.Rng,
+  think_ms: Int,  // a shopper's average pause between steps
+  ms: Int = 0,
+  events: Map<Int, List<Event>> = Map(),
+  waiting: List<Guest> = [],
+  idle: List<WorkerId> = [],
+}
+
+// `workers` has a count for each service of a checkout.
+fn Sale.new(workers: [Int], think_ms: Int = 100) -> Sale {
+  journeys = [
+    Journey { name: "checkout", importance: 9, steps: checkout },
+    Journey { name: "browse", importance: 1, steps: ["catalog"] },
+  ]
+  relay = Relay(journeys, Tuning { max_delay: 1s, window: 1s }, 10s)
+  var sale = Sale { relay, tx: Tx.for_test(), rng: random.new(1), think_ms }
+  for step, count in workers {
+    for _ in 0..count {
+      sale.mark_ready(sale.relay.add_worker(checkout[step]) else panic("the service is known"))
+    }
+  }
+
+  sale
+}
+
+fn Sale.now(self) -> MonotonicTime { MonotonicTime.distant_past() + 1h + Duration.from_ms(@ms) }
+
+fn Sale.mark_ready(edit self, worker: WorkerId) {
+  @relay.mark_ready(edit @tx, worker, @now())
+  @idle.push(worker)
+}
+
+fn Sale.schedule(edit self, event: Event, average_ms: Int) {
+  due = @ms + 1 + @rng.below(2 * average_ms - 1)
+  @events.get_or_insert(due, []).push(event)
+}
+
+fn Sale.arrive(edit self, journey: Str, per_second: Size) {
+  for _ in 0..(per_second + @rng.below(1000)) / 1000 {
+    id = @relay.add_shopper("guest")
+    @relay.submit(edit @tx, id, :begin(journey), @rng.below(128), @now())
+    @waiting.push(Guest { id })
+  }
+}
+
+fn Sale.handle(edit self, event: Event) {
+  match event {
+    :ask(guest) => {
+      @relay.submit(edit @tx, guest.id, :ask(checkout[guest.step], ""), 0, @now())
+      @waiting.push(Guest { ..guest, step: guest.step + 1 })
+    }
+    :finish(worker) => {
+      @relay.finish_job(edit @tx, worker, :done(""), @now())
+      @mark_ready(worker)
+    }
+  }
+}
+
+fn Sale.deliver(edit self) {
+  for worker in replace(edit @idle, []) {
+    if @relay.take_order(worker) is none {
+      @idle.push(worker)
+    } else {
+      @schedule(:finish(worker), 20)
+    }
+  }
+
+  for guest in replace(edit @waiting, []) {
+    match @relay.take_reply(guest.id) {
+      none => @waiting.push(guest)
+      some(:begun(_) | :answer(_)) => @schedule(:ask(guest), @think_ms)
+      some(_) => @relay.remove_shopper(edit @tx, guest.id)
+    }
+  }
+}
+
+fn Sale.counts(self) -> Map<Text, Int> {
+  var counts = Map<Text, Int>()
+  for line in @relay.report(@now()).lines() {
+    words = line.words().list()
+    for word in words {
+      if word.cut('=') is (field, some(value)) {
+        counts["{words[1]} {field}"] = value.to_int() else panic("a field is a number")
+      }
+    }
+  }
+
+  counts
+}
+
+// Returns how much each field of the report grew, by names such as "checkout finished".
+fn Sale.run(edit self, time: Duration, crowd: Crowd) -> Map<Text, Int> {
+  before = @counts()
+  for _ in 0..time.ms() {
+    @ms += 1
+    @arrive("checkout", crowd.buyers)
+    @arrive("browse", crowd.browsers)
+    for event in (@events.swap_remove(@ms) else []) { @handle(event) }
+    if @ms % tick_interval.ms() == 0 { @relay.tick(edit @tx, @now()) }
+    @deliver()
+  }
+
+  Map.of_pairs(@counts().map((name, count) => (name, count - before[name])))
+}
+
+// Four workers can do 200 jobs a second. Dropping a tenth of each service's requests at random
+// would ruin 47% of the purchases.
+test "under overload, admitted shoppers finish and the workers stay busy" {
+  workers = each([4, 4, 4, 4, 4, 4], [12, 12, 12, 12, 4, 12])
+  crowd = Crowd { buyers: each(222, 400) }
+  var sale = Sale(workers, think_ms: each(100, 1000))
+  _ = sale.run(10s, crowd)
+  counts = sale.run(30s, crowd)
+
+  expect counts["checkout finished"] >= 30 * 165
+  expect counts["checkout cut_short"] * 100 <= counts["checkout finished"] * 6
+  expect counts["checkout wasted_jobs"] * 100 <= counts["checkout useful_jobs"] * 3
+}
+
+test "nobody is refused while the workers keep up" {
+  var sale = Sale([4, 4, 4, 4, 4, 4])
+  counts = sale.run(20s, Crowd { buyers: 150 })
+  expect counts["checkout turned_away"] == 0 and counts["checkout cut_short"] == 0
+}
+
+test "browsers are turned away before any buyer is, and get the room that's left" {
+  var sale = Sale([4, 4, 4, 4, 4, 4])
+  counts = sale.run(20s, Crowd { buyers: 100, browsers: 400 })
+  expect counts["checkout turned_away"] == 0 and counts["checkout cut_short"] == 0
+  expect counts["browse turned_away"] > 0 and counts["browse finished"] >= 20 * 80
+}
+
+test "a tenfold rush doesn't stop purchases, and everyone is let in again soon after it" {
+  var sale = Sale([4, 4, 4, 4, 4, 4])
+  expect sale.run(10s, Crowd { buyers: 2000, browsers: 500 })["checkout finished"] >= 10 * 150
+
+  calm = Crowd { buyers: 50, browsers: 20 }
+  _ = sale.run(20s, calm)
+  counts = sale.run(10s, calm)
+  expect counts["checkout turned_away"] == 0 and counts["browse turned_away"] == 0
+}
