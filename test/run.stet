@@ -1,23 +1,108 @@
-// Tries the built relay on real sockets. PROGRAM has its path, and PORT a free port.
+// Holds a small sale against the built relay, on real sockets, and compares the relay's report with
+// what the shoppers saw. PROGRAM has the relay's path, and PORT a free port.
 import exec
 import net
 import settings
+import tasks
+import server/listener { Connection }
+
+const services: List<Text> = ["catalog", "cart", "stock", "pricing", "payment", "shipping"]
+const workers_per_service = 4
+const shopper_count = 600
+const max_line_size = 16 << 10
+
+fn token(role: Str) -> Text { "a-test-token-for-{role}" }
+
+fn confirm(holds: Bool, what: Str) {
+  if not holds { panic("expected that {what}") }
+}
+
+fn exchange(edit connection: Connection, line: Str) -> Text {
+  connection.send("{line}\n")
+  connection.read_line(2 * max_line_size).utf8_lossy()
+}
+
+// Answers each job with its payload, until it's canceled. Payment is too slow for the crowd.
+fn work(port: net.Port, service: Str) {
+  socket = net.connect("127.0.0.1", port)
+  var connection = listener.wrap_outgoing(socket.id(), 60s)
+  greeting = "worker {token("worker")} {service}"
+  confirm(exchange(edit connection, greeting) == "welcome", "a worker is welcome")
+  loop {
+    job = exchange(edit connection, "ready")
+    ["job", _, _, payload] = job.words().list() else panic("expected a job")
+    if service == "payment" { _ = tasks.sleep(100ms) }
+    connection.send("done {payload}\n")
+  }
+}
+
+// Returns true if the purchase finished. Each request is as long as a line may be.
+fn shop(port: net.Port, name: Str) -> Bool {
+  socket = net.connect("127.0.0.1", port)
+  var connection = listener.wrap_outgoing(socket.id(), 60s)
+  greeting = "shopper {token("shopper")} {name}"
+  confirm(exchange(edit connection, greeting) == "welcome", "a shopper is welcome")
+  if exchange(edit connection, "begin checkout").starts_with("refused overloaded ") { return false }
+  for service in services {
+    payload = name.pad_end(max_line_size - "ask {service} ".size, '.')
+    reply = exchange(edit connection, "ask {service} {payload}")
+    if reply.starts_with("refused overloaded ") { return false }
+    word = if service == "shipping" { "finished" } else { "answer" }
+    confirm(reply == "{word} {payload}", "a shopper gets its own answer")
+  }
+
+  true
+}
+
+fn read_report(port: net.Port) -> Text {
+  socket = net.connect("127.0.0.1", port)
+  socket.add("report {token("report")}\n".bytes)
+  var report = ""
+  while socket.next() is some(bytes) { report.add(bytes.utf8_lossy()) }
+
+  report
+}
+
+fn hold_sale(port: net.Port) {
+  while read_report(port).count(" idle={workers_per_service} ") < services.size {
+    confirm(tasks.sleep(10ms) is :woke, "the workers dial in")
+  }
+
+  endings = tasks.map_index(shopper_count, n => shop(port, "shopper-{n}"))
+  finished = endings.count(has_finished => has_finished)
+  confirm(0 < finished < shopper_count, "some shoppers finish, and some are refused")
+
+  report = read_report(port)
+  Console.print(report)
+  confirm(
+    report.contains(" visits={shopper_count} open=0 finished={finished} "),
+    "the report counts the purchases",
+  )
+  confirm(report.contains(" useful_jobs={finished * services.size} "), "it counts their work")
+}
 
 fn main() {
   program = Env.get("PROGRAM") else panic("PROGRAM isn't set")
   port = settings.port("PORT") else panic("PORT isn't set")
-  command = exec.any_program(program, ["--listen", "127.0.0.1:{port}", "buy:9:pay"])
-  tokens = exec.Variable { name: "TOKENS", value: "shopper:the-shoppers-test-token" }
-  :started(server) = exec.start(command, exec.Start {
+  journey = "checkout:9:{services.join(",")}"
+  command = exec.any_program(program, ["--listen", "127.0.0.1:{port}", journey])
+  tokens = ["shopper", "worker", "report"].map(role => "{role}:{token(role)}").join(",")
+  start = exec.Start {
     output: :pipe,
     error: :inherit,
-    env: [tokens],
-  }) else panic("the relay didn't start")
+    env: [exec.Variable { name: "TOKENS", value: tokens }],
+  }
 
-  if Exec.stream(server, :output)?.next() is none { panic("the relay didn't start") }
+  :started(server) = exec.start(command, start) else panic("the relay didn't start")
+  confirm(Exec.stream(server, :output)?.next() is not none, "the relay listens")
 
-  shopper = net.connect("127.0.0.1", port)
-  shopper.add("shopper the-shoppers-test-token ann\n".bytes)
-  if (shopper.next() else []).utf8_lossy() != "welcome\n" { panic("no welcome") }
-  if exec.stop(server, :term, 10s) is not :exited(0) { panic("the relay didn't stop cleanly") }
+  tasks.cancel_when(
+    () => hold_sale(port),
+    () => tasks.each_index(services.size * workers_per_service, n => {
+      work(port, services[n % services.size]) catch _ {
+        confirm(tasks.is_canceled(), "a worker stays connected")
+      }
+    }),
+  )
+  confirm(exec.stop(server, :term, 10s) is :exited(0), "the relay stops cleanly")
 }
