@@ -10,6 +10,8 @@ import ./rank { Period }
 import ./relay { Relay, Shared }
 import ./talk
 
+type Count = Int where it >= 1
+
 // Relays shoppers' requests to workers, and under overload turns away whole visits.
 data Options {
   listen: net.Address,        // where shoppers and workers connect
@@ -18,6 +20,7 @@ data Options {
   window: Period = 1s,        // how long a service must keep up before its cutoff falls a step
   job_timeout: Period = 10s,  // how long a worker has to answer
   rotate_every: Period = 1h,  // how often shoppers change groups
+  max_connections: Count?,    // how many callers to hold, if not as many as fit
 }
   where journeys.size > 0, "give at least one journey",
     has_distinct_names(journeys), "two journeys have the same name"
@@ -49,7 +52,7 @@ fn main() {
     has_listened = listener.serve(
       options.listen.host,
       options.listen.port,
-      talk.options,
+      listener.Options { ..talk.options, max_connections: options.max_connections },
       port => Console.line("listening on {options.listen.line_with_port(port)}"),
       connection => talk.handle_connection(edit connection, tokens, options.rotate_every),
       talk.send_goodbye,

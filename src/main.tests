@@ -8,12 +8,9 @@ const worker_token = "the-workers-test-token"
 const report_token = "the-reports-test-token"
 const tokens = "TOKENS=shopper:{shopper_token},worker:{worker_token},report:{report_token}"
 
-fn with_relay(scene: fn()) {
-  scenarios.run(
-    main,
-    settings: [tokens, "--listen", "127.0.0.1:8090", "buy:9:cart,pay", "browse:1:cart"],
-    scene,
-  )
+fn with_relay(options: [Str] = [], scene: fn()) {
+  settings: List<Str> = [tokens, "--listen", "127.0.0.1:8090", "buy:9:cart,pay", "browse:1:cart"]
+  scenarios.run(main, settings: settings + options, scene)
 }
 
 // Sends text on the named connection, which stays open, and returns what arrives promptly.
@@ -208,6 +205,20 @@ test "a visit is ranked by its journey's importance and its shopper's group" wit
     expect send("ann", "begin steal\n") == "error unknown_journey\n"
     expect send("ann", "begin buy\n") == "begun {9 * 128 + group_at("ann", Clock.now(), 1h)}\n"
     expect send("ann", "begin browse\n") == "error visit_in_progress\n"
+  })
+}
+
+test "when it's full, a shopper with no visit makes room for a worker" with scenarios {
+  with_relay(options: ["--max-connections", "3"], () => {
+    _ = send("cart", "worker {worker_token} cart\n")
+    _ = begin("ann", "browse")
+    connect_shopper("bo")
+    wait(10s)
+
+    expect send("pay", "worker {worker_token} pay\n") == "welcome\n"
+    expect receive("bo") == "bye idle\n"
+    expect send("cy", "shopper {shopper_token} cy\n") == "bye full\n"
+    expect receive("ann") == ""
   })
 }
 

@@ -32,6 +32,8 @@ pub fn Relay.submit(
   }
 }
 
+pub fn Relay.has_visit(self, id: ShopperId) -> Bool { @shoppers.at(id).visit is not none }
+
 pub fn Relay.has_reply(self, id: ShopperId) -> Bool { @shoppers.at(id).stage is :replied(_) }
 
 pub fn Relay.take_reply(edit self, id: ShopperId) -> Reply? {

@@ -19,6 +19,10 @@ fn serve_shopper(edit connection: Connection, name: Str, rotate_every: Period) {
   connection.idle_timeout = shopper_idle_timeout
   connection.send(welcome)
   loop {
+    // Shoppers who linger after being turned away mustn't keep workers from dialing in.
+    has_visit = shared_state.read(Shared, state => state.has_visit(session.id))
+    connection.evict_when_full = if has_visit { :never } else { :any_idle }
+
     connection.mark_idle()
     line = connection.read_line(max_line_size)
     command = protocol.parse_shopper_command(line) else return connection.send(bad_line)
