@@ -37,3 +37,25 @@ test "a job's time is wasted if its shopper or its worker has left" {
     == "journey browse visits=3 open=0 finished=1 turned_away=0 cut_short=1 failed=0 abandoned=1"
       + " useful_jobs=1 useful_ms=7 wasted_jobs=2 wasted_ms=320"
 }
+
+test "a shopper who gives up gets one reply, whichever comes first" {
+  var relay = new_relay(), tx = Tx.for_test()
+  (shopper, worker) = relay.start_browsing(edit tx)
+  gives_up_first = each(true, false)
+  if gives_up_first { relay.give_up(edit tx, shopper) }
+  relay.finish_job(edit tx, worker, :done("hats"), at(7ms))
+  relay.give_up(edit tx, shopper)
+
+  expected = if gives_up_first { "refused left cart\n" } else { "finished hats\n" }
+  expect relay.take_reply(shopper)?.line() == expected
+  expect relay.take_reply(shopper) is none
+}
+
+test "no visit begins during a shutdown" {
+  var relay = new_relay(), tx = Tx.for_test()
+  _ = relay.add_worker("cart")
+  shopper = relay.add_shopper("ann")
+  relay.shut_down(edit tx, at(0s))
+  relay.submit(edit tx, shopper, :begin("browse"), 0, at(0s))
+  expect relay.take_reply(shopper)?.line() == "refused shutting_down cart\n"
+}
