@@ -15,6 +15,26 @@
    cutoff.
 3. Each of my requests gets exactly one answer or refusal.
 4. No work is started for me if a later step of my purchase would be refused as I ask.
-5. No request of mine is given to a worker twice, or after I've been told that it was refused.
+5. No request of mine is given to a worker twice, and one that's refused for overload goes to none.
 6. I'm not always the one who is turned away.
 7. The report counts each visit once, and each piece of work as useful or wasted, never both.
+
+## Other rules
+- A shopper's name is taken on trust from whoever holds the shopper token, which is meant to be the
+  shop's front end. Someone who could choose names freely could choose a good group.
+- Groups depend only on the name and the date and time, so restarts and other relays agree on them.
+- A connection has one visit at a time, and closing it is the way to abandon one. Closing just the
+  sending side while a request waits counts too, and the reply is `refused left`.
+- A shopper is disconnected after 15 silent minutes. When the relay is full, one who has no visit
+  and has been silent for 5 s makes room for a newcomer. If there's none, the newcomer hears
+  `bye full`, even if it's a worker.
+- A service with no workers refuses its queue, and every visit that needs it.
+- A worker that times out stays connected. Its late answer is dropped, and its time counted as wasted.
+- Delays and timeouts are checked every 25 ms.
+- A cutoff falls after a window in which no delay passed half of `--max-delay`. It lets in 1, 4, 16 or
+  128 ranks, by how idle the workers were, counting down from the best rank that it refused. If it
+  refused nobody, it falls to 0.
+- While a service is over half busy, its window lasts at least as long as visits take to reach it.
+- On SIGTERM, queued and new requests are refused, and jobs in progress get 2 s to finish.
+- Nothing is saved. A restart empties the report, and after a crash there are no replies.
+- The relay undoes nothing that workers did for a visit that didn't finish.
