@@ -8,9 +8,15 @@ const worker_token = "the-workers-test-token"
 const report_token = "the-reports-test-token"
 const tokens = "TOKENS=shopper:{shopper_token},worker:{worker_token},report:{report_token}"
 
-fn with_relay(options: [Str] = [], scene: fn()) {
+fn with_relay(options: [Text] = [], scene: fn()) {
   settings: List<Str> = [tokens, "--listen", "127.0.0.1:8090", "buy:9:cart,pay", "browse:1:cart"]
-  scenarios.run(main, settings: settings + options, scene)
+  scenarios.run(main, settings: settings + options.map(option => option[..]), scene)
+}
+
+// Has a test run with the option left out, and then with each of the other values.
+fn each_setting(option: Str, usual: Duration, others: [Duration]) -> (List<Text>, Duration) {
+  value = each([usual] + others)
+  (if value == usual { [] } else { [option, "{value}"] }, value)
 }
 
 // Sends text on the named connection, which stays open, and returns what arrives promptly.
@@ -24,9 +30,15 @@ fn connect_shopper(name: Str) {
 
 fn receive(connection: Str) -> Text { send(connection, "") }
 
+// Sends a command, whose reply has to come within a tenth of a second of `delay`.
+fn expect_after(delay: Duration, connection: Str, command: Str, reply: Str) {
+  expect write_bytes(connection, command, delay - 100ms).bytes() == ""
+  expect write_bytes(connection, "", 200ms).bytes().utf8_lossy() == reply
+}
+
 // Connects one worker for each service, on a connection with the service's name.
-fn with_workers(scene: fn()) {
-  with_relay(() => {
+fn with_workers(options: [Text] = [], scene: fn()) {
+  with_relay(options, () => {
     for name in ["cart", "pay"] {
       expect send(name, "worker {worker_token} {name}\n") == "welcome\n"
     }
@@ -84,10 +96,40 @@ test "an overloaded later step turns away lower ranks early, until it recovers" 
   })
 }
 
-test "a rotation changes a shopper's next visit, and not the one in progress" with scenarios {
-  with_workers(() => {
+test "a cutoff rises once a request has queued for --max-delay" with scenarios {
+  (options, max_delay) = each_setting("--max-delay", 1s, [500ms, 4s])
+  with_workers(options, () => {
+    _ = begin("ann", "browse")
+    expect_after(max_delay, "ann", "ask cart\n", "refused overloaded cart\n")
+  })
+}
+
+test "a cutoff falls after a calm --window" with scenarios {
+  (options, window) = each_setting("--window", 1s, [500ms, 4s])
+  (pause, cutoff_has_fallen) = each((window - 200ms, false), (window, true))
+  with_workers(options, () => {
     rank = begin("ann", "browse")
-    move_clock(1h)
+    expect write_bytes("ann", "ask cart\n", 2s).bytes() == "refused overloaded cart\n"
+    wait(pause)
+    expected = if cutoff_has_fallen { "begun {rank}\n" } else { "refused overloaded cart\n" }
+    expect send("ann", "begin browse\n") == expected
+  })
+}
+
+test "a worker has --job-timeout to answer" with scenarios {
+  (options, job_timeout) = each_setting("--job-timeout", 10s, [500ms, 30s])
+  with_workers(options, () => {
+    _ = begin("ann", "browse")
+    _ = send("cart", "ready\n")
+    expect_after(job_timeout, "ann", "ask cart\n", "refused timed_out cart\n")
+  })
+}
+
+test "a rotation changes a shopper's next visit, and not the one in progress" with scenarios {
+  (options, period) = each_setting("--rotate-every", 1h, [10s, 5m, 3h])
+  with_workers(options, () => {
+    rank = begin("ann", "browse")
+    move_clock(period)
     _ = send("ann", "ask cart\n")
     expect send("cart", "ready\n") == "job ann {rank}\n"
     _ = send("cart", "done\n")
