@@ -30,6 +30,8 @@ fn connect_shopper(name: Str) {
 
 fn receive(connection: Str) -> Text { send(connection, "") }
 
+fn report() -> Text { send("owner", "report {report_token}\n") }
+
 // Sends a command, whose reply has to come within a tenth of a second of `delay`.
 fn expect_after(delay: Duration, connection: Str, command: Str, reply: Str) {
   expect write_bytes(connection, command, delay - 100ms).bytes() == ""
@@ -225,9 +227,8 @@ test "the report counts finished purchases and wasted work" with scenarios {
     _ = send("cy", "ask pay\nbegin buy\nbegin browse\n")
 
     // The times depend on the network's latency, so relay.tests checks those.
-    lines = send("owner", "report {report_token}\n")
-      .lines()
-      .map(line => line.words().filter(word => not word.contains("_ms=")).join(" "))
+    lines =
+      report().lines().map(line => line.words().filter(word => not word.contains("_ms=")).join(" "))
     expect lines == [
       "journey browse visits=1 open=1 finished=0 turned_away=0 cut_short=0 failed=0 abandoned=0"
         + " useful_jobs=0 wasted_jobs=0",
@@ -261,6 +262,59 @@ test "when it's full, a shopper with no visit makes room for a worker" with scen
     expect receive("bo") == "bye idle\n"
     expect send("cy", "shopper {shopper_token} cy\n") == "bye full\n"
     expect receive("ann") == ""
+  })
+}
+
+test "a shopper may pause for 15 minutes between steps, and no longer" with scenarios {
+  with_workers(() => {
+    _ = begin("ann", "buy")
+    fill_cart("ann")
+    wait(15m - 10s)
+    expect receive("ann") == ""
+    wait(20s)
+    expect receive("ann") == "bye idle\n"
+    expect report().contains(" open=0 finished=0 turned_away=0 cut_short=0 failed=0 abandoned=1 ")
+  })
+}
+
+test "an idle worker stays connected, whether or not it has asked for a job" with scenarios {
+  (before, after) = each(("ready\n", ""), ("", "ready\n"))
+  with_workers(() => {
+    _ = send("cart", before)
+    wait(24h)
+    expect send("cart", after) == ""
+
+    rank = begin("ann", "browse")
+    _ = send("ann", "ask cart\n")
+    expect receive("cart") == "job ann {rank}\n"
+  })
+}
+
+// Has the cart's worker start on ann's only step. Either of them may have waited for the other.
+fn start_browsing(is_worker_first: Bool) {
+  _ = begin("ann", "browse")
+  if is_worker_first { _ = send("cart", "ready\n") }
+  _ = send("ann", "ask cart\n")
+  expect send("cart", if is_worker_first { "" } else { "ready\n" }).starts_with("job ann ")
+}
+
+test "a worker may use all of a long --job-timeout" with scenarios {
+  is_worker_first = each(true, false)
+  with_workers(["--job-timeout", "20m"], () => {
+    start_browsing(is_worker_first)
+    wait(19m)
+    expect send("cart", "done at last\n") == ""
+    expect receive("ann") == "finished at last\n"
+  })
+}
+
+test "a worker that times out stays connected, however late it is" with scenarios {
+  is_worker_first = each(true, false)
+  with_workers(() => {
+    start_browsing(is_worker_first)
+    wait(1h)
+    expect send("cart", "done at last\nready\n") == ""
+    expect report().contains("service cart cutoff=0 workers=1 idle=1 ")
   })
 }
 

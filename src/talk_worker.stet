@@ -12,6 +12,10 @@ fn serve_worker(edit connection: Connection, service: Str) {
     else return connection.send("bye unknown_service\n")
   session = WorkerSession { id }
   connection.idle_timeout = forever  // There may be no jobs. TCP keepalive drops a dead worker.
+
+  // The listener takes the time from `ready` to the outcome for a pause in the middle of a request.
+  // Only --job-timeout limits that, and it doesn't drop the worker.
+  connection.read_timeout = forever
   connection.send(welcome)
   while serve_job(edit connection, session.id) {}
   connection.send(bad_line)
