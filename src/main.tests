@@ -385,3 +385,17 @@ test "a shutdown answers or refuses every request in progress" with scenarios {
     expect receive("cy") == "refused shutting_down cart\nbye shutting_down\n"
   })
 }
+
+test "a job in progress has 2 s to finish after SIGTERM" with scenarios {
+  is_worker_first = each(true, false)
+  (delay, reply) = each((1900ms, "finished\n"), (2100ms, "refused timed_out cart\n"))
+  with_workers(() => {
+    start_browsing(is_worker_first)
+    _ = tasks.all(send_sigterm, () => {
+      _ = tasks.sleep(delay)
+      send("cart", "done\n")
+    })
+
+    expect receive("ann") == "{reply}bye shutting_down\n"
+  })
+}

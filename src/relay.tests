@@ -12,15 +12,20 @@ fn new_relay() -> Relay {
   )
 }
 
+// Has a new shopper of group 0 begin a visit, and ask for its first step.
+fn Relay.ask_for_cart(edit self, edit tx: Tx, journey: Str, now: MonotonicTime) -> ShopperId {
+  shopper = @add_shopper("ann")
+  @submit(edit tx, shopper, :begin(journey), 0, now)
+  expect @take_reply(shopper) == :begun(if journey == "buy" { 128 } else { 0 })
+  @submit(edit tx, shopper, :ask("cart", ""), 0, now)
+  shopper
+}
+
 // Has a new worker start on a new shopper's only step, at time 0.
 fn Relay.start_browsing(edit self, edit tx: Tx) -> (ShopperId, WorkerId) {
   worker = @add_worker("cart") else panic("cart is a service")
   @mark_ready(edit tx, worker, at(0s))
-  shopper = @add_shopper("ann")
-  @submit(edit tx, shopper, :begin("browse"), 0, at(0s))
-  expect @take_reply(shopper) == :begun(0)
-  @submit(edit tx, shopper, :ask("cart", ""), 0, at(0s))
-  (shopper, worker)
+  (@ask_for_cart(edit tx, "browse", at(0s)), worker)
 }
 
 test "a job's time is wasted if its shopper or its worker has left" {
@@ -58,4 +63,44 @@ test "no visit begins during a shutdown" {
   relay.shut_down(edit tx, at(0s))
   relay.submit(edit tx, shopper, :begin("browse"), 0, at(0s))
   expect relay.take_reply(shopper)?.line() == "refused shutting_down cart\n"
+}
+
+test "a visit that a shutdown refuses didn't finish, and its work was wasted" {
+  var relay = new_relay(), tx = Tx.for_test()
+  worker = relay.add_worker("cart") else panic("cart is a service")
+  _ = relay.add_worker("pay")
+  relay.mark_ready(edit tx, worker, at(0s))
+  partway = relay.ask_for_cart(edit tx, "buy", at(0s))
+  relay.finish_job(edit tx, worker, :done(""), at(7ms))
+  expect relay.take_reply(partway) == :answer("")
+  queued = relay.ask_for_cart(edit tx, "buy", at(7ms))
+
+  // The request for the second step comes after the shutdown, or is queued before it.
+  if each(true, false) { relay.shut_down(edit tx, at(8ms)) }
+  relay.submit(edit tx, partway, :ask("pay", ""), 0, at(8ms))
+  relay.shut_down(edit tx, at(9ms))
+
+  expect relay.take_reply(partway)?.line() == "refused shutting_down pay\n"
+  expect relay.take_reply(queued)?.line() == "refused shutting_down cart\n"
+  expect relay.report(at(1s)).lines()[1]
+    == "journey buy visits=2 open=0 finished=0 turned_away=1 cut_short=1 failed=0 abandoned=0"
+      + " useful_jobs=0 useful_ms=0 wasted_jobs=1 wasted_ms=7"
+}
+
+test "a service's line has its queue, and the longest delay in milliseconds" {
+  var relay = new_relay(), tx = Tx.for_test()
+  for service in ["cart", "pay"] { _ = relay.add_worker(service) }
+  relay.mark_ready(edit tx, relay.add_worker("pay") else panic("pay is a service"), at(0s))
+  _ = relay.ask_for_cart(edit tx, "browse", at(0s))
+  _ = relay.ask_for_cart(edit tx, "buy", at(30ms))
+  _ = relay.ask_for_cart(edit tx, "buy", at(50ms))
+  expect relay.report(at(80ms)).lines()[2..] == [
+    "service cart cutoff=0 workers=1 idle=0 waiting=3 delay_ms=80",
+    "service pay cutoff=0 workers=2 idle=1 waiting=0 delay_ms=0",
+    "end",
+  ]
+
+  relay.tick(edit tx, at(101ms))
+  expect relay.report(at(101ms)).lines()[2]
+    == "service cart cutoff=1 workers=1 idle=0 waiting=2 delay_ms=71"
 }
