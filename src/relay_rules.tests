@@ -5,203 +5,337 @@ import shared_state { Tx }
 import ./gate { Tuning }
 import ./ids { ShopperId, WorkerId }
 import ./journey { Journey }
-import ./protocol { Order, Reason, Reply }
+import ./protocol { Order, Outcome, Reason, Refusal, Reply }
 import ./rank { Group }
 import ./relay { Relay }
 
-const route: List<Text> = ["cart", "pay", "cart"]
-const worker_services: List<Text> = ["cart", "pay", "cart"]
+// Two are equally important, two share no service, and one needs a service twice.
+const journeys: List<Journey> = [
+  Journey { name: "buy", importance: 1, steps: ["cart", "pay", "cart"] },
+  Journey { name: "refund", importance: 1, steps: ["stock", "pay"] },
+  Journey { name: "browse", importance: 0, steps: ["cart"] },
+  Journey { name: "reserve", importance: 9, steps: ["cart", "stock"] },
+]
 
-type Seat = Int where 0 <= it < 6
-type Desk = Int where 0 <= it < 3
+const services: List<Text> = ["cart", "pay", "stock"]
+const worker_services: List<Text> = ["cart", "pay", "cart", "stock"]
+const seat_count = 8
+const max_delay = 100ms
+const job_timeout = 500ms
+
+type Kind = Int where 0 <= it < 4
+type Seat = Int where 0 <= it < seat_count
+type Desk = Int where 0 <= it < 4
 
 type Action =
-  | shop(Seat, Group)  // Begins a visit, or asks for its next step.
+  | shop(Seat, Kind, Group)  // Begins a visit, or asks for its next step.
   | leave(Seat)
-  | work(Desk, is_done: Bool)  // Dials in, or finishes a job.
+  | work(Desk, is_done: Bool)  // Dials in, asks for a job, or finishes one.
   | quit(Desk)
   | pass(ms: u8)
 
-// A request's payload is a number of its own, and a worker answers with the same.
-type SeenShopper {
-  id: ShopperId,
-  rank: Int? = none,
-  step: Size = 0,
-  jobs: Int = 0,
-  request: Text? = none,
-}
+type SeenVisit { journey: Journey, rank: Int, step: Size = 0, jobs: Int = 0, ms: Int = 0 }
 
-type SeenWorker { id: WorkerId? = none, job: Text? = none }
+// A request's payload is its number, and a worker answers with the same.
+type Request { number: Int, sent_at: MonotonicTime, is_started: Bool = false }
+type SeenShopper { id: ShopperId, visit: SeenVisit? = none, request: Request? = none }
+type SeenJob { number: Int, journey: Text, started_at: MonotonicTime }
+type SeenWorker { id: WorkerId? = none, is_ready: Bool = false, job: SeenJob? = none }
 
+// Counts have names such as "buy finished".
 type World {
   relay: Relay,
   tx: Tx,
   now: MonotonicTime,
   shoppers: List<SeenShopper> = [],
-  workers: List<SeenWorker> = List.filled(3, SeenWorker {}),
+  workers: List<SeenWorker> = List.filled(worker_services.size, SeenWorker {}),
   request_count: Int = 0,
-  started: Set<Text> = Set(),
   counts: Map<Text, Int> = Map(),
+  reported: Map<Text, Int> = Map(),
   reasons: Set<Reason> = Set(),
 }
 
 fn World.new() -> World {
-  relay = Relay(
-    [Journey { name: "buy", importance: 1, steps: route }],
-    Tuning { max_delay: 100ms, window: 300ms },
-    500ms,
-  )
+  relay = Relay(journeys, Tuning { max_delay, window: 300ms }, job_timeout)
   var world = World { relay, tx: Tx.for_test(), now: Clock.monotonic() }
-  for _ in 0..6 {
-    world.shoppers.push(SeenShopper { id: world.relay.add_shopper("ann") })
+  for seat in 0..seat_count {
+    world.shoppers.push(SeenShopper { id: world.relay.add_shopper("seat-{seat}") })
   }
 
-  for desk in 0..3 { world.work(desk, true) }
+  for desk in [0, 0, 1, 1, 2, 2, 3, 3] { world.act(:work(desk, true)) }
 
   world
 }
 
-fn World.reported(self, subject: Str, field: Str) -> Int {
-  report = @relay.report(@now)
-  line =
-    report.lines().first_where(each => each.words().get(1) == subject) else panic("no such line")
-  line.words().filter_map(word => (try word.strip_prefix("{field}=")).to_int())[0]
+fn SeenVisit.route(self) -> [Text] { @journey.steps[@step..] }
+
+fn World.visit_at(self, seat: Int) -> SeenVisit {
+  @shoppers[seat].visit else panic("a request has a visit")
+}
+
+fn World.request_at(self, seat: Int) -> Request {
+  @shoppers[seat].request else panic("a second reply, against rule 3")
+}
+
+fn World.asker_of(self, number: Int) -> Int? {
+  @shoppers.find_where(seen => seen.request?.number == number)
+}
+
+// Cutoffs are all that's taken on the report's word. gate.tests checks how they move.
+fn World.cutoff(self, service: Str) -> Int { @reported["{service} cutoff"] }
+
+fn World.workers_of(self, service: Str) -> List<SeenWorker> {
+  var found = List<SeenWorker>()
+  for desk, seen in @workers {
+    if seen.id is not none and worker_services[desk] == service { found.push(seen) }
+  }
+
+  found
+}
+
+// The seats whose requests wait for this service, in the order in which they're due to be served.
+fn World.queue_of(self, service: Str) -> List<Int> {
+  List
+    .filled_by(seat_count, seat => seat)
+    .filter(seat => @shoppers[seat].request?.is_started == false)
+    .filter(seat => @visit_at(seat).route()[0] == service)
+    .sorted_by(seat => (-@visit_at(seat).rank, @request_at(seat).number))
 }
 
 fn World.act(edit self, action: Action) {
   match action {
-    :shop(seat, group) => @shop(seat, group)
+    :shop(seat, kind, group) => @shop(seat, journeys[kind], group)
     :leave(seat) => @leave(seat)
     :work(desk, is_done) => @work(desk, is_done)
-    :quit(desk) => {
-      if @workers[desk].id is some(id) { @relay.remove_worker(edit @tx, id, @now) }
-      @workers[desk] = SeenWorker {}
-    }
+    :quit(desk) => @quit(desk)
     :pass(ms) => {
       @now += Duration.from_ms(ms)
       @relay.tick(edit @tx, @now)
     }
   }
 
+  @read_report()
   @deliver()
   @check_queues()
+  @check_jobs()
   @check_report()
 }
 
-fn World.shop(edit self, seat: Seat, group: Group) {
+fn World.shop(edit self, seat: Seat, journey: Journey, group: Group) {
   seen = copy @shoppers[seat]
   if seen.request is not none { return }
-  rank = seen.rank else (128 + group)
-  is_clear = route[seen.step..].all(
-    name => @reported(name, "workers") > 0 and rank >= @reported(name, "cutoff")
-  )
+  visit = seen.visit else SeenVisit { journey, rank: 128 * journey.importance + group }
+  is_clear = visit.route().all(name => @workers_of(name).size > 0 and visit.rank >= @cutoff(name))
 
   @request_count += 1
-  @shoppers[seat].request = "{@request_count}"
-  @shoppers[seat].rank = rank
-  if seen.rank is none {
-    @counts.increment("visits")
-    @relay.submit(edit @tx, seen.id, :begin("buy"), group, @now)
+  @shoppers[seat].request = Request { number: @request_count, sent_at: @now }
+  @shoppers[seat].visit = visit
+  if seen.visit is none {
+    @counts.increment("{journey.name} visits")
+    @relay.submit(edit @tx, seen.id, :begin(journey.name), group, @now)
   } else {
-    @relay.submit(edit @tx, seen.id, :ask(route[seen.step], "{@request_count}"), group, @now)
+    @relay.submit(edit @tx, seen.id, :ask(visit.route()[0], "{@request_count}"), group, @now)
   }
 
   // Rules 2 and 4: it's refused at once exactly if a service that it still needs would refuse it.
   reply = @relay.take_reply(seen.id)
   expect (reply is some(:refused(_))) != is_clear
+  expect (reply is some(:begun(_))) == (is_clear and seen.visit is none)
   if reply is some(given) { @receive_reply(seat, given) }
 }
 
 fn World.leave(edit self, seat: Seat) {
-  @relay.remove_shopper(edit @tx, @shoppers[seat].id)
-  if @shoppers[seat].rank is not none { @end_visit(seat, "abandoned") }
-  @shoppers[seat] = SeenShopper { id: @relay.add_shopper("ann") }
+  for _ in 0..2 { @relay.remove_shopper(edit @tx, @shoppers[seat].id) }  // as a cleanup may
+
+  if @shoppers[seat].visit is not none { @end_visit(seat, "abandoned") }
+  @shoppers[seat] = SeenShopper { id: @relay.add_shopper("seat-{seat}") }
 }
 
 fn World.work(edit self, desk: Desk, is_done: Bool) {
-  if @workers[desk].id is some(known) {
-    job = @workers[desk].job.take() else return
-    @relay.finish_job(edit @tx, known, if is_done { :done(job) } else { :failed(job) }, @now)
-  } else {
-    @workers[desk].id = @relay.add_worker(worker_services[desk])
+  id = copy @workers[desk].id else {
+    @workers[desk].id = @relay.add_worker(worker_services[desk]) else panic("the service is known")
+    return
   }
 
-  @relay.mark_ready(edit @tx, @workers[desk].id else panic("the service is known"), @now)
+  if @end_job(desk) is some(number) {
+    outcome: Outcome = if is_done { :done("{number}") } else { :failed("{number}") }
+    @relay.finish_job(edit @tx, id, outcome, @now)
+    seat = @asker_of(number) else return
+    expected: Reply = match outcome {
+      :done(text) if @visit_at(seat).route().size == 1 => :finished(text)
+      :done(text) => :answer(text)
+      :failed(text) => :failed(text)
+    }
+
+    expect @relay.take_reply(@shoppers[seat].id) == expected
+    @receive_reply(seat, expected)
+  } else if not @workers[desk].is_ready {
+    @workers[desk].is_ready = true
+    @relay.mark_ready(edit @tx, id, @now)
+  }
 }
 
+fn World.quit(edit self, desk: Desk) {
+  id = copy @workers[desk].id else return
+  for _ in 0..2 { @relay.remove_worker(edit @tx, id, @now) }  // as a cleanup may
+
+  _ = @end_job(desk)
+  @workers[desk] = SeenWorker {}
+}
+
+// Counts the time that this worker's job took, and returns its request's number.
+fn World.end_job(edit self, desk: Desk) -> Int? {
+  job = try @workers[desk].job.take()
+  ms = (@now - job.started_at).ms()
+  match @asker_of(job.number) {
+    some(seat) => if edit @shoppers[seat].visit is some(visit) { visit.ms += ms }
+    none => @counts.get_or_insert("{job.journey} wasted_ms", 0) += ms
+  }
+
+  job.number
+}
+
+// Any other reply is taken by the action that's due to cause it.
 fn World.deliver(edit self) {
-  for desk in 0..3 {
+  for desk in 0..worker_services.size {
     id = @workers[desk].id else continue
     if @relay.take_order(id) is some(order) { @receive_order(desk, order) }
   }
 
-  for seat in 0..6 {
-    if @relay.take_reply(@shoppers[seat].id) is some(reply) { @receive_reply(seat, reply) }
+  for seat in 0..seat_count {
+    reply = @relay.take_reply(@shoppers[seat].id) else continue
+    expect reply is :refused(_)
+    @receive_reply(seat, reply)
   }
 }
 
 fn World.receive_order(edit self, desk: Desk, order: Order) {
-  seat = @shoppers.find_where(seen => seen.request == order.payload)
-    else panic("nobody is waiting for this job")
-  edit asker = @shoppers[seat]
-  asker.jobs += 1
-  expect asker.rank == Int(order.rank)  // Rule 1
-  expect @started.add(order.payload)    // Rule 5
-  expect worker_services[desk] == route[asker.step] and @workers[desk].job is none
-  @workers[desk].job = order.payload
+  service = worker_services[desk]
+  seat = @queue_of(service).first() else panic("nobody is waiting for this job, against rule 5")
+  request = @request_at(seat)
+  visit = @visit_at(seat)
+  expect order == Order { shopper: "seat-{seat}", rank: visit.rank, payload: "{request.number}" }
+  expect order.rank >= @cutoff(service)
+  expect @workers[desk].is_ready
+
+  @shoppers[seat].request = Request { ..request, is_started: true }
+  @shoppers[seat].visit = SeenVisit { ..visit, jobs: visit.jobs + 1 }
+  @workers[desk].is_ready = false
+  @workers[desk].job = SeenJob {
+    number: request.number,
+    journey: visit.journey.name,
+    started_at: @now,
+  }
 }
 
 fn World.receive_reply(edit self, seat: Seat, reply: Reply) {
-  request = @shoppers[seat].request.take() else panic("a second reply, against rule 3")
-  rank = @shoppers[seat].rank else panic("a request has a visit")
-  if reply is :answer(payload) | :finished(payload) | :failed(payload) { expect payload == request }
+  request = @request_at(seat)
+  visit = @visit_at(seat)
+  @shoppers[seat].request = none
   match reply {
-    :begun(given) => expect given == rank
-    :answer(_) => @shoppers[seat].step += 1
+    :begun(rank) => expect rank == visit.rank
+    :answer(_) => @shoppers[seat].visit = SeenVisit { ..visit, step: visit.step + 1 }
     :finished(_) => {
-      expect @shoppers[seat].jobs == route.size
+      expect visit.jobs == visit.journey.steps.size
       @end_visit(seat, "finished")
     }
     :failed(_) => @end_visit(seat, "failed")
     :refused(refusal) => {
       @reasons.add(refusal.reason)
-      if refusal.reason is :overloaded { expect rank < @reported(refusal.service, "cutoff") }
-      expect @started.has(request) == (refusal.reason is :timed_out | :worker_lost)
-      @end_visit(seat, if @shoppers[seat].jobs == 0 { "turned_away" } else { "cut_short" })
+      @check_refusal(visit, request, refusal)
+      @end_visit(seat, if visit.jobs == 0 { "turned_away" } else { "cut_short" })
     }
-    :mistake(_) => panic("every command was in order")
+    :mistake(_) => panic("the command was in order")
   }
 }
 
 fn World.end_visit(edit self, seat: Seat, ending: Str) {
-  @counts.increment(ending)
-  kind = if ending == "finished" { "useful_jobs" } else { "wasted_jobs" }
-  @counts.get_or_insert(kind, 0) += @shoppers[seat].jobs
+  visit = @visit_at(seat)
+  name = visit.journey.name
+  kind = if ending == "finished" { "useful" } else { "wasted" }
+  @counts.increment("{name} {ending}")
+  @counts.get_or_insert("{name} {kind}_jobs", 0) += visit.jobs
+  @counts.get_or_insert("{name} {kind}_ms", 0) += visit.ms
   @shoppers[seat] = SeenShopper { id: @shoppers[seat].id }
 }
 
-// Rule 2: nobody below a cutoff stays in its queue.
+fn World.jobs_for(self, request: Request) -> List<SeenJob> {
+  @workers.filter_map(seen => seen.job).filter(job => job.number == request.number)
+}
+
+fn World.is_late(self, job: SeenJob) -> Bool { @now - job.started_at >= job_timeout }
+
+// A refusal's reason is true, and says whether a worker saw the request (rule 5).
+fn World.check_refusal(self, visit: SeenVisit, request: Request, refusal: Refusal) {
+  if refusal.reason is :overloaded | :no_workers {
+    expect visit.route().has(refusal.service)
+  } else {
+    expect refusal.service == visit.route()[0]
+  }
+
+  jobs = @jobs_for(request)
+  match refusal.reason {
+    :overloaded => expect not request.is_started and visit.rank < @cutoff(refusal.service)
+    :no_workers => expect not request.is_started and @workers_of(refusal.service).is_empty()
+    :timed_out => expect jobs is [job] and @is_late(job)
+    :worker_lost => expect request.is_started and jobs.is_empty()
+    :shutting_down | :left => panic("there was no cause for this")
+  }
+}
+
+// Rules 2 and 3: nobody stays in a queue below its cutoff, for too long, or for no reason.
 fn World.check_queues(self) {
-  for seen in @shoppers {
-    if seen.request is some(request) and not @started.has(request) {
-      expect seen.rank is some(rank) and rank >= @reported(route[seen.step], "cutoff")
+  for service in services {
+    workers = @workers_of(service)
+    for seat in @queue_of(service) {
+      expect @visit_at(seat).rank >= @cutoff(service)
+      expect @now - @request_at(seat).sent_at <= max_delay
+      expect workers.size > 0 and not workers.any(seen => seen.is_ready)
     }
   }
 }
 
-// Rule 7
-fn World.check_report(self) {
-  for word in @relay.report(@now).lines()[0].words() {
-    (field, value) = word.cut('=')
-    if value is none or field.ends_with("_ms") { continue }
-    expected = if field == "open" {
-      @shoppers.count(seen => seen.rank is not none)
-    } else {
-      @counts.get(field) else 0
+// Rule 3: any other request that has no reply is with one worker, who still has time.
+fn World.check_jobs(self) {
+  for seen in @shoppers {
+    if seen.request is some(request) and request.is_started {
+      expect @jobs_for(request) is [job] and not @is_late(job)
     }
-
-    expect word == "{field}={expected}"
   }
+}
+
+fn World.read_report(edit self) {
+  report = @relay.report(@now)
+  for line in report.lines() {
+    words = line.words().list()
+    for word in words {
+      if word.cut('=') is (field, some(value)) {
+        @reported["{words[1]} {field}"] = value.to_int() else panic("a field is a number")
+      }
+    }
+  }
+}
+
+// Rule 7, and the services' lines.
+fn World.check_report(self) {
+  var expected = copy @counts
+  for seen in @shoppers {
+    if seen.visit is some(visit) { expected.increment("{visit.journey.name} open") }
+  }
+
+  for service in services {
+    workers = @workers_of(service)
+    delays = @queue_of(service).map(seat => (@now - @request_at(seat).sent_at).ms())
+    expected["{service} cutoff"] = @cutoff(service)
+    expected["{service} workers"] = workers.size
+    expected["{service} idle"] = workers.count(seen => seen.is_ready)
+    expected["{service} waiting"] = delays.size
+    expected["{service} delay_ms"] = delays.max() else 0
+  }
+
+  for name, count in @reported { expect (name, count) == (name, expected.get(name) else 0) }
+
+  expect expected.all((name, _) => @reported.has(name))
 }
 
 fn play(actions: [Action]) -> World {
@@ -214,20 +348,28 @@ fn play(actions: [Action]) -> World {
   world
 }
 
+// Generated lists are too even a mix for many visits to finish, so this one favors progress.
+fn busy_actions(edit rng: random.Rng, count: Size) -> List<Action> {
+  List.filled_by(count, _ => match rng.below(100) {
+    0..=1 => Action.leave(rng.below(seat_count))
+    2..=3 => Action.quit(rng.below(4))
+    4..=5 => Action.pass(250)
+    6..=9 => Action.pass(u8(rng.below(120)))
+    10..=59 => Action.work(rng.below(4), rng.below(10) > 0)
+    60..=79 => Action.shop(rng.below(seat_count), rng.below(4), rng.below(2))  // so that ranks tie
+    else => Action.shop(rng.below(seat_count), rng.below(4), rng.below(128))
+  })
+}
+
 test "the rules hold after any actions" (actions: List<Action>) { _ = play(actions) }
 
 test "the rules hold in a long run, which reaches every ending" {
   var rng = random.new(1)
-  world = play(List.filled_by(10_000, _ => match rng.below(40) {
-    0 => Action.leave(rng.below(6))
-    1 => Action.quit(rng.below(3))
-    2..=5 => Action.pass(u8(rng.below(200)))
-    6..=19 => Action.work(rng.below(3), rng.below(10) > 0)
-    else => Action.shop(rng.below(6), rng.below(128))
-  }))
-
-  for ending in ["finished", "turned_away", "cut_short", "failed", "abandoned"] {
-    expect world.counts.has(ending)
+  world = play(busy_actions(edit rng, 10_000))
+  for journey in journeys {
+    for ending in ["finished", "turned_away", "cut_short", "failed", "abandoned"] {
+      expect world.counts.has("{journey.name} {ending}")
+    }
   }
 
   expect world.reasons == Set.of([Reason.overloaded, :no_workers, :timed_out, :worker_lost])
