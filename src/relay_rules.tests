@@ -5,7 +5,7 @@ import shared_state { Tx }
 import ./gate { Tuning }
 import ./ids { ShopperId, WorkerId }
 import ./journey { Journey }
-import ./protocol { Order, Outcome, Reason, Refusal, Reply }
+import ./protocol { Mistake, Order, Outcome, Reason, Refusal, Reply, ShopperCommand }
 import ./rank { Group }
 import ./relay { Relay }
 
@@ -29,15 +29,24 @@ type Desk = Int where 0 <= it < 4
 
 type Action =
   | shop(Seat, Kind, Group)  // Begins a visit, or asks for its next step.
+  | blunder(Seat, Kind, is_begin: Bool)
+  | give_up(Seat)  // Closes the sending side.
   | leave(Seat)
   | work(Desk, is_done: Bool)  // Dials in, asks for a job, or finishes one.
   | quit(Desk)
   | pass(ms: u8)
+  | shut_down
 
 type SeenVisit { journey: Journey, rank: Int, step: Size = 0, jobs: Int = 0, ms: Int = 0 }
 
 // A request's payload is its number, and a worker answers with the same.
-type Request { number: Int, sent_at: MonotonicTime, is_started: Bool = false }
+type Request {
+  number: Int,
+  sent_at: MonotonicTime,
+  is_started: Bool = false,
+  is_given_up: Bool = false,
+}
+
 type SeenShopper { id: ShopperId, visit: SeenVisit? = none, request: Request? = none }
 type SeenJob { number: Int, journey: Text, started_at: MonotonicTime }
 type SeenWorker { id: WorkerId? = none, is_ready: Bool = false, job: SeenJob? = none }
@@ -47,6 +56,7 @@ type World {
   relay: Relay,
   tx: Tx,
   now: MonotonicTime,
+  shut_down_at: MonotonicTime? = none,
   shoppers: List<SeenShopper> = [],
   workers: List<SeenWorker> = List.filled(worker_services.size, SeenWorker {}),
   request_count: Int = 0,
@@ -105,12 +115,22 @@ fn World.queue_of(self, service: Str) -> List<Int> {
 fn World.act(edit self, action: Action) {
   match action {
     :shop(seat, kind, group) => @shop(seat, journeys[kind], group)
+    :blunder(seat, kind, is_begin) => @blunder(seat, journeys[kind], is_begin)
+    :give_up(seat) => {
+      if edit @shoppers[seat].request is some(request) { request.is_given_up = true }
+      for _ in 0..2 { @relay.give_up(edit @tx, @shoppers[seat].id) }  // The second finds a reply.
+    }
     :leave(seat) => @leave(seat)
     :work(desk, is_done) => @work(desk, is_done)
     :quit(desk) => @quit(desk)
     :pass(ms) => {
       @now += Duration.from_ms(ms)
+      if @shut_down_at is not none { @relay.shut_down(edit @tx, @now) }  // as main does
       @relay.tick(edit @tx, @now)
+    }
+    :shut_down => {
+      @shut_down_at = @shut_down_at else @now
+      @relay.shut_down(edit @tx, @now)
     }
   }
 
@@ -125,7 +145,8 @@ fn World.shop(edit self, seat: Seat, journey: Journey, group: Group) {
   seen = copy @shoppers[seat]
   if seen.request is not none { return }
   visit = seen.visit else SeenVisit { journey, rank: 128 * journey.importance + group }
-  is_clear = visit.route().all(name => @workers_of(name).size > 0 and visit.rank >= @cutoff(name))
+  is_clear = @shut_down_at is none
+    and visit.route().all(name => @workers_of(name).size > 0 and visit.rank >= @cutoff(name))
 
   @request_count += 1
   @shoppers[seat].request = Request { number: @request_count, sent_at: @now }
@@ -142,6 +163,23 @@ fn World.shop(edit self, seat: Seat, journey: Journey, group: Group) {
   expect (reply is some(:refused(_))) != is_clear
   expect (reply is some(:begun(_))) == (is_clear and seen.visit is none)
   if reply is some(given) { @receive_reply(seat, given) }
+}
+
+// Sends a command that's out of place. It gets one reply, and nothing here changes.
+fn World.blunder(edit self, seat: Seat, journey: Journey, is_begin: Bool) {
+  seen = copy @shoppers[seat]
+  if seen.request is not none { return }
+  next = seen.visit.map(visit => copy visit.route()[0])
+  service = journey.steps.last_where(name => name != next) else "nowhere"
+  (command, mistake): (ShopperCommand, Mistake) = match (seen.visit, is_begin) {
+    (none, true) => (:begin("steal"), :unknown_journey)
+    (none, false) => (:ask(service, ""), :no_visit)
+    (some(_), true) => (:begin(journey.name), :visit_in_progress)
+    (some(_), false) => (:ask(service, ""), :wrong_service)
+  }
+
+  @relay.submit(edit @tx, seen.id, command, 127, @now)
+  expect @relay.take_reply(seen.id) == :mistake(mistake)
 }
 
 fn World.leave(edit self, seat: Seat) {
@@ -243,7 +281,11 @@ fn World.receive_reply(edit self, seat: Seat, reply: Reply) {
     :refused(refusal) => {
       @reasons.add(refusal.reason)
       @check_refusal(visit, request, refusal)
-      @end_visit(seat, if visit.jobs == 0 { "turned_away" } else { "cut_short" })
+      @end_visit(seat, match refusal.reason {
+        :left => "abandoned"
+        _ if visit.jobs == 0 => "turned_away"
+        else => "cut_short"
+      })
     }
     :mistake(_) => panic("the command was in order")
   }
@@ -279,7 +321,8 @@ fn World.check_refusal(self, visit: SeenVisit, request: Request, refusal: Refusa
     :no_workers => expect not request.is_started and @workers_of(refusal.service).is_empty()
     :timed_out => expect jobs is [job] and @is_late(job)
     :worker_lost => expect request.is_started and jobs.is_empty()
-    :shutting_down | :left => panic("there was no cause for this")
+    :shutting_down => expect not request.is_started and @shut_down_at is not none
+    :left => expect request.is_given_up
   }
 }
 
@@ -290,6 +333,7 @@ fn World.check_queues(self) {
     for seat in @queue_of(service) {
       expect @visit_at(seat).rank >= @cutoff(service)
       expect @now - @request_at(seat).sent_at <= max_delay
+      expect @shut_down_at is none and not @request_at(seat).is_given_up
       expect workers.size > 0 and not workers.any(seen => seen.is_ready)
     }
   }
@@ -299,7 +343,7 @@ fn World.check_queues(self) {
 fn World.check_jobs(self) {
   for seen in @shoppers {
     if seen.request is some(request) and request.is_started {
-      expect @jobs_for(request) is [job] and not @is_late(job)
+      expect @jobs_for(request) is [job] and not @is_late(job) and not request.is_given_up
     }
   }
 }
@@ -356,21 +400,28 @@ fn busy_actions(edit rng: random.Rng, count: Size) -> List<Action> {
     4..=5 => Action.pass(250)
     6..=9 => Action.pass(u8(rng.below(120)))
     10..=59 => Action.work(rng.below(4), rng.below(10) > 0)
-    60..=79 => Action.shop(rng.below(seat_count), rng.below(4), rng.below(2))  // so that ranks tie
+    60..=61 => Action.give_up(rng.below(seat_count))
+    62..=65 => Action.blunder(rng.below(seat_count), rng.below(4), rng.below(2) == 0)
+    66..=82 => Action.shop(rng.below(seat_count), rng.below(4), rng.below(2))  // so that ranks tie
     else => Action.shop(rng.below(seat_count), rng.below(4), rng.below(128))
   })
 }
 
 test "the rules hold after any actions" (actions: List<Action>) { _ = play(actions) }
 
+test "the rules hold through a shutdown of a busy relay" (seed: u32) {
+  var rng = random.new(seed)
+  _ = play(busy_actions(edit rng, 100) + [Action.shut_down] + busy_actions(edit rng, 40))
+}
+
 test "the rules hold in a long run, which reaches every ending" {
   var rng = random.new(1)
-  world = play(busy_actions(edit rng, 10_000))
+  world = play(busy_actions(edit rng, 10_000) + [Action.shut_down] + busy_actions(edit rng, 100))
   for journey in journeys {
     for ending in ["finished", "turned_away", "cut_short", "failed", "abandoned"] {
       expect world.counts.has("{journey.name} {ending}")
     }
   }
 
-  expect world.reasons == Set.of([Reason.overloaded, :no_workers, :timed_out, :worker_lost])
+  expect world.reasons == Set.of(Reason.all)
 }
