@@ -22,12 +22,26 @@ fn exchange(edit connection: Connection, line: Str) -> Text {
   connection.read_line(2 * max_line_size).utf8_lossy()
 }
 
+fn sign_in(socket: net.Conn, role: Str, name: Str) -> Connection {
+  var connection = listener.wrap_outgoing(socket.id(), 60s)
+  confirm(
+    exchange(edit connection, "{role} {token(role)} {name}") == "welcome",
+    "a {role} is welcome",
+  )
+  connection
+}
+
+fn read_to_end(socket: net.Conn) -> Text {
+  var text = ""
+  while socket.next() is some(bytes) { text.add(bytes.utf8_lossy()) }
+
+  text
+}
+
 // Answers each job with its payload, until it's canceled. Payment is too slow for the crowd.
 fn work(port: net.Port, service: Str) {
   socket = net.connect("127.0.0.1", port)
-  var connection = listener.wrap_outgoing(socket.id(), 60s)
-  greeting = "worker {token("worker")} {service}"
-  confirm(exchange(edit connection, greeting) == "welcome", "a worker is welcome")
+  var connection = sign_in(socket, "worker", service)
   loop {
     job = exchange(edit connection, "ready")
     ["job", _, _, payload] = job.words().list() else panic("expected a job")
@@ -39,9 +53,7 @@ fn work(port: net.Port, service: Str) {
 // Returns true if the purchase finished. Each request is as long as a line may be.
 fn shop(port: net.Port, name: Str) -> Bool {
   socket = net.connect("127.0.0.1", port)
-  var connection = listener.wrap_outgoing(socket.id(), 60s)
-  greeting = "shopper {token("shopper")} {name}"
-  confirm(exchange(edit connection, greeting) == "welcome", "a shopper is welcome")
+  var connection = sign_in(socket, "shopper", name)
   if exchange(edit connection, "begin checkout").starts_with("refused overloaded ") { return false }
   for service in services {
     payload = name.pad_end(max_line_size - "ask {service} ".size, '.')
@@ -57,10 +69,7 @@ fn shop(port: net.Port, name: Str) -> Bool {
 fn read_report(port: net.Port) -> Text {
   socket = net.connect("127.0.0.1", port)
   socket.add("report {token("report")}\n".bytes)
-  var report = ""
-  while socket.next() is some(bytes) { report.add(bytes.utf8_lossy()) }
-
-  report
+  read_to_end(socket)
 }
 
 fn hold_sale(port: net.Port) {
@@ -81,11 +90,27 @@ fn hold_sale(port: net.Port) {
   confirm(report.contains(" useful_jobs={finished * services.size} "), "it counts their work")
 }
 
+// A scene can't close just one side of a connection, so this is tried here.
+fn give_up(port: net.Port, is_started: Bool) {
+  worker_socket = net.connect("127.0.0.1", port)
+  var worker = sign_in(worker_socket, "worker", "returns")
+  socket = net.connect("127.0.0.1", port)
+  var shopper = sign_in(socket, "shopper", "ann")
+  confirm(exchange(edit shopper, "begin refund").starts_with("begun "), "the refund begins")
+  socket.add("ask returns socks\n".bytes)
+  if is_started {
+    confirm(exchange(edit worker, "ready").starts_with("job ann "), "work starts")
+  }
+
+  Net.shutdown(socket)
+  confirm(read_to_end(socket) == "refused left returns\n", "a half close gets one refusal")
+}
+
 fn main() {
   program = Env.get("PROGRAM") else panic("PROGRAM isn't set")
   port = settings.port("PORT") else panic("PORT isn't set")
   journey = "checkout:9:{services.join(",")}"
-  command = exec.any_program(program, ["--listen", "127.0.0.1:{port}", journey])
+  command = exec.any_program(program, ["--listen", "127.0.0.1:{port}", journey, "refund:1:returns"])
   tokens = ["shopper", "worker", "report"].map(role => "{role}:{token(role)}").join(",")
   start = exec.Start {
     output: :pipe,
@@ -104,5 +129,12 @@ fn main() {
       }
     }),
   )
+
+  for is_started in [false, true] { give_up(port, is_started) }
+  confirm(
+    read_report(port).contains(" abandoned=2 useful_jobs=0 useful_ms=0 wasted_jobs=1 "),
+    "giving up abandons a visit",
+  )
+
   confirm(exec.stop(server, :term, 10s) is :exited(0), "the relay stops cleanly")
 }
