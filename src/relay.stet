@@ -1,10 +1,11 @@
 // The state that all connections share. Nothing here waits or reads a clock, and each change runs
 // on a draft, so one that panics leaves the state as it was.
-part relay_shoppers, relay_ticks, relay_workers
+part relay_claims, relay_shoppers, relay_ticks, relay_workers
 
 import shared_state { SharedState, Table, Tx, Visitor }
 import tasks
 import ./admission
+import ./backlog { Ticket }
 import ./gate { Tuning }
 import ./ids { ShopperId, WorkerId }
 import ./journey { Journey }
@@ -32,8 +33,14 @@ pub type Relay {
   workers: Table<WorkerId, Worker> = Table(),
   last_id: Int = 0,
 }
+  // Rule 3: each waiting request is in one queue or one worker's job, and nothing else is there.
+  claim every pub method {
+    if (old self).is_consistent() { @is_consistent() }
+  }
 
 pub fn Relay.new(journeys: [Journey], tuning: Tuning, job_timeout: Duration) -> Relay {
+  claim result.is_consistent()
+
   var relay = Relay { tuning, job_timeout }
   for journey in journeys {
     relay.journeys.put(journey.name, Frozen.of(journey))
@@ -50,6 +57,20 @@ pub fn Relay.visit_tables(edit self, edit visitor: Visitor) {
   @services.visit_with_rows(edit visitor, Service.visit_tables)
   @shoppers.visit(edit visitor)
   @workers.visit(edit visitor)
+  prove every id: ShopperId { identical(@shoppers.get(id), (old @shoppers).get(id)) }
+  prove every id: WorkerId { identical(@workers.get(id), (old @workers).get(id)) }
+  prove every name: Text { @services.has(name) == (old @services).has(name) }
+  prove every name: Text {
+    if @services.get(name) is some(now) and (old @services).get(name) is some(was) {
+      every ticket: Ticket { now.backlog.has(ticket) == was.backlog.has(ticket) }
+    }
+  }
+
+  prove every name: Text {
+    if @services.get(name) is some(now) and (old @services).get(name) is some(was) {
+      every id: WorkerId { now.ready.has(id) == was.ready.has(id) }
+    }
+  }
 }
 
 pub fn Relay.report(self, now: MonotonicTime) -> Text {

@@ -26,6 +26,8 @@ pub fn Relay.submit(
   group: Group,
   now: MonotonicTime,
 ) {
+  require @shoppers.at(id).stage is :idle
+
   match command {
     :begin(journey) => @begin(id, journey, group, now)
     :ask(service, payload) => @ask(edit tx, id, service, payload, now)
@@ -86,6 +88,7 @@ fn Relay.admit(edit self, edit tx: Tx, id: ShopperId, payload: Str, now: Monoton
   proved require @shoppers.get(id) is some(shopper)
     and shopper.visit is some(visit)
     and admission.is_clear(@services, visit.route(), visit.rank)
+  claim if (old self).is_consistent() { @is_consistent() }
 
   visit = @shoppers.at(id).current_visit()
   service = visit.next_service()
@@ -101,6 +104,12 @@ fn Relay.correct(edit self, id: ShopperId, mistake: Mistake) {
 
 // Passes on what a worker made of the shopper's request.
 fn Relay.answer(edit self, edit tx: Tx, id: ShopperId, outcome: Outcome) {
+  claim @shoppers.get(id) is some(shopper) and shopper.stage is :replied(_)
+  claim @shoppers.get(id)?.id == (old @shoppers).get(id)?.id
+  claim every other: ShopperId {
+    other == id or identical(@shoppers.get(other), (old @shoppers).get(other))
+  }
+
   is_last = @shoppers.at(id).current_visit().is_at_last_step()
   match outcome {
     :done(payload) if is_last => @end_visit(id, :finished, :finished(payload))
@@ -114,6 +123,8 @@ fn Relay.answer(edit self, edit tx: Tx, id: ShopperId, outcome: Outcome) {
 // Refuses a request that was admitted. It's first taken from its queue or its worker, so that
 // neither can answer it later.
 fn Relay.refuse(edit self, edit tx: Tx, id: ShopperId, reason: Reason) {
+  claim if (old self).is_consistent() { @is_consistent() }
+
   service = @shoppers.at(id).current_visit().next_service()
   match @shoppers.at(id).stage {
     :queued(ticket, _) => @services.at_to_edit(service).backlog.remove(ticket)
@@ -126,6 +137,8 @@ fn Relay.refuse(edit self, edit tx: Tx, id: ShopperId, reason: Reason) {
 }
 
 fn Relay.refuse_backlog(edit self, edit tx: Tx, service: Str, reason: Reason) {
+  claim if (old self).is_consistent() { @is_consistent() }
+
   for ticket in @services.at(service).backlog.tickets() { @refuse(edit tx, ticket.shopper, reason) }
 }
 

@@ -9,11 +9,15 @@ pub const shutdown_grace = 2s
 // Call this every `tick_interval`.
 pub fn Relay.tick(edit self, edit tx: Tx, now: MonotonicTime) {
   for name in @services.keys() {
+    invariant if (old self).is_consistent() { @is_consistent() }
+
     shut_out = @services.at_to_edit(name).adjust_cutoff(now, @tuning)
     for ticket in shut_out { @refuse(edit tx, ticket.shopper, :overloaded) }
   }
 
   for id in @workers.keys() {
+    invariant if (old self).is_consistent() { @is_consistent() }
+
     job = @workers.at(id).job else continue
     if job.shopper is some(shopper) and now >= @deadline_of(job) {
       @refuse(edit tx, shopper, :timed_out)

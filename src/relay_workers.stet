@@ -29,11 +29,33 @@ pub fn Relay.remove_worker(edit self, edit tx: Tx, id: WorkerId, now: MonotonicT
     if job.shopper is some(shopper) { @refuse(edit tx, shopper, :worker_lost) }
   }
 
+  prove if (old self).is_consistent() { @is_consistent() }
+  prove every shopper: ShopperId {
+    if (old self).is_consistent() { not @has_job(id, shopper) }
+  }
+
+  prove @workers.get(id) is some(left) and left.service == worker.service
+  spec before = self
   @workers.remove(id)
 
   edit service = @services.at_to_edit(worker.service)
   service.ready.remove(id)
   service.worker_count -= 1
+  prove every name: Text {
+    every other: WorkerId {
+      if @services.get(name) is some(after) and after.ready.has(other) {
+        before.services.get(name) is some(was)
+          and was.ready.has(other)
+          and (other != id or name != worker.service)
+      }
+    }
+  }
+
+  prove every other: WorkerId {
+    other == id or identical(@workers.get(other), before.workers.get(other))
+  }
+
+  prove if (old self).is_consistent() { @is_consistent() }
   if service.worker_count == 0 { @refuse_backlog(edit tx, worker.service, :no_workers) }
 }
 
@@ -42,6 +64,7 @@ pub fn Relay.mark_ready(edit self, edit tx: Tx, id: WorkerId, now: MonotonicTime
 
   service = copy @workers.at(id).service
   @services.at_to_edit(service).ready.push_back(id)
+  prove if (old self).is_consistent() { @is_consistent() }
   @dispatch(edit tx, service, now)
 }
 
@@ -62,6 +85,9 @@ pub fn Relay.finish_job(
 }
 
 fn Relay.count_time(edit self, job: Job, now: MonotonicTime) {
+  claim every id: ShopperId { @waits_as_in(old self, id) }
+  claim if (old self).is_consistent() { @is_consistent() }
+
   work = Work.of_time(now - job.started_at)
   match job.shopper {
     some(shopper) => @shoppers.at_to_edit(shopper).add_work(work)
@@ -71,6 +97,8 @@ fn Relay.count_time(edit self, job: Job, now: MonotonicTime) {
 
 // Call this after adding a request or a ready worker to a service.
 fn Relay.dispatch(edit self, edit tx: Tx, service: Str, now: MonotonicTime) {
+  claim if (old self).is_consistent() { @is_consistent() }
+
   (id, ticket) = @services.at_to_edit(service).take_pair() else return
   edit shopper = @shoppers.at_to_edit(ticket.shopper)
   shopper.add_work(Work { jobs: 1 })

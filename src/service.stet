@@ -12,13 +12,29 @@ pub data Service {
 }
 
 pub fn Service.visit_tables(edit self, edit visitor: Visitor) {
+  claim every worker: WorkerId { @ready.has(worker) == (old @ready).has(worker) }
+  claim every ticket: Ticket { @backlog.has(ticket) == (old @backlog).has(ticket) }
+
   @ready.visit(edit visitor)
   @backlog.visit_tables(edit visitor)
 }
 
 // Pairs the first ready worker with the next request, if there are both.
 pub fn Service.take_pair(edit self) -> (WorkerId, Ticket)? {
+  claim if result is some((worker, ticket)) {
+    (old @ready).has(worker) and (old @backlog).has(ticket)
+  }
+
+  claim every worker: WorkerId {
+    @ready.has(worker) == ((old @ready).has(worker) and result?.0 != worker)
+  }
+
+  claim every ticket: Ticket {
+    @backlog.has(ticket) == ((old @backlog).has(ticket) and result?.1 != ticket)
+  }
+
   worker = try @ready.first()
+  if not @ready.has(worker) { panic("a queue has its first key") }  // KeyQueue doesn't claim it.
   ticket = try @backlog.take_next()
   @ready.remove(worker)
   (worker, ticket)

@@ -9,13 +9,14 @@ import ./visit { Visit }
 pub type Stage = idle | queued(Ticket, payload: Text) | running(WorkerId) | replied(Reply)
 
 pub type Shopper {
-  id: ShopperId,
+  pub readonly id: ShopperId,
   name: Text,
   pub readonly visit: Visit? = none,
   pub readonly stage: Stage = :idle,
 }
   // A request waits in line at its visit's rank.
   claim if @stage is :queued(ticket, _) { @visit is some(visit) and ticket.rank == visit.rank }
+  claim if @stage is :queued(ticket, _) { ticket.shopper == @id }
 
   // Nothing changes the rank of a visit that goes on.
   claim every method {

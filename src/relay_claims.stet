@@ -1,0 +1,73 @@
+// The terms in which the claims on Relay are written.
+part of relay
+
+// The shopper is waiting for this service, and holds this ticket.
+spec fn Relay.is_queued(self, id: ShopperId, service: Text, ticket: Ticket) -> Bool {
+  @shoppers.get(id) is some(shopper)
+    and shopper.stage is :queued(held, _)
+    and held == ticket
+    and shopper.visit is some(visit)
+    and visit.next_service() == service
+}
+
+// The shopper is waiting for this worker.
+spec fn Relay.is_running(self, id: ShopperId, worker: WorkerId) -> Bool {
+  @shoppers.get(id) is some(shopper) and shopper.stage is :running(given) and given == worker
+}
+
+spec fn Relay.waits_as_in(self, before: Relay, id: ShopperId) -> Bool {
+  was = before.shoppers.get(id) else return not @shoppers.has(id)
+  @shoppers.get(id) is some(now)
+    and now.id == was.id
+    and now.stage == was.stage
+    and now.visit?.next_service() == was.visit?.next_service()
+}
+
+spec fn Relay.has_ticket(self, name: Text, ticket: Ticket) -> Bool {
+  @services.get(name) is some(service) and service.backlog.has(ticket)
+}
+
+spec fn Relay.has_job(self, id: WorkerId, shopper: ShopperId) -> Bool {
+  @workers.get(id) is some(worker) and worker.job is some(job) and job.shopper == shopper
+}
+
+// A shopper has one stage, so these two put each waiting request in exactly one place.
+spec fn Relay.queues_match_shoppers(self) -> Bool {
+  every name: Text {
+    every ticket: Ticket {
+      @has_ticket(name, ticket) == @is_queued(ticket.shopper, name, ticket)
+    }
+  }
+}
+
+spec fn Relay.jobs_match_shoppers(self) -> Bool {
+  every worker: WorkerId {
+    every shopper: ShopperId { @has_job(worker, shopper) == @is_running(shopper, worker) }
+  }
+}
+
+spec fn Relay.ready_workers_are_free(self) -> Bool {
+  every name: Text {
+    every id: WorkerId {
+      if @services.get(name) is some(service) and service.ready.has(id) {
+        @workers.get(id) is some(worker) and worker.service == name and worker.job is none
+      }
+    }
+  }
+}
+
+spec fn Relay.ids_are_issued(self) -> Bool {
+  (every id: ShopperId {
+    if @shoppers.get(id) is some(shopper) { shopper.id == id and Int(id) <= @last_id }
+  })
+    and (every id: WorkerId {
+      if @workers.has(id) { Int(id) <= @last_id }
+    })
+}
+
+pub spec fn Relay.is_consistent(self) -> Bool {
+  @queues_match_shoppers()
+    and @jobs_match_shoppers()
+    and @ready_workers_are_free()
+    and @ids_are_issued()
+}
