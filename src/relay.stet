@@ -6,11 +6,11 @@ import shared_state { SharedState, Table, Tx, Visitor }
 import tasks
 import ./admission
 import ./backlog { Ticket }
-import ./gate { Tuning }
+import ./gate { Cutoff, Tuning }
 import ./ids { ShopperId, WorkerId }
 import ./journey { Journey }
 import ./protocol { Mistake, Order, Outcome, Reason, Refusal, Reply, ShopperCommand }
-import ./rank { Group }
+import ./rank { Group, Rank, max_rank }
 import ./report { Ending, Tally, Work }
 import ./service { Service }
 import ./shopper { Shopper }
@@ -33,13 +33,25 @@ pub type Relay {
   workers: Table<WorkerId, Worker> = Table(),
   last_id: Int = 0,
 }
+  // Rule 2: no request is left in a queue below that service's cutoff.
+  claim every pub method {
+    if (old self).queues_respect_cutoffs() { @queues_respect_cutoffs() }
+  }
+
+  // Rule 2: nor is one given to a worker below the cutoff of that worker's service.
+  claim every pub method {
+    if (old self).is_consistent() and (old self).queues_respect_cutoffs() {
+      @new_jobs_respect_cutoffs(old self)
+    }
+  }
+
   // Rule 3: each waiting request is in one queue or one worker's job, and nothing else is there.
   claim every pub method {
     if (old self).is_consistent() { @is_consistent() }
   }
 
 pub fn Relay.new(journeys: [Journey], tuning: Tuning, job_timeout: Duration) -> Relay {
-  claim result.is_consistent()
+  claim result.is_consistent() and result.queues_respect_cutoffs()
 
   var relay = Relay { tuning, job_timeout }
   for journey in journeys {

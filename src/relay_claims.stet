@@ -65,6 +65,46 @@ spec fn Relay.ids_are_issued(self) -> Bool {
     })
 }
 
+spec fn Relay.cutoff_of(self, name: Text) -> Int { @services.get(name)?.gate.cutoff else 0 }
+
+pub spec fn Relay.queues_respect_cutoffs(self) -> Bool {
+  every name: Text {
+    every ticket: Ticket {
+      if @has_ticket(name, ticket) { ticket.rank >= @cutoff_of(name) }
+    }
+  }
+}
+
+spec fn Relay.new_jobs_respect_cutoffs(self, before: Relay) -> Bool {
+  every worker: WorkerId {
+    every shopper: ShopperId {
+      if @has_job(worker, shopper) and not before.has_job(worker, shopper) {
+        @shoppers.get(shopper) is some(asker)
+          and asker.visit is some(visit)
+          and @workers.get(worker) is some(given)
+          and visit.rank >= @cutoff_of(given.service)
+      }
+    }
+  }
+}
+
+spec fn Relay.has_no_new_job(self, before: Relay) -> Bool {
+  every worker: WorkerId {
+    every shopper: ShopperId {
+      if @has_job(worker, shopper) { before.has_job(worker, shopper) }
+    }
+  }
+}
+
+// No job has started, no cutoff has moved, and nothing has joined a queue.
+spec fn Relay.has_only_shed(self, before: Relay) -> Bool {
+  @has_no_new_job(before) and every name: Text {
+    @cutoff_of(name) == before.cutoff_of(name) and every ticket: Ticket {
+      if @has_ticket(name, ticket) { before.has_ticket(name, ticket) }
+    }
+  }
+}
+
 pub spec fn Relay.is_consistent(self) -> Bool {
   @queues_match_shoppers()
     and @jobs_match_shoppers()

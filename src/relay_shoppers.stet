@@ -48,6 +48,10 @@ pub fn Relay.give_up(edit self, edit tx: Tx, id: ShopperId) {
 }
 
 fn Relay.begin(edit self, id: ShopperId, journey_name: Str, group: Group, now: MonotonicTime) {
+  proved require @shoppers.get(id) is some(shopper) and shopper.stage is :idle
+  claim @has_only_shed(old self)
+  claim if (old self).is_consistent() { @is_consistent() }
+
   if @shoppers.at(id).visit is not none { return @correct(id, :visit_in_progress) }
   journey = @journeys.get(journey_name) else return @correct(id, :unknown_journey)
   visit = Visit(journey, group, now)
@@ -88,6 +92,11 @@ fn Relay.admit(edit self, edit tx: Tx, id: ShopperId, payload: Str, now: Monoton
   proved require @shoppers.get(id) is some(shopper)
     and shopper.visit is some(visit)
     and admission.is_clear(@services, visit.route(), visit.rank)
+  claim if (old self).is_consistent() and (old self).queues_respect_cutoffs() {
+    @new_jobs_respect_cutoffs(old self)
+  }
+
+  claim if (old self).queues_respect_cutoffs() { @queues_respect_cutoffs() }
   claim if (old self).is_consistent() { @is_consistent() }
 
   visit = @shoppers.at(id).current_visit()
@@ -123,6 +132,7 @@ fn Relay.answer(edit self, edit tx: Tx, id: ShopperId, outcome: Outcome) {
 // Refuses a request that was admitted. It's first taken from its queue or its worker, so that
 // neither can answer it later.
 fn Relay.refuse(edit self, edit tx: Tx, id: ShopperId, reason: Reason) {
+  claim @has_only_shed(old self)
   claim if (old self).is_consistent() { @is_consistent() }
 
   service = @shoppers.at(id).current_visit().next_service()
@@ -137,9 +147,42 @@ fn Relay.refuse(edit self, edit tx: Tx, id: ShopperId, reason: Reason) {
 }
 
 fn Relay.refuse_backlog(edit self, edit tx: Tx, service: Str, reason: Reason) {
+  @refuse_below(edit tx, service, max_rank + 1, reason)
+}
+
+// Refuses each request in the service's queue whose rank is below `cutoff`.
+fn Relay.refuse_below(edit self, edit tx: Tx, service: Str, cutoff: Cutoff, reason: Reason) {
+  claim every ticket: Ticket {
+    if @has_ticket(service, ticket) { ticket.rank >= cutoff }
+  }
+
+  claim @has_only_shed(old self)
   claim if (old self).is_consistent() { @is_consistent() }
 
-  for ticket in @services.at(service).backlog.tickets() { @refuse(edit tx, ticket.shopper, reason) }
+  ranks = @services.at(service).backlog.ranks()
+  for at, rank in ranks {
+    invariant every ticket: Ticket {
+      if @has_ticket(service, ticket) { ticket.rank >= cutoff or ranks[at..].has(ticket.rank) }
+    }
+
+    invariant @has_only_shed(old self)
+    invariant if (old self).is_consistent() { @is_consistent() }
+
+    if rank < cutoff { @refuse_rank(edit tx, service, rank, reason) }
+  }
+}
+
+fn Relay.refuse_rank(edit self, edit tx: Tx, service: Str, rank: Rank, reason: Reason) {
+  claim every ticket: Ticket {
+    if @has_ticket(service, ticket) { ticket.rank != rank }
+  }
+
+  claim @has_only_shed(old self)
+  claim if (old self).is_consistent() { @is_consistent() }
+
+  while @services.at(service).backlog.first_of(rank) is some(ticket) {
+    @refuse(edit tx, ticket.shopper, reason)
+  }
 }
 
 fn Relay.turn_away(edit self, id: ShopperId, refusal: Refusal) {

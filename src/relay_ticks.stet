@@ -10,19 +10,29 @@ pub const shutdown_grace = 2s
 pub fn Relay.tick(edit self, edit tx: Tx, now: MonotonicTime) {
   for name in @services.keys() {
     invariant if (old self).is_consistent() { @is_consistent() }
+    invariant @has_no_new_job(old self)
 
-    shut_out = @services.at_to_edit(name).adjust_cutoff(now, @tuning)
-    for ticket in shut_out { @refuse(edit tx, ticket.shopper, :overloaded) }
+    @adjust_cutoff(edit tx, name, now)
   }
 
   for id in @workers.keys() {
     invariant if (old self).is_consistent() { @is_consistent() }
+    invariant @has_no_new_job(old self)
 
     job = @workers.at(id).job else continue
     if job.shopper is some(shopper) and now >= @deadline_of(job) {
       @refuse(edit tx, shopper, :timed_out)
     }
   }
+}
+
+fn Relay.adjust_cutoff(edit self, edit tx: Tx, name: Str, now: MonotonicTime) {
+  claim @has_no_new_job(old self)
+  claim if (old self).queues_respect_cutoffs() { @queues_respect_cutoffs() }
+  claim if (old self).is_consistent() { @is_consistent() }
+
+  @services.at_to_edit(name).adjust_cutoff(now, @tuning)
+  @refuse_below(edit tx, name, @services.at(name).gate.cutoff, :overloaded)
 }
 
 fn Relay.deadline_of(self, job: Job) -> MonotonicTime {

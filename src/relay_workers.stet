@@ -56,6 +56,7 @@ pub fn Relay.remove_worker(edit self, edit tx: Tx, id: WorkerId, now: MonotonicT
   }
 
   prove if (old self).is_consistent() { @is_consistent() }
+  prove @has_only_shed(old self)
   if service.worker_count == 0 { @refuse_backlog(edit tx, worker.service, :no_workers) }
 }
 
@@ -97,6 +98,11 @@ fn Relay.count_time(edit self, job: Job, now: MonotonicTime) {
 
 // Call this after adding a request or a ready worker to a service.
 fn Relay.dispatch(edit self, edit tx: Tx, service: Str, now: MonotonicTime) {
+  claim if (old self).is_consistent() and (old self).queues_respect_cutoffs() {
+    @new_jobs_respect_cutoffs(old self)
+  }
+
+  claim if (old self).queues_respect_cutoffs() { @queues_respect_cutoffs() }
   claim if (old self).is_consistent() { @is_consistent() }
 
   (id, ticket) = @services.at_to_edit(service).take_pair() else return

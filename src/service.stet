@@ -44,11 +44,9 @@ pub fn Service.sample(self) -> Sample {
   Sample { waiting: @backlog.tickets(), workers: @worker_count, idle_workers: @ready.size() }
 }
 
-// Returns the waiting requests that are now below the cutoff, for the caller to refuse.
-pub fn Service.adjust_cutoff(edit self, now: MonotonicTime, tuning: Tuning) -> List<Ticket> {
-  sample = @sample()
-  @gate.adjust(sample, now, tuning)
-  sample.waiting.filter(ticket => not @gate.admits(ticket.rank))
+// The caller has to refuse the waiting requests that are now below the cutoff.
+pub fn Service.adjust_cutoff(edit self, now: MonotonicTime, tuning: Tuning) {
+  @gate.adjust(@sample(), now, tuning)
 }
 
 pub fn Service.line(self, name: Str, now: MonotonicTime) -> Text {
