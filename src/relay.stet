@@ -50,6 +50,14 @@ pub type Relay {
     if (old self).is_consistent() { @is_consistent() }
   }
 
+  // Rules 3 and 5: no request is dropped, goes to a second worker, or gets a second reply. The
+  // methods that are left out claim the same for every shopper but their own.
+  claim every pub method except [submit, take_reply, remove_shopper] {
+    if (old self).is_consistent() {
+      every each: ShopperId { @is_on_course(old self, each) }
+    }
+  }
+
 pub fn Relay.new(journeys: [Journey], tuning: Tuning, job_timeout: Duration) -> Relay {
   claim result.is_consistent() and result.queues_respect_cutoffs()
 

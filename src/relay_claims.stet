@@ -23,6 +23,11 @@ spec fn Relay.waits_as_in(self, before: Relay, id: ShopperId) -> Bool {
     and now.visit?.next_service() == was.visit?.next_service()
 }
 
+spec fn Relay.is_on_course(self, before: Relay, id: ShopperId) -> Bool {
+  was = before.shoppers.get(id) else return true
+  @shoppers.get(id) is some(now) and now.stage.follows(was.stage)
+}
+
 spec fn Relay.has_ticket(self, name: Text, ticket: Ticket) -> Bool {
   @services.get(name) is some(service) and service.backlog.has(ticket)
 }
@@ -98,11 +103,13 @@ spec fn Relay.has_no_new_job(self, before: Relay) -> Bool {
 
 // No job has started, no cutoff has moved, and nothing has joined a queue.
 spec fn Relay.has_only_shed(self, before: Relay) -> Bool {
-  @has_no_new_job(before) and every name: Text {
-    @cutoff_of(name) == before.cutoff_of(name) and every ticket: Ticket {
-      if @has_ticket(name, ticket) { before.has_ticket(name, ticket) }
+  (every id: ShopperId { @is_on_course(before, id) })
+    and @has_no_new_job(before)
+    and every name: Text {
+      @cutoff_of(name) == before.cutoff_of(name) and every ticket: Ticket {
+        if @has_ticket(name, ticket) { before.has_ticket(name, ticket) }
+      }
     }
-  }
 }
 
 pub spec fn Relay.is_consistent(self) -> Bool {

@@ -8,6 +8,8 @@ pub fn Relay.add_shopper(edit self, name: Str) -> ShopperId {
 }
 
 pub fn Relay.remove_shopper(edit self, edit tx: Tx, id: ShopperId) {
+  claim every other: ShopperId { other == id or @is_on_course(old self, other) }
+
   if not @shoppers.has(id) { return }  // A cleanup may run twice.
   @give_up(edit tx, id)
   if @shoppers.at(id).visit is some(visit) {
@@ -27,6 +29,8 @@ pub fn Relay.submit(
   now: MonotonicTime,
 ) {
   require @shoppers.at(id).stage is :idle
+  claim @shoppers.get(id) is some(shopper) and shopper.stage is not :idle
+  claim every other: ShopperId { other == id or @is_on_course(old self, other) }
 
   match command {
     :begin(journey) => @begin(id, journey, group, now)
@@ -39,6 +43,15 @@ pub fn Relay.has_visit(self, id: ShopperId) -> Bool { @shoppers.at(id).visit is 
 pub fn Relay.has_reply(self, id: ShopperId) -> Bool { @shoppers.at(id).stage is :replied(_) }
 
 pub fn Relay.take_reply(edit self, id: ShopperId) -> Reply? {
+  // A reply is taken once, and a request that has none yet is left as it is.
+  claim match result {
+    some(reply) =>
+      (old @shoppers).at(id).stage == :replied(reply) and @shoppers.at(id).stage is :idle
+    none => not (old self).has_reply(id) and @shoppers.at(id).stage == (old @shoppers).at(id).stage
+  }
+
+  claim every other: ShopperId { other == id or @is_on_course(old self, other) }
+
   @shoppers.at_to_edit(id).take_reply()
 }
 
@@ -49,7 +62,9 @@ pub fn Relay.give_up(edit self, edit tx: Tx, id: ShopperId) {
 
 fn Relay.begin(edit self, id: ShopperId, journey_name: Str, group: Group, now: MonotonicTime) {
   proved require @shoppers.get(id) is some(shopper) and shopper.stage is :idle
-  claim @has_only_shed(old self)
+  claim @has_reply(id) and @has_no_new_job(old self)
+  claim every other: ShopperId { other == id or @is_on_course(old self, other) }
+  claim if (old self).queues_respect_cutoffs() { @queues_respect_cutoffs() }
   claim if (old self).is_consistent() { @is_consistent() }
 
   if @shoppers.at(id).visit is not none { return @correct(id, :visit_in_progress) }
@@ -92,6 +107,8 @@ fn Relay.admit(edit self, edit tx: Tx, id: ShopperId, payload: Str, now: Monoton
   proved require @shoppers.get(id) is some(shopper)
     and shopper.visit is some(visit)
     and admission.is_clear(@services, visit.route(), visit.rank)
+  claim @shoppers.get(id) is some(shopper) and shopper.stage is not :idle
+  claim every other: ShopperId { other == id or @is_on_course(old self, other) }
   claim if (old self).is_consistent() and (old self).queues_respect_cutoffs() {
     @new_jobs_respect_cutoffs(old self)
   }

@@ -11,6 +11,7 @@ pub fn Relay.tick(edit self, edit tx: Tx, now: MonotonicTime) {
   for name in @services.keys() {
     invariant if (old self).is_consistent() { @is_consistent() }
     invariant @has_no_new_job(old self)
+    invariant every each: ShopperId { @is_on_course(old self, each) }
 
     @adjust_cutoff(edit tx, name, now)
   }
@@ -18,6 +19,7 @@ pub fn Relay.tick(edit self, edit tx: Tx, now: MonotonicTime) {
   for id in @workers.keys() {
     invariant if (old self).is_consistent() { @is_consistent() }
     invariant @has_no_new_job(old self)
+    invariant every each: ShopperId { @is_on_course(old self, each) }
 
     job = @workers.at(id).job else continue
     if job.shopper is some(shopper) and now >= @deadline_of(job) {
@@ -27,6 +29,7 @@ pub fn Relay.tick(edit self, edit tx: Tx, now: MonotonicTime) {
 }
 
 fn Relay.adjust_cutoff(edit self, edit tx: Tx, name: Str, now: MonotonicTime) {
+  claim every each: ShopperId { @is_on_course(old self, each) }
   claim @has_no_new_job(old self)
   claim if (old self).queues_respect_cutoffs() { @queues_respect_cutoffs() }
   claim if (old self).is_consistent() { @is_consistent() }

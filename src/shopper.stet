@@ -8,6 +8,15 @@ import ./visit { Visit }
 
 pub type Stage = idle | queued(Ticket, payload: Text) | running(WorkerId) | replied(Reply)
 
+// A request goes from a queue to one worker, and from either to one reply. It never goes back.
+pub spec fn Stage.follows(self, before: Stage) -> Bool {
+  match before {
+    :idle | :replied(_) => self == before
+    :queued(_, _) => self == before or self is :running(_) | :replied(_)
+    :running(_) => self == before or self is :replied(_)
+  }
+}
+
 pub type Shopper {
   pub readonly id: ShopperId,
   name: Text,
