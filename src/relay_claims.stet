@@ -32,6 +32,10 @@ spec fn Relay.has_ticket(self, name: Text, ticket: Ticket) -> Bool {
   @services.get(name) is some(service) and service.backlog.has(ticket)
 }
 
+spec fn Relay.has_lost_ticket(self, before: Relay, name: Text, ticket: Ticket) -> Bool {
+  before.has_ticket(name, ticket) and not @has_ticket(name, ticket)
+}
+
 spec fn Relay.has_job(self, id: WorkerId, shopper: ShopperId) -> Bool {
   @workers.get(id) is some(worker) and worker.job is some(job) and job.shopper == shopper
 }

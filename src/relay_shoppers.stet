@@ -149,6 +149,12 @@ fn Relay.answer(edit self, edit tx: Tx, id: ShopperId, outcome: Outcome) {
 // Refuses a request that was admitted. It's first taken from its queue or its worker, so that
 // neither can answer it later.
 fn Relay.refuse(edit self, edit tx: Tx, id: ShopperId, reason: Reason) {
+  claim every name: Text {
+    every ticket: Ticket {
+      if @has_lost_ticket(old self, name, ticket) { ticket.shopper == (old @shoppers).at(id).id }
+    }
+  }
+
   claim @has_only_shed(old self)
   claim if (old self).is_consistent() { @is_consistent() }
 
@@ -169,6 +175,12 @@ fn Relay.refuse_backlog(edit self, edit tx: Tx, service: Str, reason: Reason) {
 
 // Refuses each request in the service's queue whose rank is below `cutoff`.
 fn Relay.refuse_below(edit self, edit tx: Tx, service: Str, cutoff: Cutoff, reason: Reason) {
+  claim if (old self).is_consistent() {
+    every ticket: Ticket {
+      if @has_lost_ticket(old self, service, ticket) { ticket.rank < cutoff }
+    }
+  }
+
   claim every ticket: Ticket {
     if @has_ticket(service, ticket) { ticket.rank >= cutoff }
   }
@@ -182,6 +194,12 @@ fn Relay.refuse_below(edit self, edit tx: Tx, service: Str, cutoff: Cutoff, reas
       if @has_ticket(service, ticket) { ticket.rank >= cutoff or ranks[at..].has(ticket.rank) }
     }
 
+    invariant if (old self).is_consistent() {
+      every ticket: Ticket {
+        if @has_lost_ticket(old self, service, ticket) { ticket.rank < cutoff }
+      }
+    }
+
     invariant @has_only_shed(old self)
     invariant if (old self).is_consistent() { @is_consistent() }
 
@@ -190,6 +208,12 @@ fn Relay.refuse_below(edit self, edit tx: Tx, service: Str, cutoff: Cutoff, reas
 }
 
 fn Relay.refuse_rank(edit self, edit tx: Tx, service: Str, rank: Rank, reason: Reason) {
+  claim if (old self).is_consistent() {
+    every ticket: Ticket {
+      if @has_lost_ticket(old self, service, ticket) { ticket.rank == rank }
+    }
+  }
+
   claim every ticket: Ticket {
     if @has_ticket(service, ticket) { ticket.rank != rank }
   }

@@ -29,6 +29,13 @@ pub fn Relay.tick(edit self, edit tx: Tx, now: MonotonicTime) {
 }
 
 fn Relay.adjust_cutoff(edit self, edit tx: Tx, name: Str, now: MonotonicTime) {
+  // Rule 2: whoever is refused is below the new cutoff, and whoever stays isn't.
+  claim if (old self).is_consistent() {
+    every ticket: Ticket {
+      if @has_lost_ticket(old self, name, ticket) { ticket.rank < @cutoff_of(name) }
+    }
+  }
+
   claim every each: ShopperId { @is_on_course(old self, each) }
   claim @has_no_new_job(old self)
   claim if (old self).queues_respect_cutoffs() { @queues_respect_cutoffs() }
