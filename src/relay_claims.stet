@@ -28,6 +28,13 @@ spec fn Relay.is_on_course(self, before: Relay, id: ShopperId) -> Bool {
   @shoppers.get(id) is some(now) and now.stage.follows(was.stage)
 }
 
+spec fn Relay.is_told(self, id: ShopperId, outcome: Outcome) -> Bool {
+  @shoppers.get(id) is some(shopper) and match outcome {
+    :done(text) => shopper.stage is :replied(:answer(told) | :finished(told)) and told == text
+    :failed(text) => shopper.stage is :replied(:failed(told)) and told == text
+  }
+}
+
 spec fn Relay.has_ticket(self, name: Text, ticket: Ticket) -> Bool {
   @services.get(name) is some(service) and service.backlog.has(ticket)
 }

@@ -130,7 +130,7 @@ fn Relay.correct(edit self, id: ShopperId, mistake: Mistake) {
 
 // Passes on what a worker made of the shopper's request.
 fn Relay.answer(edit self, edit tx: Tx, id: ShopperId, outcome: Outcome) {
-  claim @shoppers.get(id) is some(shopper) and shopper.stage is :replied(_)
+  claim @is_told(id, outcome)
   claim @shoppers.get(id)?.id == (old @shoppers).get(id)?.id
   claim every other: ShopperId {
     other == id or identical(@shoppers.get(other), (old @shoppers).get(other))
@@ -236,6 +236,9 @@ fn Relay.turn_away(edit self, id: ShopperId, refusal: Refusal) {
 }
 
 fn Relay.end_visit(edit self, id: ShopperId, ending: Ending, take reply: Reply) {
+  // Rule 7: a visit counts as finished exactly if that's what its shopper is told.
+  proved require (ending is :finished) == (reply is :finished(_))
+
   visit = @shoppers.at_to_edit(id).end_visit(reply)
   @tallies.at_to_edit(visit.journey.name).end_visit(ending, visit.work)
 }

@@ -80,6 +80,17 @@ pub fn Relay.finish_job(
   outcome: Outcome,
   now: MonotonicTime,
 ) {
+  // The outcome goes to the shopper who was waiting for this worker, and to nobody else.
+  claim if (old self).is_consistent() {
+    every shopper: ShopperId {
+      if (old self).is_running(shopper, id) {
+        @is_told(shopper, outcome)
+      } else {
+        @waits_as_in(old self, shopper)
+      }
+    }
+  }
+
   job = @workers.at_to_edit(id).job.take() else panic("only a worker with a job finishes one")
   @count_time(job, now)
   if job.shopper is some(shopper) { @answer(edit tx, shopper, outcome) }

@@ -33,6 +33,8 @@ pub fn Tally.begin_visit(edit self) {
 }
 
 pub fn Tally.end_visit(edit self, ending: Ending, work: Work) {
+  claim @finished == old @finished + if ending is :finished { 1 } else { 0 }
+
   // A visit's work is counted once, and as useful only if the visit finished.
   claim @useful.jobs + @wasted.jobs == old @useful.jobs + old @wasted.jobs + work.jobs
   claim @useful.micros + @wasted.micros == old @useful.micros + old @wasted.micros + work.micros
