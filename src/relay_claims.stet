@@ -15,6 +15,7 @@ spec fn Relay.is_running(self, id: ShopperId, worker: WorkerId) -> Bool {
   @shoppers.get(id) is some(shopper) and shopper.stage is :running(given) and given == worker
 }
 
+// The shopper is at the same stage as before, for the same service.
 spec fn Relay.waits_as_in(self, before: Relay, id: ShopperId) -> Bool {
   was = before.shoppers.get(id) else return not @shoppers.has(id)
   @shoppers.get(id) is some(now)
@@ -23,6 +24,7 @@ spec fn Relay.waits_as_in(self, before: Relay, id: ShopperId) -> Bool {
     and now.visit?.next_service() == was.visit?.next_service()
 }
 
+// The shopper is still here, and its request has stayed where it was or moved toward its reply.
 spec fn Relay.is_on_course(self, before: Relay, id: ShopperId) -> Bool {
   was = before.shoppers.get(id) else return true
   @shoppers.get(id) is some(now) and now.stage.follows(was.stage)
@@ -112,7 +114,7 @@ spec fn Relay.has_no_new_job(self, before: Relay) -> Bool {
   }
 }
 
-// No job has started, no cutoff has moved, and nothing has joined a queue.
+// Requests may have been refused, but none has been queued or started, and no cutoff has moved.
 spec fn Relay.has_only_shed(self, before: Relay) -> Bool {
   (every id: ShopperId { @is_on_course(before, id) })
     and @has_no_new_job(before)
@@ -123,6 +125,8 @@ spec fn Relay.has_only_shed(self, before: Relay) -> Bool {
     }
 }
 
+// This isn't a plain claim on Relay, since helpers are called partway through a change. A new relay
+// is consistent, and every pub method keeps it so. The same goes for `queues_respect_cutoffs`.
 pub spec fn Relay.is_consistent(self) -> Bool {
   @queues_match_shoppers()
     and @jobs_match_shoppers()

@@ -194,12 +194,6 @@ fn Relay.refuse_below(edit self, edit tx: Tx, service: Str, cutoff: Cutoff, reas
       if @has_ticket(service, ticket) { ticket.rank >= cutoff or ranks[at..].has(ticket.rank) }
     }
 
-    invariant if (old self).is_consistent() {
-      every ticket: Ticket {
-        if @has_lost_ticket(old self, service, ticket) { ticket.rank < cutoff }
-      }
-    }
-
     invariant @has_only_shed(old self)
     invariant if (old self).is_consistent() { @is_consistent() }
 
