@@ -318,6 +318,30 @@ test "a worker that times out stays connected, however late it is" with scenario
   })
 }
 
+test "a token is good for its own role, and no other" with scenarios {
+  (owner, token) =
+    each(("shopper", shopper_token), ("worker", worker_token), ("report", report_token))
+  (role, rest) = each(("shopper", " ann"), ("worker", " cart"), ("report", ""))
+  with_relay(() => {
+    expect (send("caller", "{role} {token}{rest}\n") == "bye denied\n") == (role != owner)
+  })
+}
+
+test "a worker that speaks out of turn is dropped" with scenarios {
+  lines = each("done\n", "ready\ndone\n", "ready\nready\n")
+  with_workers(() => {
+    expect send("cart", lines) == "bye bad_line\n"
+    expect report().contains("service cart cutoff=0 workers=0 idle=0 ")
+  })
+}
+
+test "the relay doesn't start with two journeys of one name, or with none" with scenarios {
+  journeys = each("buy:9:cart buy:1:pay", "")
+  with_relay(() => {
+    expect scenarios.run_command("--listen 127.0.0.1:8091 {journeys}").exit_code == 2
+  })
+}
+
 test "a wrong token closes the connection" with scenarios {
   with_relay(() => {
     reply = write_bytes("eve", "shopper guess eve\nbegin buy\n", 1s)
