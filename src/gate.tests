@@ -40,6 +40,21 @@ test "after a calm window, the cutoff falls further the idler the workers were" 
   expect gate.cutoff == cutoff
 }
 
+test "the step grows when a quarter, a half and nine tenths of the workers are idle" {
+  (idle_workers, step) = each((24, 1), (25, 4), (49, 4), (50, 16), (89, 16), (90, 128))
+  var gate = gate_at_700()
+  gate.note_refusal(699)
+  gate.adjust(Sample { waiting: [], workers: 100, idle_workers }, at(1s), tuning)
+  expect gate.cutoff == 700 - step
+}
+
+test "a delay of just half the limit is still calm" {
+  var gate = gate_at_700()
+  gate.see(500ms, [(750, 100ms)])
+  gate.see(1s)
+  expect gate.cutoff == 0
+}
+
 test "the cutoff holds while delays are over half of the limit" {
   var gate = gate_at_700()
   gate.see(500ms, [(750, 101ms)])

@@ -8,6 +8,12 @@ test "a shopper keeps a group for a period, and has every group in turn" {
   expect groups.sorted() == List.filled_by(128, group => group)
 }
 
+// Relays of different versions may run side by side, so these must not change.
+test "groups depend only on the name and the time" {
+  groups = ["ann", "bo", "cy"].map(name => Int(group_at(name, Moment.epoch() + 500_000h, 1h)))
+  expect groups == [50, 66, 12]
+}
+
 test "similar names are spread evenly over the groups" {
   var sizes = List.filled(128, 0)
   for n in 0..12_800 { sizes[group_at("shopper-{n}", Moment.epoch(), 1h)] += 1 }
