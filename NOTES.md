@@ -29,7 +29,8 @@
   and has been silent for 5 s makes room for a newcomer. If there's none, the newcomer hears
   `bye full`, even if it's a worker.
 - A service with no workers refuses its queue, and every visit that needs it.
-- A worker that times out stays connected. Its late answer is dropped, and its time counted as wasted.
+- A worker is never disconnected for silence, even with a job or partway through a line. If it times
+  out, its late answer is dropped, and its time counted as wasted.
 - Delays and timeouts are checked every 25 ms.
 - A cutoff falls after a window in which no delay passed half of `--max-delay`. It lets in 1, 4, 16 or
   128 ranks, by how idle the workers were, counting down from the best rank that it refused. If it

@@ -71,27 +71,44 @@ and the longest of their delays as `delay_ms`.
 
 ## What's proved, and what's tested
 **Proved**
+
+These are about the relay's state and its decisions. Reading and writing lines, and passing the
+options on, are only tested. src/relay.stet has the claims that hold across every change.
+
 - No change to a shopper alters the rank of a visit in progress, and each request is queued and made
-  into a job at that rank. Importance always outweighs group. Reading and writing lines is only tested.
+  into a job at that rank. Importance always outweighs group.
 - The step that queues a request is reached only if every service that the visit still needs has a
   worker, and a cutoff that admits it.
 - Under the same cutoff, a new request that a service admits outranks any new request that it
-  refuses for overload. Refusing queued requests when a cutoff rises is only tested.
+  refuses for overload.
+- No request is left in a service's queue, or given to one of its workers, below its cutoff. Moving
+  the cutoff takes only the requests below it out of that queue.
+- A queue gives out its highest rank first. The order among equal ranks is only tested.
 - An adjustment puts the cutoff above every overdue request that it's shown, and raises it no further.
   Collecting those requests, and how a cutoff falls, are only tested.
+- A request that has no reply yet is in exactly one place: the queue of its next service, or one
+  worker's job. No queue or job names a shopper who isn't waiting for it.
+- While its shopper stays, a request is never dropped, never goes back to a queue or on to a second
+  worker, and has at most one reply, which is taken once. A worker's outcome becomes the reply of
+  the shopper who was waiting for that worker, and of nobody else.
+- Handling a command sends at most one reply, and sends one if it ends normally. That a reply comes
+  at all is only tested, since it depends on timeouts, on waking the connection and on no panic.
 - Three rotations in a row never all leave a shopper in the lower half of the groups. Getting the
   group from a name and the time is only tested.
-- Handling a command sends at most one reply, and sends one if it ends normally. That it ends, and
-  that the reply is the right shopper's, are only tested.
-- A journey's counts of visits add up, and counting an ended visit adds its work to either useful
-  or wasted. That each visit and job is counted just once is only tested.
+- A journey's counts of visits add up. A visit that ends with a reply counts as finished, and its
+  work as useful, exactly if that reply is `finished`. Otherwise its work is wasted. That each visit
+  and job is counted just once, and which other ending a visit counts as, are only tested.
 
-**Checked on every call:** only a queued request is given to a worker, and no reply replaces another.
+**Checked on every call:** a shopper's last reply was taken before its next command, a worker that
+asks for a job has none, a refusal for overload is below the cutoff of the service that it names,
+and the library's queue holds the key that it says is first.
 
 **Tested**
-- All of the rules in NOTES.md but the rotation, while shoppers and workers come, go and act in any
-  order (src/relay_rules.tests), and the protocol, timeouts and shutdown (src/main.tests).
+- All of the rules in NOTES.md but the rotation, each refusal's reason and the report's counts, while
+  the shoppers of four journeys and their workers come, go and act in any order. That includes
+  mistaken commands, giving up and a shutdown (src/relay_rules.tests).
+- The protocol, tokens, options, timeouts and shutdown, on a simulated network (src/main.tests).
 - Simulated sales of six services at 1.1 and 2 times capacity (src/sale.tests). After the first
   10 s, purchases finish at over 80% of capacity, at most 6 are cut short for each 100 that finish,
   and at most 3% of jobs are wasted.
-- The built relay, with 600 shoppers who send the longest lines (test/run.stet).
+- The built relay, with 600 shoppers who send the longest lines, and with a half close (test/run.stet).
