@@ -1,42 +1,13 @@
 // Holds a small sale against the built relay, on real sockets, and compares the relay's report with
-// what the shoppers saw. PROGRAM has the relay's path, and PORT a free port.
+// what the shoppers saw.
 import exec
 import net
-import settings
 import tasks
-import server/listener { Connection }
+import ./client { confirm, exchange, max_line_size, read_report, read_to_end, sign_in, start_relay }
 
 const services: List<Text> = ["catalog", "cart", "stock", "pricing", "payment", "shipping"]
 const workers_per_service = 4
 const shopper_count = 600
-const max_line_size = 16 << 10
-
-fn token(role: Str) -> Text { "a-test-token-for-{role}" }
-
-fn confirm(holds: Bool, what: Str) {
-  if not holds { panic("expected that {what}") }
-}
-
-fn exchange(edit connection: Connection, line: Str) -> Text {
-  connection.send("{line}\n")
-  connection.read_line(2 * max_line_size).utf8_lossy()
-}
-
-fn sign_in(socket: net.Conn, role: Str, name: Str) -> Connection {
-  var connection = listener.wrap_outgoing(socket.id(), 60s)
-  confirm(
-    exchange(edit connection, "{role} {token(role)} {name}") == "welcome",
-    "a {role} is welcome",
-  )
-  connection
-}
-
-fn read_to_end(socket: net.Conn) -> Text {
-  var text = ""
-  while socket.next() is some(bytes) { text.add(bytes.utf8_lossy()) }
-
-  text
-}
 
 // Answers each job with its payload, until it's canceled. Payment is too slow for the crowd.
 fn work(port: net.Port, service: Str) {
@@ -64,12 +35,6 @@ fn shop(port: net.Port, name: Str) -> Bool {
   }
 
   true
-}
-
-fn read_report(port: net.Port) -> Text {
-  socket = net.connect("127.0.0.1", port)
-  socket.add("report {token("report")}\n".bytes)
-  read_to_end(socket)
 }
 
 fn hold_sale(port: net.Port) {
@@ -107,20 +72,7 @@ fn give_up(port: net.Port, is_started: Bool) {
 }
 
 fn main() {
-  program = Env.get("PROGRAM") else panic("PROGRAM isn't set")
-  port = settings.port("PORT") else panic("PORT isn't set")
-  journey = "checkout:9:{services.join(",")}"
-  command = exec.any_program(program, ["--listen", "127.0.0.1:{port}", journey, "refund:1:returns"])
-  tokens = ["shopper", "worker", "report"].map(role => "{role}:{token(role)}").join(",")
-  start = exec.Start {
-    output: :pipe,
-    error: :inherit,
-    env: [exec.Variable { name: "TOKENS", value: tokens }],
-  }
-
-  :started(server) = exec.start(command, start) else panic("the relay didn't start")
-  confirm(Exec.stream(server, :output)?.next() is not none, "the relay listens")
-
+  (server, port) = start_relay(["checkout:9:{services.join(",")}", "refund:1:returns"])
   tasks.cancel_when(
     () => hold_sale(port),
     () => tasks.each_index(services.size * workers_per_service, n => {

@@ -1,0 +1,58 @@
+// What the scripts use to start the built relay and talk to it.
+import exec
+import net
+import settings
+import server/listener { Connection }
+
+pub const max_line_size = 16 << 10
+
+fn token(role: Str) -> Text { "a-test-token-for-{role}" }
+
+pub fn confirm(holds: Bool, what: Str) {
+  if not holds { panic("expected that {what}") }
+}
+
+pub fn exchange(edit connection: Connection, line: Str) -> Text {
+  connection.send("{line}\n")
+  connection.read_line(2 * max_line_size).utf8_lossy()
+}
+
+pub fn sign_in(socket: net.Conn, role: Str, name: Str) -> Connection {
+  var connection = listener.wrap_outgoing(socket.id(), 60s)
+  confirm(
+    exchange(edit connection, "{role} {token(role)} {name}") == "welcome",
+    "a {role} is welcome",
+  )
+  connection
+}
+
+pub fn read_to_end(socket: net.Conn) -> Text {
+  var text = ""
+  while socket.next() is some(bytes) { text.add(bytes.utf8_lossy()) }
+
+  text
+}
+
+pub fn read_report(port: net.Port) -> Text {
+  socket = net.connect("127.0.0.1", port)
+  socket.add("report {token("report")}\n".bytes)
+  read_to_end(socket)
+}
+
+// PROGRAM has the relay's path, and PORT a free port.
+pub fn start_relay(arguments: [Text]) -> (exec.Child, net.Port) {
+  program = Env.get("PROGRAM") else panic("PROGRAM isn't set")
+  port = settings.port("PORT") else panic("PORT isn't set")
+  listen: List<Text> = ["--listen", "127.0.0.1:{port}"]
+  command = exec.any_program(program, listen + arguments)
+  tokens = ["shopper", "worker", "report"].map(role => "{role}:{token(role)}").join(",")
+  start = exec.Start {
+    output: :pipe,
+    error: :inherit,
+    env: [exec.Variable { name: "TOKENS", value: tokens }],
+  }
+
+  :started(server) = exec.start(command, start) else panic("the relay didn't start")
+  confirm(Exec.stream(server, :output)?.next() is not none, "the relay listens")
+  (server, port)
+}
