@@ -3,7 +3,6 @@ part talk_shopper, talk_worker
 
 import net
 import shared_state
-import tasks
 import server/auth_throttle
 import server/config
 import server/listener { Connection }
@@ -17,9 +16,10 @@ const welcome = "welcome\n"
 // A bad line closes the connection, since the client may be speaking some other protocol.
 const bad_line = "bye bad_line\n"
 
+// A connection has no memory limit, since a report or a worker's leaving may go through a whole
+// queue. What a client can make it hold is bounded by `max_line_size`.
 pub const options: listener.Options = listener.Options {
   shutdown_timeout: relay.shutdown_grace + 3s,
-  limits: tasks.Limits { cpu: :per_slice(10s), memory: (1 << 20) + 16 * max_line_size },
   read_timeout: 60s,
   files_per_connection: 0,
   memory_per_connection: 4 * max_line_size,  // A line is also held while it waits in the relay.
