@@ -30,9 +30,8 @@ fn take_turn(edit worker: Connection, turn: Turn) {
   }
 }
 
-fn ask_for_cart(port: net.Port, name: Str) -> Text {
-  socket = net.connect("127.0.0.1", port)
-  var connection = sign_in(socket, "shopper", name)
+fn ask_for_cart(socket: net.Conn) -> Text {
+  var connection = listener.wrap_outgoing(socket.id(), 60s)
   confirm(exchange(edit connection, "begin browse").starts_with("begun "), "a visit begins")
   exchange(edit connection, "ask cart")
 }
@@ -43,7 +42,7 @@ fn wait_for_report(port: net.Port, part: Str) {
   }
 }
 
-fn play(port: net.Port, turn: Turn) {
+fn play(port: net.Port, shoppers: [net.Conn], turn: Turn) {
   (_, replies) = tasks.all(
     () => {
       socket = net.connect("127.0.0.1", port)
@@ -53,7 +52,7 @@ fn play(port: net.Port, turn: Turn) {
     },
     () => {
       wait_for_report(port, " workers=1 ")
-      tasks.map_index(crowd_size, n => ask_for_cart(port, "shopper-{n}"))
+      tasks.map(shoppers, socket => ask_for_cart(socket))
     },
   )
 
@@ -69,6 +68,12 @@ fn play(port: net.Port, turn: Turn) {
 
 fn main() {
   (server, port) = start_relay(["--max-delay", "30s", "browse:1:cart"])
-  for turn in Turn.all { play(port, turn) }
+  shoppers = List.filled_by(crowd_size, n => {
+    socket = net.connect("127.0.0.1", port)
+    _ = sign_in(socket, "shopper", "shopper-{n}")
+    socket
+  })
+
+  for turn in Turn.all { play(port, shoppers, turn) }
   confirm(exec.stop(server, :term, 10s) is :exited(0), "the relay stops cleanly")
 }
