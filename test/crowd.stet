@@ -30,6 +30,21 @@ fn take_turn(edit worker: Connection, turn: Turn) {
   }
 }
 
+// This takes a fraction of a second, unless the listener makes newcomers wait in line.
+fn sign_in_crowd(port: net.Port) -> List<net.Conn> {
+  began_at = Clock.monotonic()
+  sockets = tasks.map_index(crowd_size, max_tasks: 500, n => {
+    socket = net.connect("127.0.0.1", port)
+    _ = sign_in(socket, "shopper", "shopper-{n}")
+    socket
+  })
+
+  took = Clock.monotonic() - began_at
+  Console.print("signing in took {took}")
+  confirm(took < 4s, "a rush is let in promptly")
+  sockets
+}
+
 fn ask_for_cart(socket: net.Conn) -> Text {
   var connection = listener.wrap_outgoing(socket.id(), 60s)
   confirm(exchange(edit connection, "begin browse").starts_with("begun "), "a visit begins")
@@ -68,12 +83,7 @@ fn play(port: net.Port, shoppers: [net.Conn], turn: Turn) {
 
 fn main() {
   (server, port) = start_relay(["--max-delay", "30s", "browse:1:cart"])
-  shoppers = List.filled_by(crowd_size, n => {
-    socket = net.connect("127.0.0.1", port)
-    _ = sign_in(socket, "shopper", "shopper-{n}")
-    socket
-  })
-
+  shoppers = sign_in_crowd(port)
   for turn in Turn.all { play(port, shoppers, turn) }
   confirm(exec.stop(server, :term, 10s) is :exited(0), "the relay stops cleanly")
 }
