@@ -21,6 +21,7 @@ const bad_line = "bye bad_line\n"
 pub const options: listener.Options = listener.Options {
   shutdown_timeout: relay.shutdown_grace + 3s,
   read_timeout: 60s,
+  queues_new_callers: false,  // No command is heavy, and that line takes no account of rank.
   files_per_connection: 0,
   memory_per_connection: 4 * max_line_size,  // A line is also held while it waits in the relay.
 }
