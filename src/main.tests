@@ -335,6 +335,15 @@ test "a worker that speaks out of turn is dropped" with scenarios {
   })
 }
 
+test "an outcome that was sent before its job isn't a shopper's answer" with scenarios {
+  with_workers(() => {
+    _ = begin("ann", "browse")
+    _ = send("ann", "ask cart\n")
+    _ = send("cart", "ready\ndone bo's receipt\n")
+    expect receive("ann") == "refused no_workers cart\n"
+  })
+}
+
 test "the relay doesn't start with two journeys of one name, or with none" with scenarios {
   journeys = each("buy:9:cart buy:1:pay", "")
   with_relay(() => {
