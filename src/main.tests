@@ -344,6 +344,22 @@ test "an outcome that was sent before its job isn't a shopper's answer" with sce
   })
 }
 
+test "nothing that a worker sends between `ready` and its job costs a shopper" with scenarios {
+  early = each("done stale\n", "failed\n", "ready\n", "done sta", "\n")
+  is_worker_first = each(true, false)
+  with_workers(() => {
+    _ = send("spare", "worker {worker_token} cart\n")
+    rank = begin("ann", "browse")
+    if not is_worker_first { _ = send("ann", "ask cart\n") }
+    expect send("cart", "ready\n{early}") == "bye bad_line\n"
+    if is_worker_first { _ = send("ann", "ask cart\n") }
+
+    expect send("spare", "ready\n") == "job ann {rank}\n"
+    _ = send("spare", "done fresh\n")
+    expect receive("ann") == "finished fresh\n"
+  })
+}
+
 test "the relay doesn't start with two journeys of one name, or with none" with scenarios {
   journeys = each("buy:9:cart buy:1:pay", "")
   with_relay(() => {
