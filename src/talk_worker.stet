@@ -25,6 +25,9 @@ fn serve_worker(edit connection: Connection, service: Str) {
 fn serve_job(edit connection: Connection, id: WorkerId) -> Bool {
   connection.mark_idle()
   if connection.read_line(max_line_size) != "ready" { return false }
+
+  // Whatever a worker sends before it hears a job can't be that job's outcome.
+  if connection.buffered_size() > 0 { return false }
   shared_state.change(Shared, (state, tx) => state.mark_ready(edit tx, id, Clock.monotonic()))
 
   order = wait_for_order(edit connection, id) else return false
@@ -46,11 +49,11 @@ fn wait_for_order(edit connection: Connection, id: WorkerId) -> Order? {
     }
 
     connection.mark_idle()
-    line = connection.read_line_or(
-      max_line_size,
+    wait_end = connection.wait_for_input_or(
       relay.order_added.derive(Int(id)),
+      forever,
       () => shared_state.read(Shared, state => state.has_order(id)),
     )
-    if line is not none { return none }
+    if wait_end is :input { return none }
   }
 }
