@@ -188,6 +188,16 @@ test "the request of a shopper who leaves is taken out of the queue" with scenar
   })
 }
 
+test "a visit that a shopper sent ahead isn't worked on once it has left" with scenarios {
+  with_workers(() => {
+    _ = begin("ann", "browse")
+    _ = send("ann", "ask cart hat\nbegin buy\nask cart socks\n")
+    close("ann")
+    expect receive("cart") == ""
+    expect send("cart", "ready\n") == ""
+  })
+}
+
 test "shoppers and workers that act at once each get their own line" with scenarios {
   with_relay(() => {
     for i in 0..3 { _ = send("worker-{i}", "worker {worker_token} cart\n") }
