@@ -40,14 +40,15 @@ type Action =
 type SeenVisit { journey: Journey, rank: Int, step: Size = 0, jobs: Int = 0, ms: Int = 0 }
 
 // A request's payload is its number, and a worker answers with the same.
-type Request {
-  number: Int,
-  sent_at: MonotonicTime,
-  is_started: Bool = false,
-  is_given_up: Bool = false,
+type Request { number: Int, sent_at: MonotonicTime, is_started: Bool = false }
+
+type SeenShopper {
+  id: ShopperId,
+  visit: SeenVisit? = none,
+  request: Request? = none,
+  has_left: Bool = false,
 }
 
-type SeenShopper { id: ShopperId, visit: SeenVisit? = none, request: Request? = none }
 type SeenJob { number: Int, journey: Text, started_at: MonotonicTime }
 type SeenWorker { id: WorkerId? = none, is_ready: Bool = false, job: SeenJob? = none }
 
@@ -117,7 +118,7 @@ fn World.act(edit self, action: Action) {
     :shop(seat, kind, group) => @shop(seat, journeys[kind], group)
     :blunder(seat, kind, is_begin) => @blunder(seat, journeys[kind], is_begin)
     :give_up(seat) => {
-      if edit @shoppers[seat].request is some(request) { request.is_given_up = true }
+      @shoppers[seat].has_left = true
       for _ in 0..2 { @relay.give_up(edit @tx, @shoppers[seat].id) }  // The second finds a reply.
     }
     :leave(seat) => @leave(seat)
@@ -146,6 +147,7 @@ fn World.shop(edit self, seat: Seat, journey: Journey, group: Group) {
   if seen.request is not none { return }
   visit = seen.visit else SeenVisit { journey, rank: 128 * journey.importance + group }
   is_clear = @shut_down_at is none
+    and not seen.has_left
     and visit.route().all(name => @workers_of(name).size > 0 and visit.rank >= @cutoff(name))
 
   @request_count += 1
@@ -163,6 +165,9 @@ fn World.shop(edit self, seat: Seat, journey: Journey, group: Group) {
   expect (reply is some(:refused(_))) != is_clear
   expect (reply is some(:begun(_))) == (is_clear and seen.visit is none)
   if reply is some(given) { @receive_reply(seat, given) }
+
+  // A shopper who has closed its side runs out of commands, after any number of them.
+  if seen.has_left and group % 2 == 0 { @leave(seat) }
 }
 
 // Sends a command that's out of place. It gets one reply, and nothing here changes.
@@ -280,7 +285,7 @@ fn World.receive_reply(edit self, seat: Seat, reply: Reply) {
     :failed(_) => @end_visit(seat, "failed")
     :refused(refusal) => {
       @reasons.add(refusal.reason)
-      @check_refusal(visit, request, refusal)
+      @check_refusal(seat, request, refusal)
       @end_visit(seat, match refusal.reason {
         :left => "abandoned"
         _ if visit.jobs == 0 => "turned_away"
@@ -298,7 +303,7 @@ fn World.end_visit(edit self, seat: Seat, ending: Str) {
   @counts.increment("{name} {ending}")
   @counts.get_or_insert("{name} {kind}_jobs", 0) += visit.jobs
   @counts.get_or_insert("{name} {kind}_ms", 0) += visit.ms
-  @shoppers[seat] = SeenShopper { id: @shoppers[seat].id }
+  @shoppers[seat] = SeenShopper { ..@shoppers[seat], visit: none, request: none }
 }
 
 fn World.jobs_for(self, request: Request) -> List<SeenJob> {
@@ -308,7 +313,8 @@ fn World.jobs_for(self, request: Request) -> List<SeenJob> {
 fn World.is_late(self, job: SeenJob) -> Bool { @now - job.started_at >= job_timeout }
 
 // A refusal's reason is true, and says whether a worker saw the request (rule 5).
-fn World.check_refusal(self, visit: SeenVisit, request: Request, refusal: Refusal) {
+fn World.check_refusal(self, seat: Seat, request: Request, refusal: Refusal) {
+  visit = @visit_at(seat)
   if refusal.reason is :overloaded | :no_workers {
     expect visit.route().has(refusal.service)
   } else {
@@ -322,7 +328,7 @@ fn World.check_refusal(self, visit: SeenVisit, request: Request, refusal: Refusa
     :timed_out => expect jobs is [job] and @is_late(job)
     :worker_lost => expect request.is_started and jobs.is_empty()
     :shutting_down => expect not request.is_started and @shut_down_at is not none
-    :left => expect request.is_given_up
+    :left => expect @shoppers[seat].has_left
   }
 }
 
@@ -333,7 +339,7 @@ fn World.check_queues(self) {
     for seat in @queue_of(service) {
       expect @visit_at(seat).rank >= @cutoff(service)
       expect @now - @request_at(seat).sent_at <= max_delay
-      expect @shut_down_at is none and not @request_at(seat).is_given_up
+      expect @shut_down_at is none and not @shoppers[seat].has_left
       expect workers.size > 0 and not workers.any(seen => seen.is_ready)
     }
   }
@@ -343,7 +349,7 @@ fn World.check_queues(self) {
 fn World.check_jobs(self) {
   for seen in @shoppers {
     if seen.request is some(request) and request.is_started {
-      expect @jobs_for(request) is [job] and not @is_late(job) and not request.is_given_up
+      expect @jobs_for(request) is [job] and not @is_late(job) and not seen.has_left
     }
   }
 }
