@@ -24,7 +24,8 @@
   shop's front end. Someone who could choose names freely could choose a good group.
 - Groups depend only on the name and the date and time, so restarts and other relays agree on them.
 - A connection has one visit at a time, and closing it is the way to abandon one. Closing just the
-  sending side while a request waits counts too, and the reply is `refused left`.
+  sending side while a request waits counts too. The reply is `refused left`, and so is that to any
+  visit that was sent ahead.
 - A shopper is disconnected after 15 silent minutes. When the relay is full, one who has no visit
   and has been silent for 5 s makes room for a newcomer. If there's none, the newcomer hears
   `bye full`, even if it's a worker.

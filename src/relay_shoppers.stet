@@ -55,8 +55,10 @@ pub fn Relay.take_reply(edit self, id: ShopperId) -> Reply? {
   @shoppers.at_to_edit(id).take_reply()
 }
 
-// The shopper has stopped waiting, so refuse its request if that has no reply yet.
+// The shopper has stopped waiting, so refuse the request that has no reply yet, and any that
+// follow.
 pub fn Relay.give_up(edit self, edit tx: Tx, id: ShopperId) {
+  @shoppers.at_to_edit(id).leave()
   if @shoppers.at(id).stage is :queued(_, _) | :running(_) { @refuse(edit tx, id, :left) }
 }
 
@@ -72,7 +74,7 @@ fn Relay.begin(edit self, id: ShopperId, journey_name: Str, group: Group, now: M
   visit = Visit(journey, group, now)
   @shoppers.at_to_edit(id).begin(visit)
   @tallies.at_to_edit(journey_name).begin_visit()
-  match @refusal_of(visit) {
+  match @refusal_of(id) {
     some(refusal) => @turn_away(id, refusal)
     none => @shoppers.at_to_edit(id).reply(:begun(visit.rank))
   }
@@ -88,13 +90,19 @@ fn Relay.ask(
 ) {
   visit = copy @shoppers.at(id).visit else return @correct(id, :no_visit)
   if service != visit.next_service() { return @correct(id, :wrong_service) }
-  match @refusal_of(visit) {
+  match @refusal_of(id) {
     some(refusal) => @turn_away(id, refusal)
     none => @admit(edit tx, id, payload, now)
   }
 }
 
-fn Relay.refusal_of(self, visit: Visit) -> Refusal? {
+// Returns why this shopper's visit can't go on, if it can't.
+fn Relay.refusal_of(self, id: ShopperId) -> Refusal? {
+  visit = @shoppers.at(id).current_visit()
+  if @shoppers.at(id).has_left {
+    return Refusal { reason: :left, service: visit.next_service() }
+  }
+
   if @stops_at is not none {
     return Refusal { reason: :shutting_down, service: visit.next_service() }
   }

@@ -22,6 +22,7 @@ pub type Shopper {
   name: Text,
   pub readonly visit: Visit? = none,
   pub readonly stage: Stage = :idle,
+  pub readonly has_left: Bool = false,  // It may still have commands to be read, and hear replies.
 }
   // A request waits in line at its visit's rank.
   claim if @stage is :queued(ticket, _) { @visit is some(visit) and ticket.rank == visit.rank }
@@ -58,6 +59,8 @@ pub fn Shopper.start(edit self, worker: WorkerId) -> Order {
     replace(edit @stage, :running(worker)) else panic("only a queued request is started")
   Order { shopper: @name, rank: ticket.rank, payload }
 }
+
+pub fn Shopper.leave(edit self) { @has_left = true }
 
 pub fn Shopper.add_work(edit self, work: Work) {
   edit visit = @visit else panic("the shopper has a visit")
