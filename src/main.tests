@@ -98,6 +98,23 @@ test "an overloaded later step turns away lower ranks early, until it recovers" 
   })
 }
 
+test "a queued request isn't started once a later step would be refused" with scenarios {
+  with_workers(() => {
+    ranked = ["ann", "bo"].map(name => (begin(name, "buy"), name)).sorted()
+    (low, high) = (ranked[0].1, ranked[1].1)
+    browser_rank = begin("cy", "browse")
+    fill_cart(high)
+    _ = write_bytes(high, "ask pay\n", 700ms)
+    for name in [low, "cy"] { expect send(name, "ask cart\n") == "" }
+
+    reason = each("overloaded", "no_workers")
+    if reason == "overloaded" { wait(200ms) } else { close("pay") }
+    expect receive(high) == "refused {reason} pay\n"
+    expect send("cart", "ready\n") == "job cy {browser_rank}\n"
+    expect receive(low) == "refused {reason} pay\n"
+  })
+}
+
 test "a cutoff rises once a request has queued for --max-delay" with scenarios {
   (options, max_delay) = each_setting("--max-delay", 1s, [500ms, 4s])
   with_workers(options, () => {
