@@ -38,10 +38,10 @@ pub type Relay {
     if (old self).queues_respect_cutoffs() { @queues_respect_cutoffs() }
   }
 
-  // Rule 2: nor is one given to a worker below the cutoff of that worker's service.
+  // Rules 2 and 4: none is given to a worker while that service, or a later one, would refuse it.
   claim every pub method {
     if (old self).is_consistent() and (old self).queues_respect_cutoffs() {
-      @new_jobs_respect_cutoffs(old self)
+      @new_jobs_are_clear(old self)
     }
   }
 

@@ -93,7 +93,7 @@ pub spec fn Relay.queues_respect_cutoffs(self) -> Bool {
   }
 }
 
-spec fn Relay.new_jobs_respect_cutoffs(self, before: Relay) -> Bool {
+spec fn Relay.new_jobs_are_clear(self, before: Relay) -> Bool {
   every worker: WorkerId {
     every shopper: ShopperId {
       if @has_job(worker, shopper) and not before.has_job(worker, shopper) {
@@ -101,6 +101,7 @@ spec fn Relay.new_jobs_respect_cutoffs(self, before: Relay) -> Bool {
           and asker.visit is some(visit)
           and @workers.get(worker) is some(given)
           and visit.rank >= @cutoff_of(given.service)
+          and admission.is_clear(@services, visit.route(), visit.rank)
       }
     }
   }

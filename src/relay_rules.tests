@@ -104,6 +104,11 @@ fn World.workers_of(self, service: Str) -> List<SeenWorker> {
   found
 }
 
+fn World.is_clear(self, visit: SeenVisit) -> Bool {
+  @shut_down_at is none
+    and visit.route().all(name => @workers_of(name).size > 0 and visit.rank >= @cutoff(name))
+}
+
 // The seats whose requests wait for this service, in the order in which they're due to be served.
 fn World.queue_of(self, service: Str) -> List<Int> {
   List
@@ -146,9 +151,7 @@ fn World.shop(edit self, seat: Seat, journey: Journey, group: Group) {
   seen = copy @shoppers[seat]
   if seen.request is not none { return }
   visit = seen.visit else SeenVisit { journey, rank: 128 * journey.importance + group }
-  is_clear = @shut_down_at is none
-    and not seen.has_left
-    and visit.route().all(name => @workers_of(name).size > 0 and visit.rank >= @cutoff(name))
+  is_clear = not seen.has_left and @is_clear(visit)
 
   @request_count += 1
   @shoppers[seat].request = Request { number: @request_count, sent_at: @now }
@@ -240,15 +243,15 @@ fn World.end_job(edit self, desk: Desk) -> Int? {
 
 // Any other reply is taken by the action that's due to cause it.
 fn World.deliver(edit self) {
-  for desk in 0..worker_services.size {
-    id = @workers[desk].id else continue
-    if @relay.take_order(id) is some(order) { @receive_order(desk, order) }
-  }
-
   for seat in 0..seat_count {
     reply = @relay.take_reply(@shoppers[seat].id) else continue
     expect reply is :refused(_)
     @receive_reply(seat, reply)
+  }
+
+  for desk in 0..worker_services.size {
+    id = @workers[desk].id else continue
+    if @relay.take_order(id) is some(order) { @receive_order(desk, order) }
   }
 }
 
@@ -258,7 +261,7 @@ fn World.receive_order(edit self, desk: Desk, order: Order) {
   request = @request_at(seat)
   visit = @visit_at(seat)
   expect order == Order { shopper: "seat-{seat}", rank: visit.rank, payload: "{request.number}" }
-  expect order.rank >= @cutoff(service)
+  expect @is_clear(visit)
   expect @workers[desk].is_ready
 
   @shoppers[seat].request = Request { ..request, is_started: true }

@@ -118,7 +118,7 @@ fn Relay.admit(edit self, edit tx: Tx, id: ShopperId, payload: Str, now: Monoton
   claim @shoppers.get(id) is some(shopper) and shopper.stage is not :idle
   claim every other: ShopperId { other == id or @is_on_course(old self, other) }
   claim if (old self).is_consistent() and (old self).queues_respect_cutoffs() {
-    @new_jobs_respect_cutoffs(old self)
+    @new_jobs_are_clear(old self)
   }
 
   claim if (old self).queues_respect_cutoffs() { @queues_respect_cutoffs() }

@@ -111,7 +111,7 @@ fn Relay.count_time(edit self, job: Job, now: MonotonicTime) {
 fn Relay.dispatch(edit self, edit tx: Tx, service: Str, now: MonotonicTime) {
   claim every each: ShopperId { @is_on_course(old self, each) }
   claim if (old self).is_consistent() and (old self).queues_respect_cutoffs() {
-    @new_jobs_respect_cutoffs(old self)
+    @new_jobs_are_clear(old self)
   }
 
   claim if (old self).queues_respect_cutoffs() { @queues_respect_cutoffs() }
