@@ -26,13 +26,13 @@ type Sale {
 }
 
 // `workers` has a count for each service of a checkout.
-fn Sale.new(workers: [Int], think_ms: Int = 100) -> Sale {
+fn Sale.new(workers: [Int], think_ms: Int = 100, seed: u32 = 1) -> Sale {
   journeys = [
     Journey { name: "checkout", importance: 9, steps: checkout },
     Journey { name: "browse", importance: 1, steps: ["catalog"] },
   ]
   relay = Relay(journeys, Tuning { max_delay: 1s, window: 1s }, 10s)
-  var sale = Sale { relay, tx: Tx.for_test(), rng: random.new(1), think_ms }
+  var sale = Sale { relay, tx: Tx.for_test(), rng: random.new(seed), think_ms }
   for step, count in workers {
     for _ in 0..count {
       sale.mark_ready(sale.relay.add_worker(checkout[step]) else panic("the service is known"))
@@ -127,13 +127,21 @@ fn Sale.run(edit self, time: Duration, crowd: Crowd) -> Map<Text, Int> {
 test "under overload, admitted shoppers finish and the workers stay busy" {
   workers = each([4, 4, 4, 4, 4, 4], [12, 12, 12, 12, 4, 12])
   crowd = Crowd { buyers: each(222, 400) }
-  var sale = Sale(workers, think_ms: each(100, 1000))
-  _ = sale.run(10s, crowd)
-  counts = sale.run(30s, crowd)
+  think_ms = each(100, 1000)
+  var finished = 0
+  for seed in 1..=3 {
+    var sale = Sale(workers, think_ms, u32(seed))
+    _ = sale.run(10s, crowd)
+    counts = sale.run(30s, crowd)
 
-  expect counts["checkout finished"] >= 30 * 165
-  expect counts["checkout cut_short"] * 100 <= counts["checkout finished"] * 6
-  expect counts["checkout wasted_jobs"] * 100 <= counts["checkout useful_jobs"] * 3
+    expect counts["checkout finished"] > 30 * 160
+    expect counts["checkout cut_short"] * 100 <= counts["checkout finished"] * 6
+    expect counts["checkout wasted_jobs"] * 100 <= counts["checkout useful_jobs"] * 3
+    finished += counts["checkout finished"]
+  }
+
+  // One sale's count varies by a few percent with the luck of the draw.
+  expect finished >= 3 * 30 * 165
 }
 
 test "nobody is refused while the workers keep up" {
