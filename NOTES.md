@@ -14,7 +14,7 @@
 2. A service never refuses me for overload while it admits someone of lower rank under the same
    cutoff.
 3. Each of my requests gets exactly one answer or refusal.
-4. No work is started for me if a later step of my purchase would be refused as I ask.
+4. No work is started for me if a later step of my purchase would be refused at that moment.
 5. No request of mine is given to a worker twice, and one that's refused for overload goes to none.
 6. I'm not always the one who is turned away.
 7. The report counts each visit once, and each piece of work as useful or wasted, never both.

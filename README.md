@@ -8,7 +8,8 @@ same shoppers at every service, as early as it can, so that those it admits fini
 - Each service has a **cutoff**, the lowest rank that it admits, and serves high ranks first. When a
   request has queued for too long, the cutoff rises just past it. It falls while the workers keep up.
 - A visit is refused as soon as it asks for anything while below the cutoff of **any service that it
-  still needs**. Usually that's before its first step.
+  still needs**. Usually that's before its first step. A queued request is checked again when its turn
+  comes.
 
 ## Run it
 Each operand is a *journey*: a kind of visit, its importance, and the services that it needs in order.
@@ -77,7 +78,7 @@ options on, are only tested. src/relay.stet has the claims that hold across ever
 
 - No change to a shopper alters the rank of a visit in progress, and each request is queued and made
   into a job at that rank. Importance always outweighs group.
-- The step that queues a request is reached only if every service that the visit still needs has a
+- A request is queued, or made into a job, only while every service that its visit still needs has a
   worker, and a cutoff that admits it.
 - Under the same cutoff, a new request that a service admits outranks any new request that it
   refuses for overload.

@@ -76,21 +76,15 @@ pub fn Backlog.remove(edit self, ticket: Ticket) {
   if line.queue.is_empty() { @lines.remove(ticket.rank) }
 }
 
-pub fn Backlog.take_next(edit self) -> Ticket? {
-  // It takes one ticket that was waiting, and leaves the rest.
-  claim if result is some(next) { (old self).has(next) }
-  claim every ticket: Ticket {
-    @has(ticket) == ((old self).has(ticket) and result != ticket)
-  }
+pub fn Backlog.next(self) -> Ticket? {
+  claim if result is some(next) { @has(next) }
 
   // Nobody is left waiting while a lower rank is served, or while nobody is.
   claim every ticket: Ticket {
     if @has(ticket) { result is some(next) and next.rank >= ticket.rank }
   }
 
-  ticket = @lines.at(try @ranks().max()).first()
-  @remove(ticket)
-  ticket
+  @lines.at(try @ranks().max()).first()
 }
 
 // Returns the ranks that have a ticket, in no particular order.

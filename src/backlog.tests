@@ -15,7 +15,8 @@ test "a backlog agrees with a plain list in order of arrival" (steps: List<Step>
       }
       :take_next => {
         best = model.find_where(ticket => model.all(other => other.rank <= ticket.rank))
-        expect backlog.take_next() == best.map(at => model.remove(at))
+        expect backlog.next() == best.map(at => model.remove(at))
+        if backlog.next() is some(ticket) { backlog.remove(ticket) }
       }
     }
 

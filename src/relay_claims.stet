@@ -93,6 +93,13 @@ pub spec fn Relay.queues_respect_cutoffs(self) -> Bool {
   }
 }
 
+// No service that the shopper's visit still needs would refuse it.
+spec fn Relay.is_clear(self, id: ShopperId) -> Bool {
+  @shoppers.get(id) is some(shopper)
+    and shopper.visit is some(visit)
+    and admission.is_clear(@services, visit.route(), visit.rank)
+}
+
 spec fn Relay.new_jobs_are_clear(self, before: Relay) -> Bool {
   every worker: WorkerId {
     every shopper: ShopperId {
@@ -101,7 +108,7 @@ spec fn Relay.new_jobs_are_clear(self, before: Relay) -> Bool {
           and asker.visit is some(visit)
           and @workers.get(worker) is some(given)
           and visit.rank >= @cutoff_of(given.service)
-          and admission.is_clear(@services, visit.route(), visit.rank)
+          and @is_clear(shopper)
       }
     }
   }

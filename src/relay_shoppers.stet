@@ -98,6 +98,8 @@ fn Relay.ask(
 
 // Returns why this shopper's visit can't go on, if it can't.
 fn Relay.refusal_of(self, id: ShopperId) -> Refusal? {
+  claim if result is none { @is_clear(id) }
+
   visit = @shoppers.at(id).current_visit()
   if @shoppers.at(id).has_left {
     return Refusal { reason: :left, service: visit.next_service() }
@@ -112,9 +114,7 @@ fn Relay.refusal_of(self, id: ShopperId) -> Refusal? {
 
 // This is the only way into a service's queue.
 fn Relay.admit(edit self, edit tx: Tx, id: ShopperId, payload: Str, now: MonotonicTime) {
-  proved require @shoppers.get(id) is some(shopper)
-    and shopper.visit is some(visit)
-    and admission.is_clear(@services, visit.route(), visit.rank)
+  proved require @is_clear(id)
   claim @shoppers.get(id) is some(shopper) and shopper.stage is not :idle
   claim every other: ShopperId { other == id or @is_on_course(old self, other) }
   claim if (old self).is_consistent() and (old self).queues_respect_cutoffs() {
@@ -154,9 +154,15 @@ fn Relay.answer(edit self, edit tx: Tx, id: ShopperId, outcome: Outcome) {
   tx.wake_all(reply_added.derive(Int(id)))
 }
 
+// Refuses a request in the name of the service that it's waiting for.
+fn Relay.refuse(edit self, edit tx: Tx, id: ShopperId, reason: Reason) {
+  service = @shoppers.at(id).current_visit().next_service()
+  @withdraw(edit tx, id, Refusal { reason, service })
+}
+
 // Refuses a request that was admitted. It's first taken from its queue or its worker, so that
 // neither can answer it later.
-fn Relay.refuse(edit self, edit tx: Tx, id: ShopperId, reason: Reason) {
+fn Relay.withdraw(edit self, edit tx: Tx, id: ShopperId, refusal: Refusal) {
   claim every name: Text {
     every ticket: Ticket {
       if @has_lost_ticket(old self, name, ticket) { ticket.shopper == (old @shoppers).at(id).id }
@@ -173,7 +179,7 @@ fn Relay.refuse(edit self, edit tx: Tx, id: ShopperId, reason: Reason) {
     :idle | :replied(_) => panic("only a request in progress is refused")
   }
 
-  @turn_away(id, Refusal { reason, service })
+  @turn_away(id, refusal)
   tx.wake_all(reply_added.derive(Int(id)))
 }
 

@@ -117,7 +117,38 @@ fn Relay.dispatch(edit self, edit tx: Tx, service: Str, now: MonotonicTime) {
   claim if (old self).queues_respect_cutoffs() { @queues_respect_cutoffs() }
   claim if (old self).is_consistent() { @is_consistent() }
 
-  (id, ticket) = @services.at_to_edit(service).take_pair() else return
+  // A later service may have shut a visit out while its request was queued.
+  while @services.at(service).next_pair() is some((id, ticket)) {
+    invariant @has_only_shed(old self)
+    invariant if (old self).is_consistent() { @is_consistent() }
+
+    refusal = @refusal_of(ticket.shopper) else return @start_job(edit tx, service, id, ticket, now)
+    @withdraw(edit tx, ticket.shopper, refusal)
+  }
+}
+
+fn Relay.start_job(
+  edit self,
+  edit tx: Tx,
+  service: Str,
+  id: WorkerId,
+  ticket: Ticket,
+  now: MonotonicTime,
+) {
+  proved require @services.get(service) is some(row)
+    and row.ready.has(id)
+    and row.backlog.has(ticket)
+  proved require @is_clear(ticket.shopper)
+  claim every each: ShopperId { @is_on_course(old self, each) }
+  claim if (old self).is_consistent() and (old self).queues_respect_cutoffs() {
+    @new_jobs_are_clear(old self)
+  }
+
+  claim if (old self).queues_respect_cutoffs() { @queues_respect_cutoffs() }
+  claim if (old self).is_consistent() { @is_consistent() }
+
+  @services.at_to_edit(service).backlog.remove(ticket)
+  @services.at_to_edit(service).ready.remove(id)
   edit shopper = @shoppers.at_to_edit(ticket.shopper)
   shopper.add_work(Work { jobs: 1 })
 

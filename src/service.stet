@@ -20,24 +20,12 @@ pub fn Service.visit_tables(edit self, edit visitor: Visitor) {
 }
 
 // Pairs the first ready worker with the next request, if there are both.
-pub fn Service.take_pair(edit self) -> (WorkerId, Ticket)? {
-  claim if result is some((worker, ticket)) {
-    (old @ready).has(worker) and (old @backlog).has(ticket)
-  }
-
-  claim every worker: WorkerId {
-    @ready.has(worker) == ((old @ready).has(worker) and result?.0 != worker)
-  }
-
-  claim every ticket: Ticket {
-    @backlog.has(ticket) == ((old @backlog).has(ticket) and result?.1 != ticket)
-  }
+pub fn Service.next_pair(self) -> (WorkerId, Ticket)? {
+  claim if result is some((worker, ticket)) { @ready.has(worker) and @backlog.has(ticket) }
 
   worker = try @ready.first()
   if not @ready.has(worker) { panic("a queue has its first key") }  // KeyQueue doesn't claim it.
-  ticket = try @backlog.take_next()
-  @ready.remove(worker)
-  (worker, ticket)
+  (worker, try @backlog.next())
 }
 
 pub fn Service.sample(self) -> Sample {
