@@ -345,6 +345,20 @@ test "a worker that times out stays connected, however late it is" with scenario
   })
 }
 
+test "a purchase is refused at once while payment's only worker hangs" with scenarios {
+  with_workers(() => {
+    rank = begin("ann", "buy")
+    fill_cart("ann")
+    for name in ["cart", "pay"] { _ = send(name, "ready\n") }
+    expect_after(10s, "ann", "ask pay\n", "refused timed_out pay\n")
+
+    wait(1m)
+    expect send("ann", "begin buy\n") == "refused no_workers pay\n"
+    _ = send("pay", "done at last\nready\n")
+    expect send("ann", "begin buy\n") == "begun {rank}\n"
+  })
+}
+
 test "a token is good for its own role, and no other" with scenarios {
   (owner, token) =
     each(("shopper", shopper_token), ("worker", worker_token), ("report", report_token))
