@@ -50,7 +50,13 @@ type SeenShopper {
 }
 
 type SeenJob { number: Int, journey: Text, started_at: MonotonicTime }
-type SeenWorker { id: WorkerId? = none, is_ready: Bool = false, job: SeenJob? = none }
+
+type SeenWorker {
+  id: WorkerId? = none,
+  is_ready: Bool = false,
+  job: SeenJob? = none,
+  silence: Duration = 0s,
+}
 
 // Counts have names such as "buy finished".
 type World {
@@ -95,10 +101,12 @@ fn World.asker_of(self, number: Int) -> Int? {
 // Cutoffs are all that's taken on the report's word. gate.tests checks how they move.
 fn World.cutoff(self, service: Str) -> Int { @reported["{service} cutoff"] }
 
+// The workers that are waiting for a job, or can be expected to ask for one.
 fn World.workers_of(self, service: Str) -> List<SeenWorker> {
   var found = List<SeenWorker>()
   for desk, seen in @workers {
-    if seen.id is not none and worker_services[desk] == service { found.push(seen) }
+    is_hung = not seen.is_ready and seen.silence >= job_timeout
+    if seen.id is not none and worker_services[desk] == service and not is_hung { found.push(seen) }
   }
 
   found
@@ -131,6 +139,7 @@ fn World.act(edit self, action: Action) {
     :quit(desk) => @quit(desk)
     :pass(ms) => {
       @now += Duration.from_ms(ms)
+      for edit seen in @workers { seen.silence += Duration.from_ms(ms) }
       if @shut_down_at is not none { @relay.shut_down(edit @tx, @now) }  // as main does
       @relay.tick(edit @tx, @now)
     }
@@ -200,6 +209,7 @@ fn World.leave(edit self, seat: Seat) {
 fn World.work(edit self, desk: Desk, is_done: Bool) {
   id = copy @workers[desk].id else {
     @workers[desk].id = @relay.add_worker(worker_services[desk]) else panic("the service is known")
+    @workers[desk].silence = 0s
     return
   }
 
@@ -232,6 +242,7 @@ fn World.quit(edit self, desk: Desk) {
 // Counts the time that this worker's job took, and returns its request's number.
 fn World.end_job(edit self, desk: Desk) -> Int? {
   job = try @workers[desk].job.take()
+  @workers[desk].silence = 0s
   ms = (@now - job.started_at).ms()
   match @asker_of(job.number) {
     some(seat) => if edit @shoppers[seat].visit is some(visit) { visit.ms += ms }
@@ -267,6 +278,7 @@ fn World.receive_order(edit self, desk: Desk, order: Order) {
   @shoppers[seat].request = Request { ..request, is_started: true }
   @shoppers[seat].visit = SeenVisit { ..visit, jobs: visit.jobs + 1 }
   @workers[desk].is_ready = false
+  @workers[desk].silence = 0s
   @workers[desk].job = SeenJob {
     number: request.number,
     journey: visit.journey.name,
