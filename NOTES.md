@@ -32,6 +32,8 @@
 - A service with no workers refuses its queue, and every visit that needs it.
 - A worker is never disconnected for silence, even with a job or partway through a line. If it times
   out, its late answer is dropped, and its time counted as wasted.
+- A worker that owes an outcome or a `ready` for `--job-timeout`, or `--max-delay` if that's longer,
+  doesn't count as one, in the report either, until it sends that line.
 - Delays and timeouts are checked every 25 ms.
 - A cutoff falls after a window in which no delay passed half of `--max-delay`. It lets in 1, 4, 16 or
   128 ranks, by how idle the workers were, counting down from the best rank that it refused. If it

@@ -359,6 +359,15 @@ test "a purchase is refused at once while payment's only worker hangs" with scen
   })
 }
 
+test "a silent worker counts for the longer of --job-timeout and --max-delay" with scenarios {
+  with_workers([each("--job-timeout", "--max-delay"), "30s"], () => {
+    wait(29s)
+    expect report().contains("service cart cutoff=0 workers=1 ")
+    wait(1s)
+    expect report().contains("service cart cutoff=0 workers=0 ")
+  })
+}
+
 test "a token is good for its own role, and no other" with scenarios {
   (owner, token) =
     each(("shopper", shopper_token), ("worker", worker_token), ("report", report_token))
@@ -444,6 +453,7 @@ test "a slow job is refused once, and its late answer goes to nobody" with scena
     _ = send("cart", "ready\n")
     _ = send("ann", "ask cart first\n")
     wait(9s)
+    _ = send("spare", "worker {worker_token} cart\n")  // so that the cart still has a worker
     expect receive("ann") == ""
     wait(1s)
     expect send("ann", "begin browse\n") == "refused timed_out cart\nbegun {rank}\n"

@@ -208,7 +208,8 @@ fn World.leave(edit self, seat: Seat) {
 
 fn World.work(edit self, desk: Desk, is_done: Bool) {
   id = copy @workers[desk].id else {
-    @workers[desk].id = @relay.add_worker(worker_services[desk]) else panic("the service is known")
+    @workers[desk].id =
+      @relay.add_worker(worker_services[desk], @now) else panic("the service is known")
     @workers[desk].silence = 0s
     return
   }

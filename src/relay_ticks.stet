@@ -19,6 +19,17 @@ pub fn Relay.tick(edit self, edit tx: Tx, now: MonotonicTime) {
       @refuse(edit tx, shopper, :timed_out)
     }
   }
+
+  // Visits that counted on a hung worker would be let in, only to be cut short.
+  patience = max(@job_timeout, @tuning.max_delay)
+  for id in @workers.keys() {
+    invariant if (old self).is_consistent() { @is_consistent() }
+    invariant @has_no_new_job(old self)
+
+    if @workers.at(id).presence is :busy(since) and now - since >= patience {
+      @mark_absent(edit tx, id)
+    }
+  }
 }
 
 fn Relay.adjust_cutoff(edit self, edit tx: Tx, name: Str, now: MonotonicTime) {

@@ -4,7 +4,10 @@ part of relay
 // `shopper` is none once nobody is waiting for the answer.
 type Job { shopper: ShopperId?, journey: Text, started_at: MonotonicTime }
 
-type Worker { service: Text, job: Job? = none, unsent: Order? = none }
+// A busy worker owes the relay its next line. One that has owed it for too long is absent.
+type Presence = ready | busy(since: MonotonicTime) | absent
+
+type Worker { service: Text, presence: Presence = :absent, job: Job? = none, unsent: Order? = none }
 
 fn Worker.forget_shopper(edit self) {
   edit job = @job else panic("a running request's worker has a job")
@@ -12,16 +15,40 @@ fn Worker.forget_shopper(edit self) {
 }
 
 // Returns none if no journey needs this service.
-pub fn Relay.add_worker(edit self, service: Str) -> WorkerId? {
+pub fn Relay.add_worker(edit self, service: Str, now: MonotonicTime) -> WorkerId? {
   if not @services.has(service) { return none }
   id = WorkerId(@next_id())
   @workers.put(id, Worker { service })
-  @services.at_to_edit(service).worker_count += 1
+  @set_presence(id, :busy(now))
   id
 }
 
+// A service counts only the workers that aren't absent.
+fn Relay.set_presence(edit self, id: WorkerId, presence: Presence) {
+  claim every shopper: ShopperId { @waits_as_in(old self, shopper) }
+  claim @has_only_shed(old self)
+  claim if (old self).is_consistent() { @is_consistent() }
+
+  edit worker = @workers.at_to_edit(id)
+  edit service = @services.at_to_edit(worker.service)
+  if worker.presence is not :absent { service.worker_count -= 1 }
+  if presence is not :absent { service.worker_count += 1 }
+  worker.presence = presence
+}
+
+fn Relay.mark_absent(edit self, edit tx: Tx, id: WorkerId) {
+  claim @has_only_shed(old self)
+  claim if (old self).is_consistent() { @is_consistent() }
+
+  @set_presence(id, :absent)
+  service = copy @workers.at(id).service
+  if @services.at(service).worker_count == 0 { @refuse_backlog(edit tx, service, :no_workers) }
+}
+
 pub fn Relay.remove_worker(edit self, edit tx: Tx, id: WorkerId, now: MonotonicTime) {
-  worker = copy @workers.get(id) else return  // A cleanup may run twice.
+  if not @workers.has(id) { return }  // A cleanup may run twice.
+  @mark_absent(edit tx, id)
+  worker = copy @workers.at(id)
   if worker.job is some(job) {
     @count_time(job, now)
 
@@ -38,9 +65,7 @@ pub fn Relay.remove_worker(edit self, edit tx: Tx, id: WorkerId, now: MonotonicT
   spec before = self
   @workers.remove(id)
 
-  edit service = @services.at_to_edit(worker.service)
-  service.ready.remove(id)
-  service.worker_count -= 1
+  @services.at_to_edit(worker.service).ready.remove(id)
   prove every name: Text {
     every other: WorkerId {
       if @services.get(name) is some(after) and after.ready.has(other) {
@@ -57,12 +82,12 @@ pub fn Relay.remove_worker(edit self, edit tx: Tx, id: WorkerId, now: MonotonicT
 
   prove if (old self).is_consistent() { @is_consistent() }
   prove @has_only_shed(old self)
-  if service.worker_count == 0 { @refuse_backlog(edit tx, worker.service, :no_workers) }
 }
 
 pub fn Relay.mark_ready(edit self, edit tx: Tx, id: WorkerId, now: MonotonicTime) {
   require @workers.at(id).job is none
 
+  @set_presence(id, :ready)
   service = copy @workers.at(id).service
   @services.at_to_edit(service).ready.push_back(id)
   prove if (old self).is_consistent() { @is_consistent() }
@@ -91,6 +116,7 @@ pub fn Relay.finish_job(
     }
   }
 
+  @set_presence(id, :busy(now))
   job = @workers.at_to_edit(id).job.take() else panic("only a worker with a job finishes one")
   @count_time(job, now)
   if job.shopper is some(shopper) { @answer(edit tx, shopper, outcome) }
@@ -153,6 +179,7 @@ fn Relay.start_job(
   shopper.add_work(Work { jobs: 1 })
 
   edit worker = @workers.at_to_edit(id)
+  worker.presence = :busy(now)  // It was ready, so it's already counted.
   worker.job = Job {
     shopper: ticket.shopper,
     journey: shopper.current_visit().journey.name,

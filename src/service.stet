@@ -6,7 +6,7 @@ import ./ids { WorkerId }
 
 pub data Service {
   gate: Gate = Gate(),
-  worker_count: Size = 0,
+  worker_count: Size = 0,                  // without those that have hung
   ready: KeyQueue<WorkerId> = KeyQueue(),  // the workers that have asked for a job
   backlog: Backlog = Backlog(),
 }
