@@ -12,10 +12,17 @@ pub type Visit {
 } where steps_done < journey.steps.size
 
 pub fn Visit.new(take journey: Frozen<Journey>, group: Group, now: MonotonicTime) -> Visit {
+  claim result.rank == rank_of(journey.importance, group)
+  claim result.route() == journey.steps
+
   Visit { rank: rank_of(journey.importance, group), journey, began_at: now }
 }
 
-pub fn Visit.next_service(self) -> Text { @journey.steps[@steps_done] }
+pub fn Visit.next_service(self) -> Text {
+  claim result == @route()[0]
+
+  @journey.steps[@steps_done]
+}
 
 // The services that the visit still needs, starting with the next.
 pub fn Visit.route(self) -> [Text] { @journey.steps[@steps_done..] }
@@ -24,6 +31,7 @@ pub fn Visit.is_at_last_step(self) -> Bool { @steps_done + 1 == @journey.steps.s
 
 pub fn Visit.advance(edit self) {
   require not @is_at_last_step()
+  claim @route() == (old self).route()[1..]
 
   @steps_done += 1
 }
