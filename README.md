@@ -92,6 +92,7 @@ options on, are only tested. src/relay.stet has the claims that hold across ever
 - While its shopper stays, a request is never dropped, never goes back to a queue or on to a second
   worker, and has at most one reply, which is taken once. A worker's outcome becomes the reply of
   the shopper who was waiting for that worker, and of nobody else.
+- A step that's done moves its visit on by one step, and is answered `finished` exactly if it's the last.
 - Handling a command sends at most one reply, and sends one if it ends normally. That a reply comes
   at all is only tested, since it depends on timeouts, on waking the connection and on no panic.
 - Three rotations in a row never all leave a shopper in the lower half of the groups. Getting the

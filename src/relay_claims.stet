@@ -15,13 +15,14 @@ spec fn Relay.is_running(self, id: ShopperId, worker: WorkerId) -> Bool {
   @shoppers.get(id) is some(shopper) and shopper.stage is :running(given) and given == worker
 }
 
-// The shopper is at the same stage as before, for the same service.
+// The shopper is at the same stage as before, at the same step.
 spec fn Relay.waits_as_in(self, before: Relay, id: ShopperId) -> Bool {
   was = before.shoppers.get(id) else return not @shoppers.has(id)
   @shoppers.get(id) is some(now)
     and now.id == was.id
     and now.stage == was.stage
     and now.visit?.next_service() == was.visit?.next_service()
+    and @steps_left(id) == before.steps_left(id)
 }
 
 // The shopper is still here, and its request has stayed where it was or moved toward its reply.
@@ -30,10 +31,18 @@ spec fn Relay.is_on_course(self, before: Relay, id: ShopperId) -> Bool {
   @shoppers.get(id) is some(now) and now.stage.follows(was.stage)
 }
 
-spec fn Relay.is_told(self, id: ShopperId, outcome: Outcome) -> Bool {
+spec fn Relay.steps_left(self, id: ShopperId) -> Int {
+  shopper = @shoppers.get(id) else return 0
+  if shopper.visit is some(visit) { visit.route().size } else { 0 }
+}
+
+// The shopper, who had this many steps to go, hears the outcome, and its visit moves on or ends.
+spec fn Relay.is_told(self, id: ShopperId, outcome: Outcome, steps: Int) -> Bool {
   @shoppers.get(id) is some(shopper) and match outcome {
-    :done(text) => shopper.stage is :replied(:answer(told) | :finished(told)) and told == text
-    :failed(text) => shopper.stage is :replied(:failed(told)) and told == text
+    :done(text) if steps == 1 =>
+      shopper.stage == :replied(:finished(text)) and shopper.visit is none
+    :done(text) => shopper.stage == :replied(:answer(text)) and @steps_left(id) == steps - 1
+    :failed(text) => shopper.stage == :replied(:failed(text)) and shopper.visit is none
   }
 }
 

@@ -138,7 +138,7 @@ fn Relay.correct(edit self, id: ShopperId, mistake: Mistake) {
 
 // Passes on what a worker made of the shopper's request.
 fn Relay.answer(edit self, edit tx: Tx, id: ShopperId, outcome: Outcome) {
-  claim @is_told(id, outcome)
+  claim @is_told(id, outcome, (old self).steps_left(id))
   claim @shoppers.get(id)?.id == (old @shoppers).get(id)?.id
   claim every other: ShopperId {
     other == id or identical(@shoppers.get(other), (old @shoppers).get(other))

@@ -109,7 +109,7 @@ pub fn Relay.finish_job(
   claim if (old self).is_consistent() {
     every shopper: ShopperId {
       if (old self).is_running(shopper, id) {
-        @is_told(shopper, outcome)
+        @is_told(shopper, outcome, (old self).steps_left(shopper))
       } else {
         @waits_as_in(old self, shopper)
       }
