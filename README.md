@@ -76,7 +76,7 @@ and the longest of their delays as `delay_ms`.
 These are about the relay's state and its decisions. Reading and writing lines, and passing the
 options on, are only tested. src/relay.stet has the claims that hold across every change.
 
-- No change to a shopper alters the rank of a visit in progress, and each request is queued and made
+- No change to the relay alters the rank of a visit in progress, and each request is queued and made
   into a job at that rank. Importance always outweighs group.
 - A request is queued, or made into a job, only while every service that its visit still needs has a
   worker, and a cutoff that admits it.

@@ -33,6 +33,13 @@ pub type Relay {
   workers: Table<WorkerId, Worker> = Table(),
   last_id: Int = 0,
 }
+  // Rule 1: a visit that goes on has the rank that it had.
+  claim every pub method {
+    if (old self).is_consistent() {
+      every each: ShopperId { @keeps_rank(old self, each) }
+    }
+  }
+
   // Rule 2: no request is left in a queue below that service's cutoff.
   claim every pub method {
     if (old self).queues_respect_cutoffs() { @queues_respect_cutoffs() }

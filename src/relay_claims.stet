@@ -15,6 +15,12 @@ spec fn Relay.is_running(self, id: ShopperId, worker: WorkerId) -> Bool {
   @shoppers.get(id) is some(shopper) and shopper.stage is :running(given) and given == worker
 }
 
+spec fn Relay.rank_of(self, id: ShopperId) -> Rank? { @shoppers.get(id)?.visit?.rank }
+
+spec fn Relay.keeps_rank(self, before: Relay, id: ShopperId) -> Bool {
+  before.rank_of(id) is none or @rank_of(id) is none or @rank_of(id) == before.rank_of(id)
+}
+
 // The shopper is at the same stage as before, at the same step.
 spec fn Relay.waits_as_in(self, before: Relay, id: ShopperId) -> Bool {
   was = before.shoppers.get(id) else return not @shoppers.has(id)
@@ -23,12 +29,15 @@ spec fn Relay.waits_as_in(self, before: Relay, id: ShopperId) -> Bool {
     and now.stage == was.stage
     and now.visit?.next_service() == was.visit?.next_service()
     and @steps_left(id) == before.steps_left(id)
+    and @rank_of(id) == before.rank_of(id)
 }
 
-// The shopper is still here, and its request has stayed where it was or moved toward its reply.
+// The shopper is still here at its rank, and its request has stayed put or moved toward its reply.
 spec fn Relay.is_on_course(self, before: Relay, id: ShopperId) -> Bool {
   was = before.shoppers.get(id) else return true
-  @shoppers.get(id) is some(now) and now.stage.follows(was.stage)
+  @shoppers.get(id) is some(now)
+    and now.stage.follows(was.stage)
+    and (now.visit is none or @rank_of(id) == before.rank_of(id))
 }
 
 spec fn Relay.steps_left(self, id: ShopperId) -> Int {

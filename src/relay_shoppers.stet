@@ -64,7 +64,7 @@ pub fn Relay.give_up(edit self, edit tx: Tx, id: ShopperId) {
 
 fn Relay.begin(edit self, id: ShopperId, journey_name: Str, group: Group, now: MonotonicTime) {
   proved require @shoppers.get(id) is some(shopper) and shopper.stage is :idle
-  claim @has_reply(id) and @has_no_new_job(old self)
+  claim @has_reply(id) and @keeps_rank(old self, id) and @has_no_new_job(old self)
   claim every other: ShopperId { other == id or @is_on_course(old self, other) }
   claim if (old self).queues_respect_cutoffs() { @queues_respect_cutoffs() }
   claim if (old self).is_consistent() { @is_consistent() }
@@ -115,6 +115,7 @@ fn Relay.refusal_of(self, id: ShopperId) -> Refusal? {
 // This is the only way into a service's queue.
 fn Relay.admit(edit self, edit tx: Tx, id: ShopperId, payload: Str, now: MonotonicTime) {
   proved require @is_clear(id)
+  claim @keeps_rank(old self, id)
   claim @shoppers.get(id) is some(shopper) and shopper.stage is not :idle
   claim every other: ShopperId { other == id or @is_on_course(old self, other) }
   claim if (old self).is_consistent() and (old self).queues_respect_cutoffs() {
@@ -138,7 +139,7 @@ fn Relay.correct(edit self, id: ShopperId, mistake: Mistake) {
 
 // Passes on what a worker made of the shopper's request.
 fn Relay.answer(edit self, edit tx: Tx, id: ShopperId, outcome: Outcome) {
-  claim @is_told(id, outcome, (old self).steps_left(id))
+  claim @is_told(id, outcome, (old self).steps_left(id)) and @keeps_rank(old self, id)
   claim @shoppers.get(id)?.id == (old @shoppers).get(id)?.id
   claim every other: ShopperId {
     other == id or identical(@shoppers.get(other), (old @shoppers).get(other))
@@ -230,6 +231,15 @@ fn Relay.refuse_rank(edit self, edit tx: Tx, service: Str, rank: Rank, reason: R
   claim if (old self).is_consistent() { @is_consistent() }
 
   while @services.at(service).backlog.first_of(rank) is some(ticket) {
+    invariant if (old self).is_consistent() {
+      every lost: Ticket {
+        if @has_lost_ticket(old self, service, lost) { lost.rank == rank }
+      }
+    }
+
+    invariant @has_only_shed(old self)
+    invariant if (old self).is_consistent() { @is_consistent() }
+
     @refuse(edit tx, ticket.shopper, reason)
   }
 }
