@@ -38,8 +38,9 @@ Then play a worker and a shopper from bash, and read the report:
 | `--max-connections` | as many as fit | |
 
 ## Protocol
-Lines are UTF-8, of up to 16 KiB, with no byte below a space. `TEXT` is optional, and is relayed as
-it is. When the relay ends a connection, it says `bye REASON`.
+Lines are UTF-8, with no byte below a space. The relay reads lines of up to 16 KiB, and writes lines
+of up to 32 KiB, since a job has both a name and a request. `TEXT` is optional, and is relayed as it
+is. When the relay ends a connection, it says `bye REASON`.
 
 **A shopper** says `shopper TOKEN NAME`, and hears `welcome`. Then each command gets one reply, in
 order: `begin JOURNEY` starts a visit, and `ask SERVICE TEXT` requests its next step.

@@ -437,6 +437,15 @@ test "a bad line closes the connection" with scenarios {
   })
 }
 
+test "the longest name and the longest request make a job of at most 32 KiB" with scenarios {
+  with_workers(() => {
+    greeting = "shopper {shopper_token} ".pad_end(16 << 10, 'n')
+    _ = send("ann", "{greeting}\nbegin browse\n{"ask cart ".pad_end(16 << 10, 'x')}\n")
+    job = send("cart", "ready\n")
+    expect job.starts_with("job n") and job.ends_with("x\n") and job.size <= 32 << 10
+  })
+}
+
 test "a shutdown doesn't wait for an idle shopper" with scenarios {
   with_relay(() => {
     connect_shopper("ann")
