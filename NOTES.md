@@ -1,6 +1,10 @@
 # Notes
 
 ## Open questions
+- **Should places be kept for workers and the report?** None are. If shoppers fill the relay and
+  retry within 5 s, a worker that restarts can't get back in, and its service stays at `no_workers`
+  for as long as they do. So the front end has to hold fewer connections than the relay can. The
+  alternatives are a separate limit on shoppers, or a second address for workers.
 - **Whose refusal is an early one?** When a request for the catalog is refused because payment would
   refuse a later step, the refusal counts as payment's, and names it. So the catalog may still admit
   a lower-ranked shopper whose visit doesn't need payment.
@@ -33,7 +37,7 @@
 - A worker is never disconnected for silence, even with a job or partway through a line. If it times
   out, its late answer is dropped, and its time counted as wasted.
 - A worker that owes an outcome or a `ready` for `--job-timeout`, or `--max-delay` if that's longer,
-  doesn't count as one, in the report either, until it sends that line.
+  has hung, and doesn't count as one until it sends that line.
 - Delays and timeouts are checked every 25 ms.
 - A cutoff falls after a window in which no delay passed half of `--max-delay`. It lets in 1, 4, 16 or
   128 ranks, by how idle the workers were, counting down from the best rank that it refused. If it

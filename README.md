@@ -69,7 +69,7 @@ several connections.
 | `wasted_jobs`, `wasted_ms` | The same, for visits that ended in any other way |
 
 A line for each service follows, with its `cutoff`, `workers`, `idle` workers, `waiting` requests,
-and the longest of their delays as `delay_ms`.
+and the longest of their delays as `delay_ms`. A worker that has hung isn't counted.
 
 ## What's proved, and what's tested
 **Proved**
@@ -80,7 +80,8 @@ options on, are only tested. src/relay.stet has the claims that hold across ever
 - No change to the relay alters the rank of a visit in progress, and each request is queued and made
   into a job at that rank. Importance always outweighs group.
 - A request is queued, or made into a job, only while every service that its visit still needs has a
-  worker, and a cutoff that admits it.
+  worker, and a cutoff that admits it. Counting the workers is only tested. So is that every such
+  request is let in, and that none waits while a worker is ready.
 - Under the same cutoff, a new request that a service admits outranks any new request that it
   refuses for overload.
 - No request is left in a service's queue, or given to one of its workers, below its cutoff. Moving
@@ -93,7 +94,7 @@ options on, are only tested. src/relay.stet has the claims that hold across ever
 - While its shopper stays, a request is never dropped, never goes back to a queue or on to a second
   worker, and has at most one reply, which is taken once. A worker's outcome becomes the reply of
   the shopper who was waiting for that worker, and of nobody else.
-- A step that's done moves its visit on by one step, and is answered `finished` exactly if it's the last.
+- A step that's done moves its visit on by one step, and gets `finished` exactly if it's the last.
 - Handling a command sends at most one reply, and sends one if it ends normally. That a reply comes
   at all is only tested, since it depends on timeouts, on waking the connection and on no panic.
 - Three rotations in a row never all leave a shopper in the lower half of the groups. Getting the
@@ -113,5 +114,7 @@ and the library's queue holds the key that it says is first.
 - The protocol, tokens, options, timeouts and shutdown, on a simulated network (src/main.tests).
 - Simulated sales of six services at 1.1 and 2 times capacity (src/sale.tests). After the first
   10 s, purchases finish at over 80% of capacity, at most 6 are cut short for each 100 that finish,
-  and at most 3% of jobs are wasted.
+  and at most 3% of jobs are wasted. Those are three runs of each, whose shoppers pause for 0.1 s or
+  1 s between steps. Slower shoppers do worse: with 10 s, a trial reached about 75 to 85% of capacity.
 - The built relay, with 600 shoppers who send the longest lines, and with a half close (test/run.stet).
+- The built relay, with 7,000 shoppers who rush in and queue for one worker (test/crowd.stet).
