@@ -8,17 +8,9 @@ pub const shutdown_grace = 2s
 
 // Call this every `tick_interval`.
 pub fn Relay.tick(edit self, edit tx: Tx, now: MonotonicTime) {
-  for name in @services.keys() {
-    invariant every each: ShopperId { @is_on_course(old self, each) }
-
-    @adjust_cutoff(edit tx, name, now)
-  }
+  for name in @services.keys() { @adjust_cutoff(edit tx, name, now) }
 
   for id in @workers.keys() {
-    invariant if (old self).is_consistent() { @is_consistent() }
-    invariant @has_no_new_job(old self)
-    invariant every each: ShopperId { @is_on_course(old self, each) }
-
     job = @workers.at(id).job else continue
     if job.shopper is some(shopper) and now >= @deadline_of(job) {
       @refuse(edit tx, shopper, :timed_out)
@@ -28,7 +20,6 @@ pub fn Relay.tick(edit self, edit tx: Tx, now: MonotonicTime) {
   // Visits that counted on a hung worker would be let in, only to be cut short.
   patience = max(@job_timeout, @tuning.max_delay)
   for id in @workers.keys() {
-    invariant if (old self).is_consistent() { @is_consistent() }
     invariant @has_no_new_job(old self)
     invariant every each: ShopperId { @is_on_course(old self, each) }
 

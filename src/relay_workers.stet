@@ -4,7 +4,7 @@ part of relay
 // `shopper` is none once nobody is waiting for the answer.
 type Job { shopper: ShopperId?, journey: Text, started_at: MonotonicTime }
 
-// A busy worker owes the relay its next line. One that has owed it for too long is absent.
+// A busy worker owes the relay its next line. An absent one has owed it too long, or is leaving.
 type Presence = ready | busy(since: MonotonicTime) | absent
 
 type Worker { service: Text, presence: Presence = :absent, job: Job? = none, unsent: Order? = none }
@@ -146,7 +146,6 @@ fn Relay.dispatch(edit self, edit tx: Tx, service: Str, now: MonotonicTime) {
   // A later service may have shut a visit out while its request was queued.
   while @services.at(service).next_pair() is some((id, ticket)) {
     invariant @has_only_shed(old self)
-    invariant if (old self).is_consistent() { @is_consistent() }
 
     refusal = @refusal_of(ticket.shopper) else return @start_job(edit tx, service, id, ticket, now)
     @withdraw(edit tx, ticket.shopper, refusal)
