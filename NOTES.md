@@ -5,13 +5,6 @@
   retry within 5 s, a worker that restarts can't get back in, and its service stays at `no_workers`
   for as long as they do. So the front end has to hold fewer connections than the relay can. The
   alternatives are a separate limit on shoppers, or a second address for workers.
-- **Whose refusal is an early one?** When a request for the catalog is refused because payment would
-  refuse a later step, the refusal counts as payment's, and names it. So the catalog may still admit
-  a lower-ranked shopper whose visit doesn't need payment.
-- **May a visit that has begun still be refused?** Yes, if a cutoff rises above its rank. Exempting
-  it would admit a lower rank while refusing a higher one, which rule 2 forbids.
-- **Does importance belong to a step or to a visit?** To the visit, since rule 1 wouldn't hold
-  otherwise.
 
 ## Rules that must always hold
 1. My rank stays the same from the first step of my purchase to the last.
@@ -24,6 +17,11 @@
 7. The report counts each visit once, and each piece of work as useful or wasted, never both.
 
 ## Other rules
+- An early refusal is the later service's, and names it. So the catalog may turn one shopper away for
+  payment, and still admit a lower-ranked one whose visit doesn't need payment.
+- A visit that has begun is refused if a cutoff rises above its rank.
+- Importance belongs to the visit, and not to a step.
+- The first outcome to arrive after the relay sends a job is that job's.
 - A shopper's name is taken on trust from whoever holds the shopper token, which is meant to be the
   shop's front end. Someone who could choose names freely could choose a good group.
 - Groups depend only on the name and the date and time, so restarts and other relays agree on them.

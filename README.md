@@ -56,7 +56,9 @@ order: `begin JOURNEY` starts a visit, and `ask SERVICE TEXT` requests its next 
 
 **A worker** says `worker TOKEN SERVICE`, and hears `welcome`. For each job it says `ready`, hears
 `job SHOPPER RANK TEXT`, and says `done TEXT` or `failed TEXT`. To do several jobs at once, it opens
-several connections.
+several connections. **Send one outcome for each job, and never repeat it.** Jobs have no numbers, so
+the first outcome to arrive after the relay sends a job is that job's, and a repeat could become the
+next shopper's answer.
 
 **The report** answers `report TOKEN`, and closes with `end`. It has a line for each journey:
 

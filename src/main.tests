@@ -410,6 +410,17 @@ test "nothing that a worker sends between `ready` and its job costs a shopper" w
   })
 }
 
+test "the first outcome to arrive after a job is sent is that job's" with scenarios {
+  with_workers(() => {
+    start_browsing(is_worker_first: true)
+    rank = begin("bo", "browse")
+    _ = send("bo", "ask cart\n")
+    expect send("cart", "done receipt-ann\nready\n") == "job bo {rank}\n"
+    expect send("cart", "done receipt-ann\ndone receipt-bo\n") == "bye bad_line\n"
+    for name in ["ann", "bo"] { expect receive(name) == "finished receipt-ann\n" }
+  })
+}
+
 test "the relay doesn't start with two journeys of one name, or with none" with scenarios {
   journeys = each("buy:9:cart buy:1:pay", "")
   with_relay(() => {
