@@ -3,8 +3,8 @@ import tasks
 import server/scenarios { checkpoint, close, move_clock, send_sigterm, wait, write_bytes }
 import ./rank { group_at }
 
-const shopper_token = "the-shoppers-test-token"
-const worker_token = "the-workers-test-token"
+pub const shopper_token = "the-shoppers-test-token"
+pub const worker_token = "the-workers-test-token"
 const report_token = "the-reports-test-token"
 const tokens = "TOKENS=shopper:{shopper_token},worker:{worker_token},report:{report_token}"
 
@@ -20,17 +20,17 @@ fn each_setting(option: Str, usual: Duration, others: [Duration]) -> (List<Text>
 }
 
 // Sends text on the named connection, which stays open, and returns what arrives promptly.
-fn send(connection: Str, text: Str) -> Text {
+pub fn send(connection: Str, text: Str) -> Text {
   write_bytes(connection, text, 100ms).bytes().utf8_lossy()
 }
 
-fn connect_shopper(name: Str) {
+pub fn connect_shopper(name: Str) {
   expect send(name, "shopper {shopper_token} {name}\n") == "welcome\n"
 }
 
 fn receive(connection: Str) -> Text { send(connection, "") }
 
-fn report() -> Text { send("owner", "report {report_token}\n") }
+pub fn report() -> Text { send("owner", "report {report_token}\n") }
 
 // Sends a command, whose reply has to come within a tenth of a second of `delay`.
 fn expect_after(delay: Duration, connection: Str, command: Str, reply: Str) {
@@ -39,7 +39,7 @@ fn expect_after(delay: Duration, connection: Str, command: Str, reply: Str) {
 }
 
 // Connects one worker for each service, on a connection with the service's name.
-fn with_workers(options: [Text] = [], scene: fn()) {
+pub fn with_workers(options: [Text] = [], scene: fn()) {
   with_relay(options, () => {
     for name in ["cart", "pay"] {
       expect send(name, "worker {worker_token} {name}\n") == "welcome\n"
