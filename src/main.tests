@@ -28,7 +28,7 @@ pub fn connect_shopper(name: Str) {
   expect send(name, "shopper {shopper_token} {name}\n") == "welcome\n"
 }
 
-fn receive(connection: Str) -> Text { send(connection, "") }
+pub fn receive(connection: Str) -> Text { send(connection, "") }
 
 pub fn report() -> Text { send("owner", "report {report_token}\n") }
 

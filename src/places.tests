@@ -1,6 +1,7 @@
 // These tests fill the real main with callers, on a simulated network and clock.
+import tasks
 import server/scenarios { close, wait }
-import ./main { connect_shopper, report, send, shopper_token, with_workers, worker_token }
+import ./main { connect_shopper, receive, report, send, shopper_token, with_workers, worker_token }
 
 fn dial_shopper(name: Str) -> Text { send(name, "shopper {shopper_token} {name}\n") }
 
@@ -18,5 +19,99 @@ test "a restarted worker and the report get in while shoppers keep retrying" wit
 
     expect report().contains("service pay cutoff=0 workers=0 ")
     expect dial_worker("pay") == "welcome\n"
+  })
+}
+
+// With a limit of 20, and the usual tenth kept.
+const shopper_places = 18
+
+type Seat = Int where 0 <= it < shopper_places
+type RushSize = Int where 1 <= it <= 5
+
+// What a signed-in shopper does. Only the first three leave it connected.
+type Move = begin_visit | be_refused | blunder | hang_up | ask_and_hang_up | bad_line | long_line
+type Event = rush(RushSize) | shopper(Seat, Move) | pause
+type Events = List<Event> where it.size <= 24
+
+type Guest { name: Text, spoke_at: MonotonicTime, has_visit: Bool = false }
+
+// The shoppers who have heard `welcome`, and are still connected.
+type Crowd { guests: List<Guest> = [], dialed: Int = 0 }
+
+fn Crowd.rush(edit self, count: Size) {
+  names = List.filled_by(count, n => "guest-{@dialed + n}")
+  @dialed += count
+  expected_size = min(@guests.size + count, shopper_places)
+  dialed_at = Clock.monotonic()
+  replies = tasks.map(names, name => dial_shopper(name))
+  @drop_idle()
+  for n, reply in replies {
+    if reply == "bye full\n" { continue }
+    expect reply == "welcome\n"
+    @guests.push(Guest { name: names[n], spoke_at: dialed_at })
+  }
+
+  // No kept place is taken, no place is lost, and nobody goes but to make room.
+  expect @guests.size == expected_size
+}
+
+fn Crowd.drop_idle(edit self) {
+  now = Clock.monotonic()
+  guests = replace(edit @guests, [])
+  for n, heard in tasks.map(guests, guest => receive(guest.name)) {
+    guest = guests[n]
+    if heard == "" {
+      @guests.push(guest)
+    } else {
+      expect heard == "bye idle\n" and not guest.has_visit and now - guest.spoke_at >= 5s
+    }
+  }
+}
+
+fn Crowd.make_move(edit self, seat: Seat, move: Move) {
+  guest = copy @guests.get(seat) else return
+  name = guest.name
+  @guests[seat].spoke_at = Clock.monotonic()
+  match move {
+    :begin_visit | :be_refused if guest.has_visit =>
+      expect send(name, "begin browse\n") == "error visit_in_progress\n"
+    :begin_visit => {
+      expect send(name, "begin browse\n").starts_with("begun ")
+      @guests[seat].has_visit = true
+    }
+    :be_refused => expect send(name, "begin buy\n") == "refused no_workers pay\n"
+    :blunder => expect send(name, "ask nobody\n").starts_with("error ")
+    :hang_up => close(name)
+    :ask_and_hang_up => {
+      _ = send(name, "begin browse\nask cart\n")
+      close(name)
+    }
+    :bad_line => expect send(name, "hello\n") == "bye bad_line\n"
+    :long_line => expect send(name, "x".repeat(17 << 10)) == "bye too_long\n"
+  }
+
+  if move is not :begin_visit | :be_refused | :blunder { _ = @guests.remove(seat) }
+}
+
+test "whatever shoppers do, they have their places and no others" (events: Events) with scenarios {
+  with_workers(["--max-connections", "20", "--job-timeout", "1h"], () => {
+    var crowd = Crowd {}
+    crowd.rush(shopper_places)
+    for event in events {
+      close("pay")
+      wait(100ms)
+      match event {
+        :rush(count) => crowd.rush(count)
+        :shopper(seat, move) => crowd.make_move(seat, move)
+        :pause => wait(3s)
+      }
+
+      expect report().ends_with("end\n")
+      expect dial_worker("pay") == "welcome\n"
+    }
+
+    for guest in replace(edit crowd.guests, []) { close(guest.name) }
+    wait(100ms)
+    crowd.rush(shopper_places)
   })
 }
