@@ -1,10 +1,7 @@
 # Notes
 
 ## Open questions
-- **Should places be kept for workers and the report?** None are. If shoppers fill the relay and
-  retry within 5 s, a worker that restarts can't get back in, and its service stays at `no_workers`
-  for as long as they do. So the front end has to hold fewer connections than the relay can. The
-  alternatives are a separate limit on shoppers, or a second address for workers.
+None.
 
 ## Rules that must always hold
 1. My rank stays the same from the first step of my purchase to the last.
@@ -15,6 +12,10 @@
 5. No request of mine is given to a worker twice, and one that's refused for overload goes to none.
 6. I'm not always the one who is turned away.
 7. The report counts each visit once, and each piece of work as useful or wasted, never both.
+8. Signed-in shoppers never hold more than the limit less the kept places, whatever they send, and
+   however many dial at once.
+9. No place is ever lost: once shoppers have gone, as many can sign in as at the start.
+10. I never lose my visit to make room for anyone.
 
 ## Other rules
 - An early refusal is the later service's, and names it. So the catalog may turn one shopper away for

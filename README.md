@@ -35,7 +35,12 @@ Then play a worker and a shopper from bash, and read the report:
 | `--window` | 1s | The least time between two falls of a cutoff |
 | `--job-timeout` | 10s | How long a worker has to answer |
 | `--rotate-every` | 1h | How often shoppers change groups |
-| `--max-connections` | as many as fit | |
+| `--max-connections` | as many as fit | The relay's *limit* is this, or as many connections as fit if that's fewer |
+| `--keep-places` | a tenth of the limit, rounded down | How many places signed-in shoppers can't take, from 0 to one less than the limit |
+
+**Set `--keep-places` above the number of workers' connections,** with some to spare for restarts, the
+report and callers who are still signing in. Workers and the report may use any free place, kept or
+not. A shopper who gets no place hears `bye full` in place of `welcome`, and counts as no visit.
 
 ## Protocol
 Lines are UTF-8, with no byte below a space. The relay reads lines of up to 16 KiB, and writes lines

@@ -11,6 +11,7 @@ import ./relay { Relay, Shared }
 import ./talk
 
 type Count = Int where it >= 1
+type WholeNumber = Int where it >= 0
 
 // Relays shoppers' requests to workers, and under overload turns away whole visits.
 data Options {
@@ -21,6 +22,7 @@ data Options {
   job_timeout: Period = 10s,  // how long a worker has to answer
   rotate_every: Period = 1h,  // how often shoppers change groups
   max_connections: Count?,    // how many callers to hold, if not as many as fit
+  keep_places: WholeNumber?,  // how many of those can't be signed-in shoppers, if not a tenth
 }
   where journeys.size > 0, "give at least one journey",
     has_distinct_names(journeys), "two journeys have the same name"
@@ -29,6 +31,13 @@ Options is cli.Cli { journeys as "JOURNEY" }
 
 fn has_distinct_names(journeys: [Journey]) -> Bool {
   journeys.all(one => journeys.count(other => other.name == one.name) == 1)
+}
+
+// Returns how many shoppers may be signed in at once, when the relay holds `limit` connections.
+fn shopper_places(limit: Int, keep_places: WholeNumber?) -> Count {
+  kept = keep_places else (limit / 10)
+  Count.of(limit - kept)
+    else fail cli.invalid("relay", "--keep-places must be below the limit of {limit} connections")
 }
 
 fn keep_time() {
@@ -45,14 +54,16 @@ fn keep_time() {
 // The exit code is 2 for a bad option, and 1 for any other failure.
 fn main() {
   options = cli.read<Options>("relay")
+  listening = listener.Options { ..talk.options, max_connections: options.max_connections }
+  max_shoppers = shopper_places(listening.effective_max_connections(), options.keep_places)
   tokens = config.tokens_from_env("TOKENS")
   tuning = Tuning { max_delay: options.max_delay, window: options.window }
-  initial = Relay(options.journeys, tuning, options.job_timeout)
+  initial = Relay(options.journeys, tuning, options.job_timeout, max_shoppers)
   with Shared = shared_state.new(initial, Relay.visit_tables) {
     has_listened = listener.serve(
       options.listen.host,
       options.listen.port,
-      listener.Options { ..talk.options, max_connections: options.max_connections },
+      listening,
       port => Console.line("listening on {options.listen.line_with_port(port)}"),
       connection => talk.handle_connection(edit connection, tokens, options.rotate_every),
       talk.send_goodbye,

@@ -8,7 +8,7 @@ pub const worker_token = "the-workers-test-token"
 const report_token = "the-reports-test-token"
 const tokens = "TOKENS=shopper:{shopper_token},worker:{worker_token},report:{report_token}"
 
-fn with_relay(options: [Text] = [], scene: fn()) {
+pub fn with_relay(options: [Text] = [], scene: fn()) {
   settings: List<Str> = [tokens, "--listen", "127.0.0.1:8090", "buy:9:cart,pay", "browse:1:cart"]
   scenarios.run(main, settings: settings + options.map(option => option[..]), scene)
 }
@@ -50,7 +50,7 @@ pub fn with_workers(options: [Text] = [], scene: fn()) {
 }
 
 // Connects a shopper, begins a visit and returns its rank.
-fn begin(name: Str, journey: Str) -> Int {
+pub fn begin(name: Str, journey: Str) -> Int {
   connect_shopper(name)
   send(name, "begin {journey}\n").trim().trim_prefix("begun ").to_int()
     else panic("the visit didn't begin")

@@ -1,7 +1,10 @@
 // These tests fill the real main with callers, on a simulated network and clock.
 import tasks
-import server/scenarios { close, wait }
-import ./main { connect_shopper, receive, report, send, shopper_token, with_workers, worker_token }
+import server/scenarios { close, wait, write_bytes }
+import ./main {
+  begin, connect_shopper, receive, report, send, shopper_token, with_relay, with_workers,
+  worker_token,
+}
 
 fn dial_shopper(name: Str) -> Text { send(name, "shopper {shopper_token} {name}\n") }
 
@@ -19,6 +22,114 @@ test "a restarted worker and the report get in while shoppers keep retrying" wit
 
     expect report().contains("service pay cutoff=0 workers=0 ")
     expect dial_worker("pay") == "welcome\n"
+  })
+}
+
+// Shoppers have 16 of the 20 places, and each service has a ready worker.
+fn with_four_kept(scene: fn()) {
+  with_workers(["--max-connections", "20", "--keep-places", "4"], () => {
+    for name in ["cart", "pay"] { _ = send(name, "ready\n") }
+    scene()
+  })
+}
+
+fn numbered(prefix: Str, count: Size) -> List<Text> { List.filled_by(count, n => "{prefix}-{n}") }
+
+// Signs in this many shoppers, who have to be the last that fit, and returns their names.
+fn fill_places(prefix: Str, count: Size) -> List<Text> {
+  names = numbered(prefix, count)
+  for name in names { connect_shopper(name) }
+  reply = write_bytes("extra", "shopper {shopper_token} extra\nbegin buy\n", 100ms)
+  expect reply.bytes() == "bye full\n" and reply.is_closed()
+  names
+}
+
+test "a shopper who gets no place counts as no visit" with scenarios {
+  with_four_kept(() => {
+    _ = fill_places("shopper", 16)
+    expect send("eve", "shopper guess eve\n") == "bye denied\n"
+    expect report().contains("journey buy visits=0 ")
+  })
+}
+
+test "purchases go on once a restarted worker is back" with scenarios {
+  with_four_kept(() => {
+    names = fill_places("shopper", 16)
+    close("pay")
+    wait(100ms)
+    for _ in 0..12 {
+      expect dial_shopper("late") == "bye full\n"
+      replies = tasks.map(names, name => send(name, "begin buy\n"))
+      expect replies.all(reply => reply == "refused no_workers pay\n")
+      expect report().contains("service pay cutoff=0 workers=0 ")
+      wait(900ms)
+    }
+
+    expect dial_worker("pay") == "welcome\n"
+    expect send(names[0], "begin buy\nask cart\nask pay\n").starts_with("begun ")
+    for worker in ["cart", "pay"] { _ = send(worker, "done\n") }
+    expect receive(names[0]) == "answer\nfinished\n"
+  })
+}
+
+test "a shopper's place is free again however its connection ends" with scenarios {
+  with_four_kept(() => {
+    names = fill_places("first", 16)
+    close(names[0])
+    _ = send(names[1], "begin buy\nask cart\n")
+    expect receive("cart").starts_with("job ")
+    close(names[1])
+    expect send(names[2], "hello\n") == "bye bad_line\n"
+    _ = fill_places("second", 3)
+
+    wait(16m)
+    expect receive(names[3]) == "bye idle\n"
+    _ = fill_places("third", 16)
+  })
+}
+
+test "workers may use any free place" with scenarios {
+  with_four_kept(() => {
+    for name in numbered("worker", 8) { expect dial_worker(name) == "welcome\n" }
+    _ = fill_places("shopper", 10)
+  })
+}
+
+test "shoppers have the limit less --keep-places, or less a tenth" with scenarios {
+  (option, places) = each(("", 23), ("--keep-places 0", 25), ("--keep-places 24", 1))
+  with_relay("--max-connections 25 {option}".words().map(word => "{word}"), () => {
+    _ = fill_places("shopper", places)
+  })
+}
+
+test "--keep-places has to be a whole number that leaves a shopper a place" with scenarios {
+  value = each("25", "26", "{Int.max_value()}", "-1", "x", "1.5", "''")
+  with_relay(() => {
+    ended = scenarios.run_command(
+      "--listen 127.0.0.1:8091 --max-connections 25 --keep-places {value} buy:9:cart"
+    )
+    expect ended.exit_code == 2 and ended.stderr.lines()[0].contains("--keep-places")
+  })
+}
+
+test "a restarted worker gets in while 100 shoppers a second are turned away" with scenarios {
+  with_four_kept(() => {
+    for name in numbered("shopper", 16) { _ = begin(name, "buy") }
+    (replies, _) = tasks.all(
+      () => tasks.map_index(1000, n => {
+        _ = tasks.sleep(10ms * n)
+        dial_shopper("late-{n}")
+      }),
+      () => {
+        _ = tasks.sleep(2s)
+        close("pay")
+        _ = tasks.sleep(1s)
+        expect dial_worker("pay") == "welcome\n"
+      },
+    )
+
+    expect replies.all(reply => reply == "bye full\n")
+    expect report().contains("journey buy visits=16 open=16 ")
   })
 }
 

@@ -25,6 +25,7 @@ pub const order_added = tasks.Notify.new()
 pub type Relay {
   tuning: Tuning,
   job_timeout: Duration,
+  max_shoppers: Size,
   stops_at: MonotonicTime? = none,  // This is set once a shutdown has begun.
   journeys: Table<Text, Frozen<Journey>> = Table(),
   tallies: Table<Text, Tally> = Table(),  // by journey
@@ -65,10 +66,15 @@ pub type Relay {
     }
   }
 
-pub fn Relay.new(journeys: [Journey], tuning: Tuning, job_timeout: Duration) -> Relay {
+pub fn Relay.new(
+  journeys: [Journey],
+  tuning: Tuning,
+  job_timeout: Duration,
+  max_shoppers: Size,
+) -> Relay {
   claim result.is_consistent() and result.queues_respect_cutoffs()
 
-  var relay = Relay { tuning, job_timeout }
+  var relay = Relay { tuning, job_timeout, max_shoppers }
   for journey in journeys {
     relay.journeys.put(journey.name, Frozen.of(journey))
     relay.tallies.put(journey.name, Tally())

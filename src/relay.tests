@@ -9,12 +9,15 @@ fn new_relay() -> Relay {
     ],
     Tuning { max_delay: 100ms, window: 300ms },
     1s,
+    max_shoppers: 3,
   )
 }
 
+fn Relay.sign_in(edit self) -> ShopperId { @add_shopper("ann") else panic("there's a place") }
+
 // Has a new shopper of group 0 begin a visit, and ask for its first step.
 fn Relay.ask_for_cart(edit self, edit tx: Tx, journey: Str, now: MonotonicTime) -> ShopperId {
-  shopper = @add_shopper("ann")
+  shopper = @sign_in()
   @submit(edit tx, shopper, :begin(journey), 0, now)
   expect @take_reply(shopper) == :begun(if journey == "buy" { 128 } else { 0 })
   @submit(edit tx, shopper, :ask("cart", ""), 0, now)
@@ -59,7 +62,7 @@ test "a shopper who gives up gets one reply, whichever comes first" {
 test "no visit begins during a shutdown" {
   var relay = new_relay(), tx = Tx.for_test()
   _ = relay.add_worker("cart", at(0s))
-  shopper = relay.add_shopper("ann")
+  shopper = relay.sign_in()
   relay.shut_down(edit tx, at(0s))
   relay.submit(edit tx, shopper, :begin("browse"), 0, at(0s))
   expect relay.take_reply(shopper)?.line() == "refused shutting_down cart\n"

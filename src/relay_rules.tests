@@ -73,10 +73,11 @@ type World {
 }
 
 fn World.new() -> World {
-  relay = Relay(journeys, Tuning { max_delay, window: 300ms }, job_timeout)
+  relay = Relay(journeys, Tuning { max_delay, window: 300ms }, job_timeout, seat_count)
   var world = World { relay, tx: Tx.for_test(), now: Clock.monotonic() }
   for seat in 0..seat_count {
-    world.shoppers.push(SeenShopper { id: world.relay.add_shopper("seat-{seat}") })
+    seen = world.sign_in(seat)
+    world.shoppers.push(seen)
   }
 
   for desk in [0, 0, 1, 1, 2, 2, 3, 3] { world.act(:work(desk, true)) }
@@ -203,7 +204,13 @@ fn World.leave(edit self, seat: Seat) {
   for _ in 0..2 { @relay.remove_shopper(edit @tx, @shoppers[seat].id) }  // as a cleanup may
 
   if @shoppers[seat].visit is not none { @end_visit(seat, "abandoned") }
-  @shoppers[seat] = SeenShopper { id: @relay.add_shopper("seat-{seat}") }
+  @shoppers[seat] = @sign_in(seat)
+}
+
+fn World.sign_in(edit self, seat: Seat) -> SeenShopper {
+  SeenShopper {
+    id: @relay.add_shopper("seat-{seat}") else panic("a place is lost, against rule 9"),
+  }
 }
 
 fn World.work(edit self, desk: Desk, is_done: Bool) {

@@ -1,7 +1,9 @@
 // What the relay does for shoppers.
 part of relay
 
-pub fn Relay.add_shopper(edit self, name: Str) -> ShopperId {
+// Returns none if the shoppers' places are all taken.
+pub fn Relay.add_shopper(edit self, name: Str) -> ShopperId? {
+  if @shoppers.size() >= @max_shoppers { return none }
   id = ShopperId(@next_id())
   @shoppers.put(id, Shopper(id, name))
   id

@@ -31,7 +31,7 @@ fn Sale.new(workers: [Int], think_ms: Int = 100, seed: u32 = 1) -> Sale {
     Journey { name: "checkout", importance: 9, steps: checkout },
     Journey { name: "browse", importance: 1, steps: ["catalog"] },
   ]
-  relay = Relay(journeys, Tuning { max_delay: 1s, window: 1s }, 10s)
+  relay = Relay(journeys, Tuning { max_delay: 1s, window: 1s }, 10s, max_shoppers: 100_000)
   var sale = Sale { relay, tx: Tx.for_test(), rng: random.new(seed), think_ms }
   for step, count in workers {
     for _ in 0..count {
@@ -57,7 +57,7 @@ fn Sale.schedule(edit self, event: Event, average_ms: Int) {
 
 fn Sale.arrive(edit self, journey: Str, per_second: Size) {
   for _ in 0..(per_second + @rng.below(1000)) / 1000 {
-    id = @relay.add_shopper("guest")
+    id = @relay.add_shopper("guest") else panic("there's a place")
     @relay.submit(edit @tx, id, :begin(journey), @rng.below(128), @now())
     @waiting.push(Guest { id })
   }

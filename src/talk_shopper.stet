@@ -12,10 +12,9 @@ fn remove_shopper(id: ShopperId) {
 }
 
 fn serve_shopper(edit connection: Connection, name: Str, rotate_every: Period) {
-  session = ShopperSession {
-    id: shared_state.change(Shared, (state, _) => state.add_shopper(name)),
-  }
-
+  id = shared_state.change(Shared, (state, _) => state.add_shopper(name))
+    else return connection.send("bye full\n")
+  session = ShopperSession { id }
   connection.idle_timeout = shopper_idle_timeout
   connection.send(welcome)
   loop {
