@@ -29,9 +29,10 @@ None.
 - A connection has one visit at a time, and closing it is the way to abandon one. Closing just the
   sending side while a request waits counts too. The reply is `refused left`, and so is that to any
   visit that was sent ahead.
-- A shopper is disconnected after 15 silent minutes. When the relay is full, one who has no visit
-  and has been silent for 5 s makes room for a newcomer. If there's none, the newcomer hears
-  `bye full`, even if it's a worker.
+- A shopper is disconnected after 15 silent minutes.
+- When only the shoppers' places are full, it's the longest silent who makes room. A silence counts
+  from the shopper's last byte or the relay's last reply, whichever is later.
+- A command that crosses `bye idle` isn't acted on, and counts as no visit.
 - A service with no workers refuses its queue, and every visit that needs it.
 - A worker is never disconnected for silence, even with a job or partway through a line. If it times
   out, its late answer is dropped, and its time counted as wasted.

@@ -42,6 +42,10 @@ Then play a worker and a shopper from bash, and read the report:
 report and callers who are still signing in. Workers and the report may use any free place, kept or
 not. A shopper who gets no place hears `bye full` in place of `welcome`, and counts as no visit.
 
+A shopper who has no visit, and has been silent for 5 s, makes room with `bye idle`. It does so for any
+newcomer when the relay is full, and for a new shopper when the shoppers' places are. Only one goes for
+each newcomer. If the relay is full and nobody can go, even a worker hears `bye full`.
+
 ## Protocol
 Lines are UTF-8, with no byte below a space. The relay reads lines of up to 16 KiB, and writes lines
 of up to 32 KiB, since a job has both a name and a request. `TEXT` is optional, and is relayed as it

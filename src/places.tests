@@ -133,6 +133,99 @@ test "a restarted worker gets in while 100 shoppers a second are turned away" wi
   })
 }
 
+// Fills the 16 places with bo, who has no visit, and 15 who have. Returns the names of those.
+fn fill_around_bo() -> List<Text> {
+  buyers = numbered("buyer", 15)
+  for name in buyers { _ = begin(name, "buy") }
+  connect_shopper("bo")
+  buyers
+}
+
+test "a silent shopper makes room for a new one, unless it has a visit" with scenarios {
+  last_words = each("", "begin steal\n", "begin b", "begin steal\nbegin b")
+  with_four_kept(() => {
+    buyers = fill_around_bo()
+    _ = send("bo", last_words)
+    wait(10s)
+    expect send("eve", "shopper guess eve\n") == "bye denied\n"
+    expect receive("bo") == ""
+
+    expect dial_shopper("cy") == "welcome\n"
+    expect receive("bo") == "bye idle\n"
+    expect dial_shopper("di") == "bye full\n"
+    for name in buyers { expect receive(name) == "" }
+    expect report().contains("journey buy visits=15 open=15 ")
+  })
+}
+
+test "a silence lasts 5 s from the last byte, even partway through a line" with scenarios {
+  (first, second) = each(("", "ask cart\n"), ("", "b"), ("begin", " "), ("ask", " cart\nb"))
+  with_four_kept(() => {
+    _ = fill_around_bo()
+    _ = send("bo", first)
+    wait(10s)
+    _ = send("bo", second)
+    wait(4700ms)
+    expect dial_shopper("cy") == "bye full\n"
+    wait(200ms)
+    expect dial_shopper("cy") == "welcome\n"
+    expect receive("bo") == "bye idle\n"
+  })
+}
+
+test "a full relay makes room for a worker after the same 5 s" with scenarios {
+  with_workers(["--max-connections", "3"], () => {
+    connect_shopper("bo")
+    wait(4700ms)
+    expect dial_worker("spare") == "bye full\n"
+    wait(200ms)
+    expect dial_worker("spare") == "welcome\n"
+    expect receive("bo") == "bye idle\n"
+  })
+}
+
+test "a shopper isn't silent while it waits for its last answer" with scenarios {
+  with_four_kept(() => {
+    _ = fill_around_bo()
+    _ = send("bo", "begin browse\nask cart\n")
+    wait(8s)
+    _ = send("cart", "done\n")
+    expect dial_shopper("cy") == "bye full\n"
+    wait(5s)
+    expect dial_shopper("cy") == "welcome\n"
+    expect receive("bo") == "finished\nbye idle\n"
+  })
+}
+
+test "only one goes for a newcomer, whichever places are full" with scenarios {
+  (kept, places) = each((0, 18), (2, 18), (3, 17), (4, 16))
+  with_workers(["--max-connections", "20", "--keep-places", "{kept}"], () => {
+    names = fill_places("shopper", places)
+    wait(10s)
+    for name in ["cy", "di"] { connect_shopper(name) }
+    expect names.map(name => receive(name)).join("") == "bye idle\n".repeat(2)
+  })
+}
+
+test "a visit that begins as a newcomer signs in is never lost" with scenarios {
+  with_four_kept(() => {
+    _ = fill_around_bo()
+    wait(10s)
+    _ = send("cy", "shopper {shopper_token} cy")
+    simulate(only: [], () => {
+      (bo, cy) = tasks.all(
+        () => write_bytes("bo", "begin buy\n", 2s).bytes(),
+        () => write_bytes("cy", "\n", 2s).bytes(),
+      )
+      if cy == "welcome\n" {
+        expect bo == "bye idle\n"
+      } else {
+        expect cy == "bye full\n" and bo.starts_with("begun ")
+      }
+    })
+  })
+}
+
 // With a limit of 20, and the usual tenth kept.
 const shopper_places = 18
 
@@ -157,9 +250,13 @@ fn Crowd.rush(edit self, count: Size) {
   replies = tasks.map(names, name => dial_shopper(name))
   @drop_idle()
   for n, reply in replies {
-    if reply == "bye full\n" { continue }
-    expect reply == "welcome\n"
-    @guests.push(Guest { name: names[n], spoke_at: dialed_at })
+    if reply == "welcome\n" {
+      @guests.push(Guest { name: names[n], spoke_at: dialed_at })
+    } else {
+      // Nobody is left who should have made room, allowing for the network's delay.
+      expect reply == "bye full\n"
+      expect @guests.all(guest => guest.has_visit or dialed_at - guest.spoke_at < 5100ms)
+    }
   }
 
   // No kept place is taken, no place is lost, and nobody goes but to make room.

@@ -37,6 +37,11 @@ pub fn Role.token_name(self) -> Str {
   }
 }
 
+// Returns true if it takes more input either to end this line, or to show that it's too long.
+pub fn is_partial_line(input: [u8]) -> Bool {
+  not input.has('\n') and input.size < max_line_size + "\r\n".size
+}
+
 pub fn parse_greeting(line: [u8]) -> Greeting? {
   match (try printable(line)).words().list() {
     ["shopper", token, name] => Greeting { token, role: :shopper(name) }

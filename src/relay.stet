@@ -2,7 +2,7 @@
 // on a draft, so one that panics leaves the state as it was.
 part relay_claims, relay_shoppers, relay_ticks, relay_workers
 
-import shared_state { SharedState, Table, Tx, Visitor }
+import shared_state { KeyQueue, SharedState, Table, Tx, Visitor }
 import tasks
 import ./admission
 import ./backlog { Ticket }
@@ -21,6 +21,7 @@ pub shared port Shared = SharedState<Relay>
 // A connection's task waits on one of these, derived from its id.
 pub const reply_added = tasks.Notify.new()
 pub const order_added = tasks.Notify.new()
+pub const place_taken = tasks.Notify.new()
 
 pub type Relay {
   tuning: Tuning,
@@ -31,6 +32,7 @@ pub type Relay {
   tallies: Table<Text, Tally> = Table(),  // by journey
   services: Table<Text, Service> = Table(),
   shoppers: Table<ShopperId, Shopper> = Table(),
+  offered: KeyQueue<ShopperId> = KeyQueue(),  // the shoppers whose places a new one may take
   workers: Table<WorkerId, Worker> = Table(),
   last_id: Int = 0,
 }
@@ -89,6 +91,7 @@ pub fn Relay.visit_tables(edit self, edit visitor: Visitor) {
   @tallies.visit(edit visitor)
   @services.visit_with_rows(edit visitor, Service.visit_tables)
   @shoppers.visit(edit visitor)
+  @offered.visit(edit visitor)
   @workers.visit(edit visitor)
   prove every id: ShopperId { identical(@shoppers.get(id), (old @shoppers).get(id)) }
   prove every id: WorkerId { identical(@workers.get(id), (old @workers).get(id)) }

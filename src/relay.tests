@@ -13,11 +13,13 @@ fn new_relay() -> Relay {
   )
 }
 
-fn Relay.sign_in(edit self) -> ShopperId { @add_shopper("ann") else panic("there's a place") }
+fn Relay.sign_in(edit self, edit tx: Tx) -> ShopperId {
+  @add_shopper(edit tx, "ann") else panic("there's a place")
+}
 
 // Has a new shopper of group 0 begin a visit, and ask for its first step.
 fn Relay.ask_for_cart(edit self, edit tx: Tx, journey: Str, now: MonotonicTime) -> ShopperId {
-  shopper = @sign_in()
+  shopper = @sign_in(edit tx)
   @submit(edit tx, shopper, :begin(journey), 0, now)
   expect @take_reply(shopper) == :begun(if journey == "buy" { 128 } else { 0 })
   @submit(edit tx, shopper, :ask("cart", ""), 0, now)
@@ -62,7 +64,7 @@ test "a shopper who gives up gets one reply, whichever comes first" {
 test "no visit begins during a shutdown" {
   var relay = new_relay(), tx = Tx.for_test()
   _ = relay.add_worker("cart", at(0s))
-  shopper = relay.sign_in()
+  shopper = relay.sign_in(edit tx)
   relay.shut_down(edit tx, at(0s))
   relay.submit(edit tx, shopper, :begin("browse"), 0, at(0s))
   expect relay.take_reply(shopper)?.line() == "refused shutting_down cart\n"
@@ -106,4 +108,16 @@ test "a service's line has its queue, and the longest delay in milliseconds" {
   relay.tick(edit tx, at(101ms))
   expect relay.report(at(101ms)).lines()[2]
     == "service cart cutoff=1 workers=1 idle=0 waiting=2 delay_ms=71"
+}
+
+test "a new shopper takes a free place, or else the one that has been on offer for longest" {
+  var relay = new_relay(), tx = Tx.for_test()
+  ids = List.filled_by(2, _ => relay.sign_in(edit tx))
+  for id in reverse ids { relay.offer_place(id) }
+  for expected in [[true, true], [true, false], [false, false]] {
+    _ = relay.sign_in(edit tx)
+    expect ids.map(id => relay.has_shopper(id)) == expected
+  }
+
+  expect relay.add_shopper(edit tx, "bo") is none
 }

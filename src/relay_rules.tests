@@ -209,7 +209,7 @@ fn World.leave(edit self, seat: Seat) {
 
 fn World.sign_in(edit self, seat: Seat) -> SeenShopper {
   SeenShopper {
-    id: @relay.add_shopper("seat-{seat}") else panic("a place is lost, against rule 9"),
+    id: @relay.add_shopper(edit @tx, "seat-{seat}") else panic("a place is lost, against rule 9"),
   }
 }
 

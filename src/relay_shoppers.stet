@@ -1,9 +1,14 @@
 // What the relay does for shoppers.
 part of relay
 
-// Returns none if the shoppers' places are all taken.
-pub fn Relay.add_shopper(edit self, name: Str) -> ShopperId? {
-  if @shoppers.size() >= @max_shoppers { return none }
+// Returns none if the shoppers' places are all taken, and none is on offer.
+pub fn Relay.add_shopper(edit self, edit tx: Tx, name: Str) -> ShopperId? {
+  if @shoppers.size() >= @max_shoppers {
+    silent = try @offered.first()
+    @remove_shopper(edit tx, silent)
+    tx.wake_all(place_taken.derive(Int(silent)))
+  }
+
   id = ShopperId(@next_id())
   @shoppers.put(id, Shopper(id, name))
   id
@@ -18,8 +23,22 @@ pub fn Relay.remove_shopper(edit self, edit tx: Tx, id: ShopperId) {
     @tallies.at_to_edit(visit.journey.name).end_visit(:abandoned, visit.work)
   }
 
+  @offered.remove(id)
   @shoppers.remove(id)
 }
+
+pub fn Relay.has_shopper(self, id: ShopperId) -> Bool { @shoppers.has(id) }
+
+// Lets a new shopper take this one's place, until `withdraw_offer`.
+pub fn Relay.offer_place(edit self, id: ShopperId) {
+  require not @has_visit(id) and @shoppers.at(id).stage is :idle
+
+  @offered.push_back(id)
+}
+
+pub fn Relay.is_on_offer(self, id: ShopperId) -> Bool { @offered.has(id) }
+
+pub fn Relay.withdraw_offer(edit self, id: ShopperId) { @offered.remove(id) }
 
 // Starts a command. The caller has to take its reply before it submits another.
 pub fn Relay.submit(
@@ -30,7 +49,7 @@ pub fn Relay.submit(
   group: Group,
   now: MonotonicTime,
 ) {
-  require @shoppers.at(id).stage is :idle
+  require @shoppers.at(id).stage is :idle and not @is_on_offer(id)
   claim @shoppers.get(id) is some(shopper) and shopper.stage is not :idle
   claim every other: ShopperId { other == id or @is_on_course(old self, other) }
 

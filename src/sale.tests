@@ -57,7 +57,7 @@ fn Sale.schedule(edit self, event: Event, average_ms: Int) {
 
 fn Sale.arrive(edit self, journey: Str, per_second: Size) {
   for _ in 0..(per_second + @rng.below(1000)) / 1000 {
-    id = @relay.add_shopper("guest") else panic("there's a place")
+    id = @relay.add_shopper(edit @tx, "guest") else panic("there's a place")
     @relay.submit(edit @tx, id, :begin(journey), @rng.below(128), @now())
     @waiting.push(Guest { id })
   }

@@ -1,8 +1,13 @@
 // A shopper's connection, on which each command gets one reply before the next is read.
 part of talk
 
+import tasks
+
 // A shopper may take a while between two steps.
 const shopper_idle_timeout = 15m
+
+// After this, one who has no visit makes room. The listener's `:any_idle` allows the same time.
+const max_silence_when_full = 5s
 
 // However a connection ends, its session is dropped, and that removes it from the relay.
 unique type ShopperSession { id: ShopperId } cleanup remove_shopper(id)
@@ -12,7 +17,7 @@ fn remove_shopper(id: ShopperId) {
 }
 
 fn serve_shopper(edit connection: Connection, name: Str, rotate_every: Period) {
-  id = shared_state.change(Shared, (state, _) => state.add_shopper(name))
+  id = shared_state.change(Shared, (state, tx) => state.add_shopper(edit tx, name))
     else return connection.send("bye full\n")
   session = ShopperSession { id }
   connection.idle_timeout = shopper_idle_timeout
@@ -23,10 +28,45 @@ fn serve_shopper(edit connection: Connection, name: Str, rotate_every: Period) {
     connection.evict_when_full = if has_visit { :never } else { :any_idle }
 
     connection.mark_idle()
+    if not has_visit { linger(edit connection, session.id) }
     line = connection.read_line(max_line_size)
     command = protocol.parse_shopper_command(line) else return connection.send(bad_line)
     serve_command(edit connection, session.id, command, group_at(name, Clock.now(), rotate_every))
   }
+}
+
+// Waits for the next line of a shopper who has no visit, and leaves it unread. Fails with `:idle`
+// if a new shopper takes its place.
+//
+// Any byte breaks a silence, which `read_line_or` wouldn't show. And the wait has to be a read, or
+// the listener couldn't end it to make room for a worker.
+fn linger(edit connection: Connection, id: ShopperId) {
+  while protocol.is_partial_line(connection.buffered()) {
+    connection.flush()  // A shopper isn't silent until it has had its replies.
+    tasks.cancel_when(
+      () => connection.fill_buffer(),
+      () => offer_place_once_silent(id),
+    ) catch reason {
+      if not has_lost_place(id) { fail reason }
+    }
+
+    if shared_state.read(Shared, state => state.is_on_offer(id)) {
+      shared_state.change(Shared, (state, _) => state.withdraw_offer(id))
+    }
+
+    if has_lost_place(id) { fail listener.EndReason.idle }
+  }
+}
+
+// Returns when the place is taken, unless it's canceled first.
+fn offer_place_once_silent(id: ShopperId) {
+  if tasks.sleep(max_silence_when_full) is not :woke { return }
+  shared_state.change(Shared, (state, _) => state.offer_place(id))
+  _ = relay.place_taken.derive(Int(id)).wait_until(forever, () => has_lost_place(id))
+}
+
+fn has_lost_place(id: ShopperId) -> Bool {
+  shared_state.read(Shared, state => not state.has_shopper(id))
 }
 
 fn serve_command(
