@@ -6,7 +6,7 @@ import server/listener { Connection }
 
 pub const max_line_size = 16 << 10
 
-fn token(role: Str) -> Text { "a-test-token-for-{role}" }
+pub fn token(role: Str) -> Text { "a-test-token-for-{role}" }
 
 pub fn confirm(holds: Bool, what: Str) {
   if not holds { panic("expected that {what}") }
