@@ -18,7 +18,7 @@ fn remove_shopper(id: ShopperId) {
 
 fn serve_shopper(edit connection: Connection, name: Str, rotate_every: Period) {
   id = shared_state.change(Shared, (state, tx) => state.add_shopper(edit tx, name))
-    else return connection.send("bye full\n")
+    else return hang_up_as_full(edit connection)
   session = ShopperSession { id }
   connection.idle_timeout = shopper_idle_timeout
   connection.send(welcome)
@@ -33,6 +33,15 @@ fn serve_shopper(edit connection: Connection, name: Str, rotate_every: Period) {
     command = protocol.parse_shopper_command(line) else return connection.send(bad_line)
     serve_command(edit connection, session.id, command, group_at(name, Clock.now(), rotate_every))
   }
+}
+
+// After a return or `:full`, the listener would wait for the shopper to fall quiet, in a kept
+// place.
+fn hang_up_as_full(edit connection: Connection) {
+  connection.send("bye full\n")
+  connection.flush()
+  connection.mark_idle()
+  fail listener.EndReason.closed
 }
 
 // Waits for the next line of a shopper who has no visit, and leaves it unread. Fails with `:idle`
