@@ -108,6 +108,11 @@ options on, are only tested. src/relay.stet has the claims that hold across ever
 - A step that's done moves its visit on by one step, and gets `finished` exactly if it's the last.
 - Handling a command sends at most one reply, and sends one if it ends normally. That a reply comes
   at all is only tested, since it depends on timeouts, on waking the connection and on no panic.
+- No more shoppers are signed in than there are places for them. A free place is never refused, and
+  removing a shopper frees its place, whatever it was doing. Working out how many places there are,
+  and removing a shopper however its connection ends, are only tested.
+- A new shopper displaces at most one other, and only if the shoppers' places are all taken. Timing the
+  silence is only tested. So is making room when the whole relay is full, which the listener does.
 - Three rotations in a row never all leave a shopper in the lower half of the groups. Getting the
   group from a name and the time is only tested.
 - A journey's counts of visits add up. A visit that ends with a reply counts as finished, and its
@@ -116,16 +121,19 @@ options on, are only tested. src/relay.stet has the claims that hold across ever
 
 **Checked on every call:** a shopper's last reply was taken before its next command, a worker that
 asks for a job has none, a refusal for overload is below the cutoff of the service that it names,
-and the library's queue holds the key that it says is first.
+a shopper whom a new one displaces has no visit, and the library's queue holds the key that it says is first.
 
 **Tested**
-- All of the rules in NOTES.md but the rotation, each refusal's reason and the report's counts, while
+- Rules 1 to 7 in NOTES.md but the rotation, each refusal's reason and the report's counts, while
   the shoppers of four journeys and their workers come, go and act in any order. That includes
   mistaken commands, giving up and a shutdown (src/relay_rules.tests).
 - The protocol, tokens, options, timeouts and shutdown, on a simulated network (src/main.tests).
+- Rules 8 to 10, and that a restarted worker and the report get in, while shoppers dial together, speak,
+  fall silent and leave in any order, on a simulated network (src/places.tests).
 - Simulated sales of six services at 1.1 and 2 times capacity (src/sale.tests). After the first
   10 s, purchases finish at over 80% of capacity, at most 6 are cut short for each 100 that finish,
   and at most 3% of jobs are wasted. Those are three runs of each, whose shoppers pause for 0.1 s or
   1 s between steps. Slower shoppers do worse: with 10 s, a trial reached about 75 to 85% of capacity.
 - The built relay, with 600 shoppers who send the longest lines, and with a half close (test/run.stet).
 - The built relay, with 7,000 shoppers who rush in and queue for one worker (test/crowd.stet).
+- The built relay, with workers who dial in just behind shoppers who got no place (test/kept_places.stet).

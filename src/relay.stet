@@ -61,12 +61,20 @@ pub type Relay {
   }
 
   // Rules 3 and 5: no request is dropped, goes to a second worker, or gets a second reply. The
-  // methods that are left out claim the same for every shopper but their own.
-  claim every pub method except [submit, take_reply, remove_shopper] {
+  // methods that are left out claim the same for every shopper but their own, or the one who makes
+  // room.
+  claim every pub method except [submit, take_reply, add_shopper, remove_shopper] {
     if (old self).is_consistent() {
       every each: ShopperId { @is_on_course(old self, each) }
     }
   }
+
+  // Rule 8: shoppers never have more than their places, whose number is fixed.
+  claim @shoppers.size() <= @max_shoppers
+  claim every pub method { @max_shoppers == old @max_shoppers }
+
+  // Rule 9: only signing in takes a place.
+  claim every pub method except [add_shopper] { @shoppers.size() <= (old @shoppers).size() }
 
 pub fn Relay.new(
   journeys: [Journey],
@@ -75,6 +83,7 @@ pub fn Relay.new(
   max_shoppers: Size,
 ) -> Relay {
   claim result.is_consistent() and result.queues_respect_cutoffs()
+  claim result.max_shoppers == max_shoppers and result.shoppers.size() == 0
 
   var relay = Relay { tuning, job_timeout, max_shoppers }
   for journey in journeys {
