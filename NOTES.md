@@ -1,7 +1,9 @@
 # Notes
 
 ## Open questions
-None.
+- **Should the relay hang up at once after every `bye`?** It does on a shopper who gets no place. But
+  after `denied`, `bad_line` or `too_long`, a caller that goes on sending holds its connection for up to
+  8 s, perhaps in a kept place. Hanging up sooner could lose the last replies that it was sent.
 
 ## Rules that must always hold
 1. My rank stays the same from the first step of my purchase to the last.
@@ -32,6 +34,8 @@ None.
 - A shopper is disconnected after 15 silent minutes.
 - When only the shoppers' places are full, it's the longest silent who makes room. A silence counts
   from the shopper's last byte or the relay's last reply, whichever is later.
+- When the whole relay is full, a shopper with no visit also makes room if it has spent 5 s on one
+  line, and then hears `bye full`.
 - A command that crosses `bye idle` isn't acted on, and counts as no visit.
 - A service with no workers refuses its queue, and every visit that needs it.
 - A worker is never disconnected for silence, even with a job or partway through a line. If it times

@@ -448,6 +448,16 @@ test "a bad line closes the connection" with scenarios {
   })
 }
 
+test "a shopper with no visit may pause in the longest line for a minute" with scenarios {
+  (pause, reply) = each((59s, "error unknown_journey\n"), (61s, "bye idle\n"))
+  with_relay(() => {
+    connect_shopper("ann")
+    _ = send("ann", "{"begin ".pad_end(16 << 10, 'x')}\r")
+    wait(pause)
+    expect send("ann", if pause < 1m { "\n" } else { "" }) == reply
+  })
+}
+
 test "the longest name and the longest request make a job of at most 32 KiB" with scenarios {
   with_workers(() => {
     greeting = "shopper {shopper_token} ".pad_end(16 << 10, 'n')

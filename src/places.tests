@@ -112,6 +112,15 @@ test "--keep-places has to be a whole number that leaves a shopper a place" with
   })
 }
 
+test "the limit is as many as fit, if --max-connections is more or isn't given" with scenarios {
+  option = each("", "--max-connections 2000000000")
+  with_relay(() => {
+    ended =
+      scenarios.run_command("--listen 127.0.0.1:8091 {option} --keep-places 1000000000 buy:9:cart")
+    expect ended.exit_code == 2 and ended.stderr.contains("--keep-places must be below the limit")
+  })
+}
+
 test "a restarted worker gets in while 100 shoppers a second are turned away" with scenarios {
   with_four_kept(() => {
     for name in numbered("shopper", 16) { _ = begin(name, "buy") }
