@@ -121,7 +121,8 @@ options on, are only tested. src/relay.stet has the claims that hold across ever
 
 **Checked on every call:** a shopper's last reply was taken before its next command, a worker that
 asks for a job has none, a refusal for overload is below the cutoff of the service that it names,
-a shopper whom a new one displaces has no visit, and the library's queue holds the key that it says is first.
+a shopper whom a new one displaces has no visit, and the library's queue holds the key that it says is
+first.
 
 **Tested**
 - Rules 1 to 7 in NOTES.md but the rotation, each refusal's reason and the report's counts, while
@@ -136,4 +137,4 @@ a shopper whom a new one displaces has no visit, and the library's queue holds t
   1 s between steps. Slower shoppers do worse: with 10 s, a trial reached about 75 to 85% of capacity.
 - The built relay, with 600 shoppers who send the longest lines, and with a half close (test/run.stet).
 - The built relay, with 7,000 shoppers who rush in and queue for one worker (test/crowd.stet).
-- The built relay, with workers who dial in just behind shoppers who got no place (test/kept_places.stet).
+- The built relay, with workers who dial in behind shoppers who got no place (test/kept_places.stet).

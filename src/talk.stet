@@ -3,6 +3,7 @@ part talk_shopper, talk_worker
 
 import net
 import shared_state
+import tasks
 import server/auth_throttle
 import server/config
 import server/listener { Connection }

@@ -1,8 +1,6 @@
 // A shopper's connection, on which each command gets one reply before the next is read.
 part of talk
 
-import tasks
-
 // A shopper may take a while between two steps.
 const shopper_idle_timeout = 15m
 
@@ -35,8 +33,8 @@ fn serve_shopper(edit connection: Connection, name: Str, rotate_every: Period) {
   }
 }
 
-// After a return or `:full`, the listener would wait for the shopper to fall quiet, in a kept
-// place.
+// This fails with `:closed`, because after a return or `:full` the listener would wait for the
+// shopper to fall quiet, and leave it in a kept place meanwhile.
 fn hang_up_as_full(edit connection: Connection) {
   connection.send("bye full\n")
   connection.flush()
