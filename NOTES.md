@@ -1,12 +1,10 @@
 # Notes
 
 ## Open questions
-- **Should the relay hang up at once after every `bye`?** It does on a shopper who gets no place. But
-  after `denied`, `bad_line` or `too_long`, a caller that goes on sending holds its connection for up to
-  8 s, perhaps in a kept place. Hanging up sooner could lose the last replies that it was sent.
+None.
 
 ## Rules that must always hold
-1. My rank stays the same from the first step of my purchase to the last.
+1. My rank stays the same from the first step of my purchase to the last, held or not.
 2. A service never refuses me for overload while it admits someone of lower rank under the same
    cutoff.
 3. Each of my requests gets exactly one answer or refusal.
@@ -18,35 +16,45 @@
    however many dial at once.
 9. No place is ever lost: once shoppers have gone, as many can sign in as at the start.
 10. I never lose my visit to make room for anyone.
+11. I'm never held for longer than `--max-hold` in one visit, give or take the relay's 25 ms check.
 
 ## Other rules
 - An early refusal is the later service's, and names it. So the catalog may turn one shopper away for
   payment, and still admit a lower-ranked one whose visit doesn't need payment.
-- A visit that has begun is refused if a cutoff rises above its rank.
+- A visit that has begun is refused if a cutoff rises above its rank, unless it can be held.
+- Being held is no refusal, so it doesn't keep a cutoff from falling to 0. Held time counts neither as
+  queue delay nor in how long visits take to reach a service. A request that's held before it's queued
+  reaches its service when it goes on.
+- Requests that are held in the same instant keep the order that they had in their queue. Those whose
+  time runs out at the same check are asked again in the order in which their holds began, after that
+  check has moved the cutoffs.
 - Importance belongs to the visit, and not to a step.
 - The first outcome to arrive after the relay sends a job is that job's.
 - A shopper's name is taken on trust from whoever holds the shopper token, which is meant to be the
   shop's front end. Someone who could choose names freely could choose a good group.
 - Groups depend only on the name and the date and time, so restarts and other relays agree on them.
 - A connection has one visit at a time, and closing it is the way to abandon one. Closing just the
-  sending side while a request waits counts too. The reply is `refused left`, and so is that to any
-  visit that was sent ahead.
+  sending side while a request waits, or is held, counts too. The reply is `refused left`, and so is
+  that to any visit that was sent ahead.
 - A shopper is disconnected after 15 silent minutes.
 - When only the shoppers' places are full, it's the longest silent who makes room. A silence counts
   from the shopper's last byte or the relay's last reply, whichever is later.
 - When the whole relay is full, a shopper with no visit also makes room if it has spent 5 s on one
   line, and then hears `bye full`.
 - A command that crosses `bye idle` isn't acted on, and counts as no visit.
-- A service with no workers refuses its queue, and every visit that needs it.
+- The relay hangs up at once only on a shopper who gets no place. After any other `bye`, a caller that
+  goes on sending may keep its connection for up to 8 s, since its last replies matter more.
+- A service with no workers refuses its queue, and every visit that needs it, but for those that can
+  be held.
 - A worker is never disconnected for silence, even with a job or partway through a line. If it times
   out, its late answer is dropped, and its time counted as wasted.
 - A worker that owes an outcome or a `ready` for `--job-timeout`, or `--max-delay` if that's longer,
   has hung, and doesn't count as one until it sends that line.
-- Delays and timeouts are checked every 25 ms.
+- Delays, timeouts and holds are checked every 25 ms.
 - A cutoff falls after a window in which no delay passed half of `--max-delay`. It lets in 1, 4, 16 or
   128 ranks, by how idle the workers were, counting down from the best rank that it refused. If it
   refused nobody, it falls to 0.
 - While a service is over half busy, its window lasts at least as long as visits take to reach it.
-- On SIGTERM, queued and new requests are refused, and jobs in progress get 2 s to finish.
+- On SIGTERM, held, queued and new requests are refused, and jobs in progress get 2 s to finish.
 - Nothing is saved. A restart empties the report, and after a crash there are no replies.
 - The relay undoes nothing that workers did for a visit that didn't finish.
