@@ -62,6 +62,8 @@ pub fn Backlog.visit_tables(edit self, edit visitor: Visitor) {
   @lines.visit_with_rows(edit visitor, Line.visit)
 }
 
+pub fn Backlog.is_empty(self) -> Bool { @lines.is_empty() }
+
 pub fn Backlog.add(edit self, ticket: Ticket) {
   claim every other: Ticket { @has(other) == ((old self).has(other) or other == ticket) }
 

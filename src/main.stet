@@ -12,6 +12,7 @@ import ./talk
 
 type Count = Int where it >= 1
 type WholeNumber = Int where it >= 0
+type Allowance = Duration where it >= 0s
 
 // Relays shoppers' requests to workers, and under overload turns away whole visits.
 data Options {
@@ -20,6 +21,7 @@ data Options {
   max_delay: Period = 1s,     // the queue delay at which a service's cutoff rises
   window: Period = 1s,        // how long a service must keep up before its cutoff falls a step
   job_timeout: Period = 10s,  // how long a worker has to answer
+  max_hold: Allowance = 0s,   // how long a visit that's under way may wait in place of a refusal
   rotate_every: Period = 1h,  // how often shoppers change groups
   max_connections: Count?,    // how many callers to hold, if not as many as fit
   keep_places: WholeNumber?,  // how many of those can't be signed-in shoppers, if not a tenth
@@ -58,7 +60,7 @@ fn main() {
   max_shoppers = shopper_places(listening.effective_max_connections(), options.keep_places)
   tokens = config.tokens_from_env("TOKENS")
   tuning = Tuning { max_delay: options.max_delay, window: options.window }
-  initial = Relay(options.journeys, tuning, options.job_timeout, max_shoppers)
+  initial = Relay(options.journeys, tuning, options.job_timeout, max_shoppers, options.max_hold)
   with Shared = shared_state.new(initial, Relay.visit_tables) {
     has_listened = listener.serve(
       options.listen.host,

@@ -8,9 +8,14 @@ pub const worker_token = "the-workers-test-token"
 const report_token = "the-reports-test-token"
 const tokens = "TOKENS=shopper:{shopper_token},worker:{worker_token},report:{report_token}"
 
+pub fn with_arguments(arguments: [Text], scene: fn()) {
+  settings: List<Str> = [tokens, "--listen", "127.0.0.1:8090"]
+  scenarios.run(main, settings: settings + arguments.map(argument => argument[..]), scene)
+}
+
 pub fn with_relay(options: [Text] = [], scene: fn()) {
-  settings: List<Str> = [tokens, "--listen", "127.0.0.1:8090", "buy:9:cart,pay", "browse:1:cart"]
-  scenarios.run(main, settings: settings + options.map(option => option[..]), scene)
+  journeys: List<Text> = ["buy:9:cart,pay", "browse:1:cart"]
+  with_arguments(journeys + options, scene)
 }
 
 // Has a test run with the option left out, and then with each of the other values.
@@ -33,7 +38,7 @@ pub fn receive(connection: Str) -> Text { send(connection, "") }
 pub fn report() -> Text { send("owner", "report {report_token}\n") }
 
 // Sends a command, whose reply has to come within a tenth of a second of `delay`.
-fn expect_after(delay: Duration, connection: Str, command: Str, reply: Str) {
+pub fn expect_after(delay: Duration, connection: Str, command: Str, reply: Str) {
   expect write_bytes(connection, command, delay - 100ms).bytes() == ""
   expect write_bytes(connection, "", 200ms).bytes().utf8_lossy() == reply
 }

@@ -1,19 +1,20 @@
 // The state that all connections share. Nothing here waits or reads a clock, and each change runs
 // on a draft, so one that panics leaves the state as it was.
-part relay_claims, relay_shoppers, relay_ticks, relay_workers
+part relay_claims, relay_holds, relay_shoppers, relay_ticks, relay_workers
 
 import shared_state { KeyQueue, SharedState, Table, Tx, Visitor }
 import tasks
 import ./admission
 import ./backlog { Ticket }
 import ./gate { Cutoff, Tuning }
+import ./holds { Holds }
 import ./ids { ShopperId, WorkerId }
 import ./journey { Journey }
 import ./protocol { Mistake, Order, Outcome, Reason, Refusal, Reply, ShopperCommand }
 import ./rank { Group, Rank, max_rank }
 import ./report { Ending, Tally, Work }
 import ./service { Service }
-import ./shopper { Shopper }
+import ./shopper { Hold, Shopper }
 import ./visit { Visit }
 
 pub shared port Shared = SharedState<Relay>
@@ -27,11 +28,13 @@ pub type Relay {
   tuning: Tuning,
   job_timeout: Duration,
   max_shoppers: Size,
+  max_hold: Duration,
   stops_at: MonotonicTime? = none,  // This is set once a shutdown has begun.
   journeys: Table<Text, Frozen<Journey>> = Table(),
   tallies: Table<Text, Tally> = Table(),  // by journey
   services: Table<Text, Service> = Table(),
   shoppers: Table<ShopperId, Shopper> = Table(),
+  holds: Holds = Holds(),
   offered: KeyQueue<ShopperId> = KeyQueue(),  // the shoppers whose places a new one may take
   workers: Table<WorkerId, Worker> = Table(),
   last_id: Int = 0,
@@ -81,11 +84,12 @@ pub fn Relay.new(
   tuning: Tuning,
   job_timeout: Duration,
   max_shoppers: Size,
+  max_hold: Duration = 0s,
 ) -> Relay {
   claim result.is_consistent() and result.queues_respect_cutoffs()
   claim result.max_shoppers == max_shoppers and result.shoppers.size() == 0
 
-  var relay = Relay { tuning, job_timeout, max_shoppers }
+  var relay = Relay { tuning, job_timeout, max_shoppers, max_hold }
   for journey in journeys {
     relay.journeys.put(journey.name, Frozen.of(journey))
     relay.tallies.put(journey.name, Tally())
@@ -100,6 +104,7 @@ pub fn Relay.visit_tables(edit self, edit visitor: Visitor) {
   @tallies.visit(edit visitor)
   @services.visit_with_rows(edit visitor, Service.visit_tables)
   @shoppers.visit(edit visitor)
+  @holds.visit_tables(edit visitor)
   @offered.visit(edit visitor)
   @workers.visit(edit visitor)
   prove every id: ShopperId { identical(@shoppers.get(id), (old @shoppers).get(id)) }

@@ -111,7 +111,9 @@ pub fn Relay.take_reply(edit self, id: ShopperId) -> Reply? {
 // follow.
 pub fn Relay.give_up(edit self, edit tx: Tx, id: ShopperId) {
   @shoppers.at_to_edit(id).leave()
-  if @shoppers.at(id).stage is :queued(_, _) | :running(_) { @refuse(edit tx, id, :left) }
+  if @shoppers.at(id).stage is :queued(_, _) | :held(_, _) | :running(_) {
+    @refuse(edit tx, id, :left)
+  }
 }
 
 fn Relay.begin(edit self, id: ShopperId, journey_name: Str, group: Group, now: MonotonicTime) {
@@ -123,7 +125,7 @@ fn Relay.begin(edit self, id: ShopperId, journey_name: Str, group: Group, now: M
 
   if @shoppers.at(id).visit is not none { return @correct(id, :visit_in_progress) }
   journey = @journeys.get(journey_name) else return @correct(id, :unknown_journey)
-  visit = Visit(journey, group, now)
+  visit = Visit(journey, group, now, @max_hold)
   @shoppers.at_to_edit(id).begin(visit)
   @tallies.at_to_edit(journey_name).begin_visit()
   match @refusal_of(id) {
@@ -143,6 +145,7 @@ fn Relay.ask(
   visit = copy @shoppers.at(id).visit else return @correct(id, :no_visit)
   if service != visit.next_service() { return @correct(id, :wrong_service) }
   match @refusal_of(id) {
+    some(refusal) if @may_hold(id, refusal.reason) => @hold(id, payload, now)
     some(refusal) => @turn_away(id, refusal)
     none => @admit(edit tx, id, payload, now)
   }
@@ -179,7 +182,7 @@ fn Relay.admit(edit self, edit tx: Tx, id: ShopperId, payload: Str, now: Monoton
 
   visit = @shoppers.at(id).current_visit()
   service = visit.next_service()
-  @services.at_to_edit(service).gate.note_arrival(now - visit.began_at)
+  @services.at_to_edit(service).gate.note_arrival(visit.lead(now))
   ticket = @shoppers.at_to_edit(id).queue(payload, now)
   @services.at_to_edit(service).backlog.add(ticket)
   @dispatch(edit tx, service, now)
@@ -213,8 +216,8 @@ fn Relay.refuse(edit self, edit tx: Tx, id: ShopperId, reason: Reason) {
   @withdraw(edit tx, id, Refusal { reason, service })
 }
 
-// Refuses a request that was admitted. It's first taken from its queue or its worker, so that
-// neither can answer it later.
+// Refuses a request that's waiting. It's first taken from its queue, its hold or its worker, so
+// that it can't be answered later.
 fn Relay.withdraw(edit self, edit tx: Tx, id: ShopperId, refusal: Refusal) {
   claim every name: Text {
     every ticket: Ticket {
@@ -228,6 +231,7 @@ fn Relay.withdraw(edit self, edit tx: Tx, id: ShopperId, refusal: Refusal) {
   service = @shoppers.at(id).current_visit().next_service()
   match @shoppers.at(id).stage {
     :queued(ticket, _) => @services.at_to_edit(service).backlog.remove(ticket)
+    :held(hold, _) => @holds.remove(@shoppers.at(id).current_visit().route(), hold.ticket)
     :running(worker) => @workers.at_to_edit(worker).forget_shopper()
     :idle | :replied(_) => panic("only a request in progress is refused")
   }

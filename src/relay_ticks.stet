@@ -27,6 +27,8 @@ pub fn Relay.tick(edit self, edit tx: Tx, now: MonotonicTime) {
       @mark_absent(edit tx, id)
     }
   }
+
+  @expire_holds(edit tx, now)
 }
 
 fn Relay.adjust_cutoff(edit self, edit tx: Tx, name: Str, now: MonotonicTime) {
@@ -55,4 +57,5 @@ pub fn Relay.shut_down(edit self, edit tx: Tx, now: MonotonicTime) {
   if @stops_at is not none { return }
   @stops_at = now + shutdown_grace
   for name in @services.keys() { @refuse_backlog(edit tx, name, :shutting_down) }
+  for id in @held_shoppers() { @refuse(edit tx, id, :shutting_down) }
 }

@@ -6,13 +6,22 @@ import ./protocol { Order, Reply }
 import ./report { Work }
 import ./visit { Visit }
 
-pub type Stage = idle | queued(Ticket, payload: Text) | running(WorkerId) | replied(Reply)
+// Holds are numbered in the order in which they begin, since many may begin in one instant.
+pub data Hold { ticket: Ticket, number: Int }
+
+pub type Stage =
+  | idle
+  | queued(Ticket, payload: Text)
+  | held(Hold, payload: Text)
+  | running(WorkerId)
+  | replied(Reply)
 
 // A request goes from a queue to one worker, and from either to one reply. It never goes back.
 pub spec fn Stage.follows(self, before: Stage) -> Bool {
   match before {
     :idle | :replied(_) => self == before
     :queued(_, _) => self == before or self is :running(_) | :replied(_)
+    :held(_, _) => self == before or self is :queued(_, _) | :running(_) | :replied(_)
     :running(_) => self == before or self is :replied(_)
   }
 }
@@ -43,12 +52,41 @@ pub fn Shopper.begin(edit self, take visit: Visit) {
   @visit = visit
 }
 
+pub fn Shopper.new_ticket(self, now: MonotonicTime) -> Ticket {
+  Ticket { shopper: @id, rank: @current_visit().rank, queued_at: now }
+}
+
 pub fn Shopper.queue(edit self, payload: Str, now: MonotonicTime) -> Ticket {
   require @stage is :idle
 
-  ticket = Ticket { shopper: @id, rank: @current_visit().rank, queued_at: now }
+  ticket = @new_ticket(now)
   @stage = :queued(ticket, payload)
   ticket
+}
+
+pub fn Shopper.hold(edit self, hold: Hold, payload: Str) {
+  require @stage is :idle and @current_visit().may_be_held()
+
+  @stage = :held(hold, payload)
+}
+
+pub fn Shopper.current_hold(self) -> Hold {
+  :held(hold, _) = @stage else panic("the shopper is held")
+  hold
+}
+
+pub fn Shopper.is_held_too_long(self, now: MonotonicTime) -> Bool {
+  @stage is :held(hold, _)
+    and @visit is some(visit)
+    and visit.held_for + (now - hold.ticket.queued_at) >= visit.max_hold
+}
+
+// Counts the hold against the visit's time, and returns the request's payload.
+pub fn Shopper.end_hold(edit self, now: MonotonicTime) -> Text {
+  :held(hold, payload) = replace(edit @stage, :idle) else panic("the shopper is held")
+  edit visit = @visit else panic("the shopper has a visit")
+  visit.count_hold(now - hold.ticket.queued_at)
+  payload
 }
 
 // Gives the queued request to a worker, and returns what to tell that worker.

@@ -7,6 +7,7 @@ test "each step is ordered at the visit's rank, and its reply is taken once" {
       Frozen.of(Journey { name: "buy", importance: 1, steps: ["cart", "pay"] }),
       5,
       Clock.monotonic(),
+      max_hold: 0s,
     )
   )
 

@@ -6,16 +6,23 @@ import ./report { Work }
 pub type Visit {
   pub readonly journey: Frozen<Journey>,
   pub readonly rank: Rank,
-  pub readonly began_at: MonotonicTime,
+  began_at: MonotonicTime,
+  pub readonly max_hold: Duration,
+  pub readonly held_for: Duration = 0s,  // in the holds that have ended
   pub work: Work = Work {},
   steps_done: Size = 0,
 } where steps_done < journey.steps.size
 
-pub fn Visit.new(take journey: Frozen<Journey>, group: Group, now: MonotonicTime) -> Visit {
+pub fn Visit.new(
+  take journey: Frozen<Journey>,
+  group: Group,
+  now: MonotonicTime,
+  max_hold: Duration,
+) -> Visit {
   claim result.rank == rank_of(journey.importance, group)
   claim result.route() == journey.steps
 
-  Visit { rank: rank_of(journey.importance, group), journey, began_at: now }
+  Visit { rank: rank_of(journey.importance, group), journey, began_at: now, max_hold }
 }
 
 pub fn Visit.next_service(self) -> Text {
@@ -34,4 +41,17 @@ pub fn Visit.advance(edit self) {
   claim @route() == (old self).route()[1..]
 
   @steps_done += 1
+}
+
+// How long the visit has taken to get this far, without its holds.
+pub fn Visit.lead(self, now: MonotonicTime) -> Duration { now - @began_at - @held_for }
+
+pub fn Visit.is_under_way(self) -> Bool { @work.jobs > 0 }
+
+pub fn Visit.may_be_held(self) -> Bool { @is_under_way() and @held_for < @max_hold }
+
+pub fn Visit.count_hold(edit self, time: Duration) {
+  require time >= 0s
+
+  @held_for += time
 }

@@ -1,0 +1,131 @@
+// These tests run the real main with --max-hold, on a simulated network and clock.
+import server/scenarios { checkpoint, close, send_sigterm, wait }
+import ./main {
+  begin, expect_after, receive, report, send, shopper_token, with_arguments, with_relay,
+  worker_token,
+}
+
+fn dial_worker(service: Str, is_ready: Bool = true) {
+  greeting = "worker {worker_token} {service}\n"
+  expect send(service, if is_ready { "{greeting}ready\n" } else { greeting }) == "welcome\n"
+}
+
+// Each service has a worker, on a connection with its name. All but `unready` have said `ready`.
+fn with_shop(options: Str = "--max-hold 5s", unready: Str = "", scene: fn()) {
+  arguments = "{options} buy:9:cart,stock,payment look:1:cart,stock"
+  with_arguments(arguments.words().map(word => "{word}"), () => {
+    for service in ["cart", "stock", "payment"] { dial_worker(service, service != unready) }
+    scene()
+  })
+}
+
+// Has the service's worker, who is ready, do the shopper's next step. Returns the reply.
+fn take_step(name: Str, service: Str) -> Text {
+  expect send(name, "ask {service}\n") == ""
+  expect receive(service).starts_with("job {name} ")
+  _ = send(service, "done\nready\n")
+  receive(name)
+}
+
+// Connects a shopper, takes it through the cart and returns its rank.
+fn get_under_way(name: Str, journey: Str = "buy") -> Int {
+  rank = begin(name, journey)
+  expect take_step(name, "cart") == "answer\n"
+  rank
+}
+
+// Each item is a journey or a service, and then fields that its line has, as in "buy open=1".
+fn expect_report(expected: [Str]) {
+  lines = report().lines().map(line => line.words().map(word => "{word}"))
+  for item in expected {
+    words = item.words().list()
+    line = lines.first_where(line => line.size > 1 and line[1] == words[0])
+      else panic("the report has a line for {words[0]}")
+    for word in words[1..] {
+      expect line.first_where(field => field.cut('=').0 == word.cut('=').0) == word
+    }
+  }
+}
+
+test "a visit that's under way is held for --max-hold, and then refused" with scenarios {
+  max_hold = each(500ms, 5s, 20m)
+  with_shop("--max-hold {max_hold}", () => {
+    _ = get_under_way("ann")
+    close("payment")
+    wait(100ms)
+    expect_after(max_hold, "ann", "ask stock socks\n", "refused no_workers payment\n")
+    expect receive("stock") == ""
+    expect_report(["buy cut_short=1 wasted_jobs=1"])
+  })
+}
+
+test "nothing is held by default, or with --max-hold 0s" with scenarios {
+  with_shop(each("", "--max-hold 0s"), () => {
+    _ = get_under_way("ann")
+    close("payment")
+    wait(100ms)
+    expect send("ann", "ask stock\n") == "refused no_workers payment\n"
+  })
+}
+
+test "--max-hold has to be a duration of 0s or more" with scenarios {
+  value = each("-1s", "-1ms", "x", "5", "''")
+  with_relay(() => {
+    ended = scenarios.run_command("--listen 127.0.0.1:8091 --max-hold {value} buy:9:cart")
+    expect ended.exit_code == 2 and ended.stderr.lines()[0].contains("--max-hold")
+  })
+}
+
+test "a request whose time runs out while it's clear is queued, and not held again" with scenarios {
+  with_shop("--max-hold 5s --max-delay 1m", unready: "stock", () => {
+    _ = get_under_way("ann")
+    close("payment")
+    wait(100ms)
+    expect send("ann", "ask stock\n") == ""
+    wait(900ms)
+    dial_worker("payment")
+    expect_report(["stock waiting=0"])
+
+    wait(4900ms)
+    delay = report().cut_text(" waiting=1 delay_ms=").1?.words().first()?.to_int()
+    expect delay is some(ms) and 950 <= ms <= 1050
+    close("payment")
+    wait(100ms)
+    expect send("stock", "ready\n") == ""
+    expect receive("ann") == "refused no_workers payment\n"
+  })
+}
+
+// A scene can't close just one side of a connection, so test/run.stet tries that.
+test "a hold ends when its shopper leaves, or the relay shuts down" with scenarios {
+  with_shop(() => {
+    for name in ["ann", "cy", "di"] { _ = get_under_way(name) }
+    expect take_step("di", "stock") == "answer\n"
+    _ = send("di", "ask payment\n")
+    close("payment")
+    expect receive("di") == "refused worker_lost payment\n"
+
+    for name in ["ann", "cy"] { expect send(name, "ask stock\n") == "" }
+    close("ann")
+    wait(100ms)
+    expect_report(["buy open=1 abandoned=1 cut_short=1"])
+    since = checkpoint()
+    send_sigterm()
+    expect since.exit_codes() == [0] and checkpoint().at - since.at < 1000
+    expect receive("cy") == "refused shutting_down stock\nbye shutting_down\n"
+  })
+}
+
+test "a held shopper makes room for nobody" with scenarios {
+  with_shop("--max-hold 1m --max-connections 4 --keep-places 3", () => {
+    _ = get_under_way("ann")
+    close("payment")
+    wait(100ms)
+    _ = send("ann", "ask stock\n")
+    wait(10s)
+    expect send("bo", "shopper {shopper_token} bo\n") == "bye full\n"
+    expect send("spare", "worker {worker_token} cart\n") == "welcome\n"
+    expect send("late", "worker {worker_token} payment\n") == "bye full\n"
+    expect receive("ann") == ""
+  })
+}
