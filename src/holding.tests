@@ -59,6 +59,37 @@ test "a visit that's under way is held for --max-hold, and then refused" with sc
   })
 }
 
+test "a held request counts for the first service that would refuse it" with scenarios {
+  with_shop(() => {
+    _ = get_under_way("ann")
+    _ = get_under_way("eve", "look")
+    close("payment")
+    wait(100ms)
+    _ = send("ann", "ask stock\n")
+    expect_report(["buy held=1", "look held=0", "stock blocking=0", "payment blocking=1"])
+
+    close("stock")
+    wait(100ms)
+    _ = send("eve", "ask stock\n")
+    expect_report(["buy held=1", "look held=1", "stock blocking=2", "payment blocking=0"])
+  })
+}
+
+test "a visit that was held and finishes counts as saved" with scenarios {
+  (outcome, counts) = each(("done", "finished=1 saved=1"), ("failed", "failed=1 saved=0"))
+  with_shop("--max-hold 1s", () => {
+    _ = get_under_way("eve", "look")
+    close("stock")
+    wait(100ms)
+    _ = send("eve", "ask stock\n")
+    dial_worker("stock", is_ready: false)
+    wait(1s)
+    expect send("stock", "ready\n").starts_with("job eve ")
+    _ = send("stock", "{outcome}\n")
+    expect_report(["look held=0 {counts}"])
+  })
+}
+
 test "nothing is held by default, or with --max-hold 0s" with scenarios {
   with_shop(each("", "--max-hold 0s"), () => {
     _ = get_under_way("ann")
@@ -84,9 +115,13 @@ test "a request whose time runs out while it's clear is queued, and not held aga
     expect send("ann", "ask stock\n") == ""
     wait(900ms)
     dial_worker("payment")
-    expect_report(["stock waiting=0"])
+    expect_report(["buy held=1"])
+    for service in ["cart", "stock", "payment"] {
+      expect_report(["{service} waiting=0 blocking=0"])
+    }
 
     wait(4900ms)
+    expect_report(["buy held=0"])
     delay = report().cut_text(" waiting=1 delay_ms=").1?.words().first()?.to_int()
     expect delay is some(ms) and 950 <= ms <= 1050
     close("payment")
@@ -108,7 +143,7 @@ test "a hold ends when its shopper leaves, or the relay shuts down" with scenari
     for name in ["ann", "cy"] { expect send(name, "ask stock\n") == "" }
     close("ann")
     wait(100ms)
-    expect_report(["buy open=1 abandoned=1 cut_short=1"])
+    expect_report(["buy open=1 abandoned=1 cut_short=1 held=1"])
     since = checkpoint()
     send_sigterm()
     expect since.exit_codes() == [0] and checkpoint().at - since.at < 1000

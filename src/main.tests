@@ -263,11 +263,11 @@ test "the report counts finished purchases and wasted work" with scenarios {
       report().lines().map(line => line.words().filter(word => not word.contains("_ms=")).join(" "))
     expect lines == [
       "journey browse visits=1 open=1 finished=0 turned_away=0 cut_short=0 failed=0 abandoned=0"
-        + " useful_jobs=0 wasted_jobs=0",
+        + " useful_jobs=0 wasted_jobs=0 held=0 saved=0",
       "journey buy visits=4 open=0 finished=1 turned_away=1 cut_short=1 failed=0 abandoned=1"
-        + " useful_jobs=2 wasted_jobs=2",
-      "service cart cutoff=0 workers=1 idle=0 waiting=0",
-      "service pay cutoff=0 workers=0 idle=0 waiting=0",
+        + " useful_jobs=2 wasted_jobs=2 held=0 saved=0",
+      "service cart cutoff=0 workers=1 idle=0 waiting=0 blocking=0",
+      "service pay cutoff=0 workers=0 idle=0 waiting=0 blocking=0",
       "end",
     ]
     expect send("eve", "report {shopper_token}\n") == "bye denied\n"

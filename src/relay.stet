@@ -124,8 +124,20 @@ pub fn Relay.visit_tables(edit self, edit visitor: Visitor) {
 }
 
 pub fn Relay.report(self, now: MonotonicTime) -> Text {
-  journeys = @tallies.keys().sorted().map(name => @tallies.at(name).line(name))
-  services = @services.keys().sorted().map(name => @services.at(name).line(name, now))
+  var held = Map<Text, Int>(), blocking = Map<Text, Int>()
+  for id in @held_shoppers() {
+    visit = @shoppers.at(id).current_visit()
+    held.increment(visit.journey.name)
+    if admission.first_refusal(@services, visit.route(), visit.rank) is some(refusal) {
+      blocking.increment(refusal.service)
+    }
+  }
+
+  journeys =
+    @tallies.keys().sorted().map(name => @tallies.at(name).line(name, held.get(name) else 0))
+  services = @services.keys()
+    .sorted()
+    .map(name => @services.at(name).line(name, blocking.get(name) else 0, now))
   "{journeys.join("")}{services.join("")}end\n"
 }
 

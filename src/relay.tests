@@ -45,7 +45,7 @@ test "a job's time is wasted if its shopper or its worker has left" {
   relay.remove_worker(edit tx, lost, at(300ms))
   expect relay.report(at(1s)).lines()[0]
     == "journey browse visits=3 open=0 finished=1 turned_away=0 cut_short=1 failed=0 abandoned=1"
-      + " useful_jobs=1 useful_ms=7 wasted_jobs=2 wasted_ms=320"
+      + " useful_jobs=1 useful_ms=7 wasted_jobs=2 wasted_ms=320 held=0 saved=0"
 }
 
 test "a shopper who gives up gets one reply, whichever comes first" {
@@ -89,7 +89,7 @@ test "a visit that a shutdown refuses didn't finish, and its work was wasted" {
   expect relay.take_reply(queued)?.line() == "refused shutting_down cart\n"
   expect relay.report(at(1s)).lines()[1]
     == "journey buy visits=2 open=0 finished=0 turned_away=1 cut_short=1 failed=0 abandoned=0"
-      + " useful_jobs=0 useful_ms=0 wasted_jobs=1 wasted_ms=7"
+      + " useful_jobs=0 useful_ms=0 wasted_jobs=1 wasted_ms=7 held=0 saved=0"
 }
 
 test "a service's line has its queue, and the longest delay in milliseconds" {
@@ -100,14 +100,14 @@ test "a service's line has its queue, and the longest delay in milliseconds" {
   _ = relay.ask_for_cart(edit tx, "buy", at(30ms))
   _ = relay.ask_for_cart(edit tx, "buy", at(50ms))
   expect relay.report(at(80ms)).lines()[2..] == [
-    "service cart cutoff=0 workers=1 idle=0 waiting=3 delay_ms=80",
-    "service pay cutoff=0 workers=2 idle=1 waiting=0 delay_ms=0",
+    "service cart cutoff=0 workers=1 idle=0 waiting=3 delay_ms=80 blocking=0",
+    "service pay cutoff=0 workers=2 idle=1 waiting=0 delay_ms=0 blocking=0",
     "end",
   ]
 
   relay.tick(edit tx, at(101ms))
   expect relay.report(at(101ms)).lines()[2]
-    == "service cart cutoff=1 workers=1 idle=0 waiting=2 delay_ms=71"
+    == "service cart cutoff=1 workers=1 idle=0 waiting=2 delay_ms=71 blocking=0"
 }
 
 test "a new shopper takes a free place, or else the one that has been on offer for longest" {

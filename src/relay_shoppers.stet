@@ -47,7 +47,7 @@ pub fn Relay.remove_shopper(edit self, edit tx: Tx, id: ShopperId) {
   if not @shoppers.has(id) { return }  // A cleanup may run twice.
   @give_up(edit tx, id)
   if @shoppers.at(id).visit is some(visit) {
-    @tallies.at_to_edit(visit.journey.name).end_visit(:abandoned, visit.work)
+    @tallies.at_to_edit(visit.journey.name).end_visit(:abandoned, visit.work, visit.was_held)
   }
 
   @offered.remove(id)
@@ -314,5 +314,5 @@ fn Relay.end_visit(edit self, id: ShopperId, ending: Ending, take reply: Reply) 
   proved require (ending is :finished) == (reply is :finished(_))
 
   visit = @shoppers.at_to_edit(id).end_visit(reply)
-  @tallies.at_to_edit(visit.journey.name).end_visit(ending, visit.work)
+  @tallies.at_to_edit(visit.journey.name).end_visit(ending, visit.work, visit.was_held)
 }

@@ -20,10 +20,12 @@ pub type Tally {
   pub readonly cut_short: Size = 0,    // refused partway, which is what the relay is there to avoid
   pub readonly failed: Size = 0,
   pub readonly abandoned: Size = 0,
+  pub readonly saved: Size = 0,  // finished, after being held
   pub readonly useful: Work = Work {},
   pub readonly wasted: Work = Work {},
 }
   claim @visits == @open + @finished + @turned_away + @cut_short + @failed + @abandoned
+  claim @saved <= @finished
 
 pub fn Tally.new() -> Tally { Tally {} }
 
@@ -32,8 +34,9 @@ pub fn Tally.begin_visit(edit self) {
   @open += 1
 }
 
-pub fn Tally.end_visit(edit self, ending: Ending, work: Work) {
+pub fn Tally.end_visit(edit self, ending: Ending, work: Work, was_held: Bool) {
   claim @finished == old @finished + if ending is :finished { 1 } else { 0 }
+  claim @saved == old @saved + if ending is :finished and was_held { 1 } else { 0 }
 
   // A visit's work is counted once, and as useful only if the visit finished.
   claim @useful.jobs + @wasted.jobs == old @useful.jobs + old @wasted.jobs + work.jobs
@@ -49,15 +52,16 @@ pub fn Tally.end_visit(edit self, ending: Ending, work: Work) {
     :abandoned => @abandoned += 1
   }
 
+  if ending is :finished and was_held { @saved += 1 }
   if ending is :finished { @useful.add(work) } else { @wasted.add(work) }
 }
 
 // Counts time that a worker spent on a job whose visit has already ended.
 pub fn Tally.waste(edit self, work: Work) { @wasted.add(work) }
 
-pub fn Tally.line(self, journey: Str) -> Text {
+pub fn Tally.line(self, journey: Str, held: Size) -> Text {
   "journey {journey} visits={@visits} open={@open} finished={@finished}"
     + " turned_away={@turned_away} cut_short={@cut_short} failed={@failed} abandoned={@abandoned}"
     + " useful_jobs={@useful.jobs} useful_ms={@useful.micros / 1000}"
-    + " wasted_jobs={@wasted.jobs} wasted_ms={@wasted.micros / 1000}\n"
+    + " wasted_jobs={@wasted.jobs} wasted_ms={@wasted.micros / 1000} held={held} saved={@saved}\n"
 }

@@ -37,8 +37,8 @@ pub fn Service.adjust_cutoff(edit self, now: MonotonicTime, tuning: Tuning) {
   @gate.adjust(@sample(), now, tuning)
 }
 
-pub fn Service.line(self, name: Str, now: MonotonicTime) -> Text {
+pub fn Service.line(self, name: Str, blocking: Size, now: MonotonicTime) -> Text {
   sample = @sample()
   "service {name} cutoff={@gate.cutoff} workers={sample.workers} idle={sample.idle_workers}"
-    + " waiting={sample.waiting.size} delay_ms={sample.longest_delay(now).ms()}\n"
+    + " waiting={sample.waiting.size} delay_ms={sample.longest_delay(now).ms()} blocking={blocking}\n"
 }

@@ -9,6 +9,7 @@ pub type Visit {
   began_at: MonotonicTime,
   pub readonly max_hold: Duration,
   pub readonly held_for: Duration = 0s,  // in the holds that have ended
+  pub readonly was_held: Bool = false,   // A hold may end in the instant that it begins.
   pub work: Work = Work {},
   steps_done: Size = 0,
 } where steps_done < journey.steps.size
@@ -54,4 +55,5 @@ pub fn Visit.count_hold(edit self, time: Duration) {
   require time >= 0s
 
   @held_for += time
+  @was_held = true
 }
