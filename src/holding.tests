@@ -1,8 +1,8 @@
 // These tests run the real main with --max-hold, on a simulated network and clock.
-import server/scenarios { checkpoint, close, send_sigterm, wait }
+import server/scenarios { checkpoint, close, send_sigterm, wait, write_bytes }
 import ./main {
-  begin, expect_after, receive, report, send, shopper_token, with_arguments, with_relay,
-  worker_token,
+  begin, connect_shopper, expect_after, receive, report, send, shopper_token, with_arguments,
+  with_relay, worker_token,
 }
 
 fn dial_worker(service: Str, is_ready: Bool = true) {
@@ -104,6 +104,94 @@ test "--max-hold has to be a duration of 0s or more" with scenarios {
   with_relay(() => {
     ended = scenarios.run_command("--listen 127.0.0.1:8091 --max-hold {value} buy:9:cart")
     expect ended.exit_code == 2 and ended.stderr.lines()[0].contains("--max-hold")
+  })
+}
+
+test "a held purchase goes on once a restarted worker is back" with scenarios {
+  with_shop(() => {
+    rank = get_under_way("ann")
+    _ = begin("cy", "buy")
+    connect_shopper("di")
+    close("payment")
+    wait(100ms)
+    expect send("ann", "ask stock socks\n") == "" and receive("stock") == ""
+    expect send("cy", "ask cart\n") == "refused no_workers payment\n"
+    expect send("di", "begin buy\n") == "refused no_workers payment\n"
+    expect_report([
+      "buy open=1 turned_away=2 held=1",
+      "stock waiting=0 blocking=0",
+      "payment blocking=1",
+    ])
+
+    wait(2s)
+    dial_worker("payment")
+    expect receive("stock") == "job ann {rank} socks\n"
+    _ = send("stock", "done\n")
+    expect receive("ann") == "answer\n"
+    expect take_step("ann", "payment") == "finished\n"
+    expect_report(["buy finished=1 cut_short=0 useful_jobs=3 wasted_jobs=0 held=0 saved=1"])
+  })
+}
+
+test "a visit's holds add up, and the next visit has the whole time" with scenarios {
+  with_shop(() => {
+    _ = get_under_way("ann")
+    close("payment")
+    wait(100ms)
+    expect write_bytes("ann", "ask stock\n", 2s).bytes() == ""
+    dial_worker("payment")
+    _ = send("stock", "done\nready\n")
+    expect receive("ann") == "answer\n"
+    close("payment")
+    wait(100ms)
+    expect_after(3s, "ann", "ask payment\n", "refused no_workers payment\n")
+    expect_report(["buy cut_short=1 wasted_jobs=2 saved=0"])
+
+    dial_worker("payment")
+    _ = receive("stock")
+    expect send("ann", "begin buy\n").starts_with("begun ")
+    expect take_step("ann", "cart") == "answer\n"
+    close("payment")
+    wait(100ms)
+    expect_after(5s, "ann", "ask stock\n", "refused no_workers payment\n")
+  })
+}
+
+test "held requests go by rank, after a queued one unless it's less important" with scenarios {
+  with_shop(unready: "stock", () => {
+    ranked = ["one", "two", "three"].map(name => (-get_under_way(name), name)).sorted()
+    (ann, bo, fay) = (ranked[0].1, ranked[1].1, ranked[2].1)
+    expect ranked[0].0 < ranked[1].0 < ranked[2].0
+    _ = get_under_way("eve", "look")
+    close("payment")
+    wait(100ms)
+    for name in [bo, ann] { expect send(name, "ask stock\n") == "" }
+    dial_worker("payment")
+    for name in ["eve", fay] { expect send(name, "ask stock\n") == "" }
+    expect_report(["buy held=2", "stock waiting=2"])
+
+    expect send("stock", "ready\n").starts_with("job {fay} ")
+    for name in [ann, bo, "eve"] {
+      expect send("stock", "done\nready\n").starts_with("job {name} ")
+    }
+  })
+}
+
+test "a hung worker's next line clears requests that are held at another service" with scenarios {
+  has_job = each(true, false)
+  with_shop(unready: "payment", () => {
+    rank = get_under_way("ann")
+    if has_job {
+      _ = get_under_way("bo")
+      expect take_step("bo", "stock") == "answer\n"
+      _ = send("bo", "ask payment\n")
+      expect send("payment", "ready\n").starts_with("job bo ")
+    }
+
+    wait(11s)
+    expect send("ann", "ask stock\n") == "" and receive("stock") == ""
+    _ = send("payment", if has_job { "done\n" } else { "ready\n" })
+    expect receive("stock") == "job ann {rank}\n"
   })
 }
 

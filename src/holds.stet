@@ -1,4 +1,6 @@
-// The requests that are held, by the services that their visits still need.
+// The requests that are held, by the services that their visits still need. Of those with one
+// route, the highest rank is the first to be clear, so finding a clear one never goes through a
+// crowd.
 import shared_state { Table, Visitor }
 import ./backlog { Backlog, Ticket }
 
@@ -21,4 +23,11 @@ pub fn Holds.remove(edit self, route: [Text], ticket: Ticket) {
   edit backlog = @routes.at_to_edit(route)
   backlog.remove(ticket)
   if backlog.is_empty() { @routes.remove(route) }
+}
+
+// Returns the first in line for each route that starts with this service.
+pub fn Holds.firsts_for(self, service: Str) -> List<Ticket> {
+  @routes
+    .keys_where((route, _) => route[0] == service)
+    .filter_map(route => @routes.at(route).next())
 }

@@ -19,6 +19,16 @@ pub type Period = Duration where it >= 1ms
 
 pub fn rank_of(importance: Importance, group: Group) -> Rank { importance * group_count + group }
 
+pub fn importance_of(rank: Rank) -> Importance {
+  claim every importance: Importance {
+    every group: Group {
+      if rank == rank_of(importance, group) { result == importance }
+    }
+  }
+
+  rank / group_count
+}
+
 pub proof fn importance_comes_first(a: Importance, b: Importance, a_group: Group, b_group: Group) {
   claim (rank_of(a, a_group) < rank_of(b, b_group)) == (a < b or (a == b and a_group < b_group))
 }

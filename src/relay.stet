@@ -11,7 +11,7 @@ import ./holds { Holds }
 import ./ids { ShopperId, WorkerId }
 import ./journey { Journey }
 import ./protocol { Mistake, Order, Outcome, Reason, Refusal, Reply, ShopperCommand }
-import ./rank { Group, Rank, max_rank }
+import ./rank { Group, Rank, importance_of, max_rank }
 import ./report { Ending, Tally, Work }
 import ./service { Service }
 import ./shopper { Hold, Shopper }

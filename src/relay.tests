@@ -28,7 +28,7 @@ fn Relay.ask_for_cart(edit self, edit tx: Tx, journey: Str, now: MonotonicTime) 
 
 // Has a new worker start on a new shopper's only step, at time 0.
 fn Relay.start_browsing(edit self, edit tx: Tx) -> (ShopperId, WorkerId) {
-  worker = @add_worker("cart", at(0s)) else panic("cart is a service")
+  worker = @add_worker(edit tx, "cart", at(0s)) else panic("cart is a service")
   @mark_ready(edit tx, worker, at(0s))
   (@ask_for_cart(edit tx, "browse", at(0s)), worker)
 }
@@ -63,7 +63,7 @@ test "a shopper who gives up gets one reply, whichever comes first" {
 
 test "no visit begins during a shutdown" {
   var relay = new_relay(), tx = Tx.for_test()
-  _ = relay.add_worker("cart", at(0s))
+  _ = relay.add_worker(edit tx, "cart", at(0s))
   shopper = relay.sign_in(edit tx)
   relay.shut_down(edit tx, at(0s))
   relay.submit(edit tx, shopper, :begin("browse"), 0, at(0s))
@@ -72,8 +72,8 @@ test "no visit begins during a shutdown" {
 
 test "a visit that a shutdown refuses didn't finish, and its work was wasted" {
   var relay = new_relay(), tx = Tx.for_test()
-  worker = relay.add_worker("cart", at(0s)) else panic("cart is a service")
-  _ = relay.add_worker("pay", at(0s))
+  worker = relay.add_worker(edit tx, "cart", at(0s)) else panic("cart is a service")
+  _ = relay.add_worker(edit tx, "pay", at(0s))
   relay.mark_ready(edit tx, worker, at(0s))
   partway = relay.ask_for_cart(edit tx, "buy", at(0s))
   relay.finish_job(edit tx, worker, :done(""), at(7ms))
@@ -94,8 +94,12 @@ test "a visit that a shutdown refuses didn't finish, and its work was wasted" {
 
 test "a service's line has its queue, and the longest delay in milliseconds" {
   var relay = new_relay(), tx = Tx.for_test()
-  for service in ["cart", "pay"] { _ = relay.add_worker(service, at(0s)) }
-  relay.mark_ready(edit tx, relay.add_worker("pay", at(0s)) else panic("pay is a service"), at(0s))
+  for service in ["cart", "pay"] { _ = relay.add_worker(edit tx, service, at(0s)) }
+  relay.mark_ready(
+    edit tx,
+    relay.add_worker(edit tx, "pay", at(0s)) else panic("pay is a service"),
+    at(0s),
+  )
   _ = relay.ask_for_cart(edit tx, "browse", at(0s))
   _ = relay.ask_for_cart(edit tx, "buy", at(30ms))
   _ = relay.ask_for_cart(edit tx, "buy", at(50ms))

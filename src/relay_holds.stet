@@ -17,6 +17,33 @@ fn Relay.end_hold(edit self, id: ShopperId, now: MonotonicTime) -> Text {
   @shoppers.at_to_edit(id).end_hold(now)
 }
 
+// Returns the held request that this service's next ready worker should take, if it should take
+// one.
+fn Relay.next_held(self, service: Str) -> Ticket? {
+  clear = @holds.firsts_for(service).filter(ticket => @refusal_of(ticket.shopper) is none)
+  best =
+    try clear.min_by(ticket => (-ticket.rank, @shoppers.at(ticket.shopper).current_hold().number))
+  queued = @services.at(service).backlog.next() else return best
+  if importance_of(best.rank) > importance_of(queued.rank) { best } else { none }
+}
+
+// Call this when a service has gained its first worker, or its cutoff may have fallen. That can
+// clear requests that are held for any service.
+fn Relay.resume_everywhere(edit self, edit tx: Tx, now: MonotonicTime) {
+  if @holds.is_empty() { return }
+  for service in @services.keys() { @resume(edit tx, service, now) }
+}
+
+// Gives clear held requests to the service's spare workers.
+fn Relay.resume(edit self, edit tx: Tx, service: Str, now: MonotonicTime) {
+  while @services.at(service).first_ready() is some(worker) and @next_held(service) is some(held) {
+    payload = @end_hold(held.shopper, now)
+    @note_arrival(held.shopper, now)
+    ticket = @enqueue(held.shopper, payload, now)
+    @start_job(edit tx, service, worker, ticket, now)
+  }
+}
+
 // Returns them in no particular order.
 fn Relay.held_shoppers(self) -> List<ShopperId> {
   if @holds.is_empty() { return [] }

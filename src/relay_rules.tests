@@ -216,7 +216,7 @@ fn World.sign_in(edit self, seat: Seat) -> SeenShopper {
 fn World.work(edit self, desk: Desk, is_done: Bool) {
   id = copy @workers[desk].id else {
     @workers[desk].id =
-      @relay.add_worker(worker_services[desk], @now) else panic("the service is known")
+      @relay.add_worker(edit @tx, worker_services[desk], @now) else panic("the service is known")
     @workers[desk].silence = 0s
     return
   }

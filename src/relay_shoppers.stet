@@ -167,7 +167,6 @@ fn Relay.refusal_of(self, id: ShopperId) -> Refusal? {
   admission.first_refusal(@services, visit.route(), visit.rank)
 }
 
-// This is the only way into a service's queue.
 fn Relay.admit(edit self, edit tx: Tx, id: ShopperId, payload: Str, now: MonotonicTime) {
   proved require @is_clear(id)
   claim @keeps_rank(old self, id)
@@ -180,12 +179,24 @@ fn Relay.admit(edit self, edit tx: Tx, id: ShopperId, payload: Str, now: Monoton
   claim if (old self).queues_respect_cutoffs() { @queues_respect_cutoffs() }
   claim if (old self).is_consistent() { @is_consistent() }
 
-  visit = @shoppers.at(id).current_visit()
-  service = visit.next_service()
-  @services.at_to_edit(service).gate.note_arrival(visit.lead(now))
-  ticket = @shoppers.at_to_edit(id).queue(payload, now)
-  @services.at_to_edit(service).backlog.add(ticket)
+  service = @shoppers.at(id).current_visit().next_service()
+  @note_arrival(id, now)
+  _ = @enqueue(id, payload, now)
   @dispatch(edit tx, service, now)
+}
+
+fn Relay.note_arrival(edit self, id: ShopperId, now: MonotonicTime) {
+  visit = @shoppers.at(id).current_visit()
+  @services.at_to_edit(visit.next_service()).gate.note_arrival(visit.lead(now))
+}
+
+// This is the only way into a service's queue.
+fn Relay.enqueue(edit self, id: ShopperId, payload: Str, now: MonotonicTime) -> Ticket {
+  proved require @is_clear(id)
+
+  ticket = @shoppers.at_to_edit(id).queue(payload, now)
+  @services.at_to_edit(@shoppers.at(id).current_visit().next_service()).backlog.add(ticket)
+  ticket
 }
 
 fn Relay.correct(edit self, id: ShopperId, mistake: Mistake) {

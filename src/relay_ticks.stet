@@ -28,6 +28,7 @@ pub fn Relay.tick(edit self, edit tx: Tx, now: MonotonicTime) {
     }
   }
 
+  @resume_everywhere(edit tx, now)
   @expire_holds(edit tx, now)
 }
 

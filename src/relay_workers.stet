@@ -15,11 +15,12 @@ fn Worker.forget_shopper(edit self) {
 }
 
 // Returns none if no journey needs this service.
-pub fn Relay.add_worker(edit self, service: Str, now: MonotonicTime) -> WorkerId? {
+pub fn Relay.add_worker(edit self, edit tx: Tx, service: Str, now: MonotonicTime) -> WorkerId? {
   if not @services.has(service) { return none }
   id = WorkerId(@next_id())
   @workers.put(id, Worker { service })
   @set_presence(id, :busy(now))
+  @resume_everywhere(edit tx, now)
   id
 }
 
@@ -87,11 +88,13 @@ pub fn Relay.remove_worker(edit self, edit tx: Tx, id: WorkerId, now: MonotonicT
 pub fn Relay.mark_ready(edit self, edit tx: Tx, id: WorkerId, now: MonotonicTime) {
   require @workers.at(id).job is none
 
+  was_absent = @workers.at(id).presence is :absent
   @set_presence(id, :ready)
   service = copy @workers.at(id).service
   @services.at_to_edit(service).ready.push_back(id)
   prove if (old self).is_consistent() { @is_consistent() }
   @dispatch(edit tx, service, now)
+  if was_absent { @resume_everywhere(edit tx, now) } else { @resume(edit tx, service, now) }
 }
 
 pub fn Relay.has_order(self, id: WorkerId) -> Bool { @workers.at(id).unsent is not none }
@@ -116,10 +119,12 @@ pub fn Relay.finish_job(
     }
   }
 
+  was_absent = @workers.at(id).presence is :absent
   @set_presence(id, :busy(now))
   job = @workers.at_to_edit(id).job.take() else panic("only a worker with a job finishes one")
   @count_time(job, now)
   if job.shopper is some(shopper) { @answer(edit tx, shopper, outcome) }
+  if was_absent { @resume_everywhere(edit tx, now) }
 }
 
 fn Relay.count_time(edit self, job: Job, now: MonotonicTime) {
@@ -133,7 +138,8 @@ fn Relay.count_time(edit self, job: Job, now: MonotonicTime) {
   }
 }
 
-// Call this after adding a request or a ready worker to a service.
+// Call this after adding a request or a ready worker to a service. It leaves the worker ready if a
+// held request goes first.
 fn Relay.dispatch(edit self, edit tx: Tx, service: Str, now: MonotonicTime) {
   claim every each: ShopperId { @is_on_course(old self, each) }
   claim if (old self).is_consistent() and (old self).queues_respect_cutoffs() {
@@ -144,7 +150,7 @@ fn Relay.dispatch(edit self, edit tx: Tx, service: Str, now: MonotonicTime) {
   claim if (old self).is_consistent() { @is_consistent() }
 
   // A later service may have shut a visit out while its request was queued.
-  while @services.at(service).next_pair() is some((id, ticket)) {
+  while @services.at(service).next_pair() is some((id, ticket)) and @next_held(service) is none {
     invariant @has_only_shed(old self)
 
     refusal = @refusal_of(ticket.shopper) else return @start_job(edit tx, service, id, ticket, now)

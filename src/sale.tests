@@ -35,7 +35,8 @@ fn Sale.new(workers: [Int], think_ms: Int = 100, seed: u32 = 1) -> Sale {
   var sale = Sale { relay, tx: Tx.for_test(), rng: random.new(seed), think_ms }
   for step, count in workers {
     for _ in 0..count {
-      worker = sale.relay.add_worker(checkout[step], sale.now()) else panic("the service is known")
+      worker = sale.relay.add_worker(edit sale.tx, checkout[step], sale.now())
+        else panic("the service is known")
       sale.mark_ready(worker)
     }
   }

@@ -19,13 +19,19 @@ pub fn Service.visit_tables(edit self, edit visitor: Visitor) {
   @backlog.visit_tables(edit visitor)
 }
 
+pub fn Service.first_ready(self) -> WorkerId? {
+  claim if result is some(worker) { @ready.has(worker) }
+
+  worker = try @ready.first()
+  if not @ready.has(worker) { panic("a queue has its first key") }  // KeyQueue doesn't claim it.
+  worker
+}
+
 // Pairs the first ready worker with the next request, if there are both.
 pub fn Service.next_pair(self) -> (WorkerId, Ticket)? {
   claim if result is some((worker, ticket)) { @ready.has(worker) and @backlog.has(ticket) }
 
-  worker = try @ready.first()
-  if not @ready.has(worker) { panic("a queue has its first key") }  // KeyQueue doesn't claim it.
-  (worker, try @backlog.next())
+  (try @first_ready(), try @backlog.next())
 }
 
 pub fn Service.sample(self) -> Sample {

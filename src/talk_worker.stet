@@ -8,8 +8,10 @@ fn remove_worker(id: WorkerId) {
 }
 
 fn serve_worker(edit connection: Connection, service: Str) {
-  id = shared_state.change(Shared, (state, _) => state.add_worker(service, Clock.monotonic()))
-    else return connection.send("bye unknown_service\n")
+  id = shared_state.change(
+    Shared,
+    (state, tx) => state.add_worker(edit tx, service, Clock.monotonic()),
+  ) else return connection.send("bye unknown_service\n")
   session = WorkerSession { id }
   connection.idle_timeout = forever  // There may be no jobs. TCP keepalive drops a dead worker.
 
