@@ -157,6 +157,38 @@ test "a visit's holds add up, and the next visit has the whole time" with scenar
   })
 }
 
+test "a queued request waits out a stall, and doesn't keep the cutoff up" with scenarios {
+  with_shop(unready: "payment", () => {
+    rank = get_under_way("ann")
+    expect take_step("ann", "stock") == "answer\n"
+    expect write_bytes("ann", "ask payment card\n", 1300ms).bytes() == ""
+    expect_report(["payment cutoff={rank + 1} waiting=0 blocking=1"])
+
+    wait(200ms)
+    expect_after(500ms, "payment", "ready\n", "job ann {rank} card\n")
+    expect_report(["payment cutoff=0"])
+    _ = send("payment", "done\n")
+    expect receive("ann") == "finished\n"
+  })
+}
+
+test "a queued request is held if a service loses its workers before its turn" with scenarios {
+  lost = each("stock", "payment")
+  with_shop(unready: "stock", () => {
+    _ = get_under_way("ann")
+    _ = send("ann", "ask stock\n")
+    close(lost)
+    wait(100ms)
+    if lost == "payment" { expect send("stock", "ready\n") == "" }
+    expect_report(["buy held=1", "stock waiting=0", "{lost} blocking=1"])
+
+    _ = send("spare", "worker {worker_token} {lost}\nready\n")
+    expect_report(["buy held=0", "stock waiting=0"])
+    _ = send(if lost == "stock" { "spare" } else { "stock" }, "done socks\n")
+    expect receive("ann") == "answer socks\n"
+  })
+}
+
 test "held requests go by rank, after a queued one unless it's less important" with scenarios {
   with_shop(unready: "stock", () => {
     ranked = ["one", "two", "three"].map(name => (-get_under_way(name), name)).sorted()

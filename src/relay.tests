@@ -125,3 +125,39 @@ test "a new shopper takes a free place, or else the one that has been on offer f
 
   expect relay.add_shopper(edit tx, "bo") is none
 }
+
+// A busy service's window lasts as long as visits take to reach it, so a fall shows that time.
+test "a visit's way to a service counts once, and without the time for which it was held" {
+  (was_queued, window) = each((false, 2s), (true, 300ms))
+  journeys = [
+    Journey { name: "buy", importance: 1, steps: ["cart", "pay"] },
+    Journey { name: "tip", importance: 0, steps: ["pay"] },
+  ]
+  var relay = Relay(journeys, Tuning { max_delay: 100ms, window: 300ms }, 1m, 2, max_hold: 1m)
+  var tx = Tx.for_test()
+  cart = relay.add_worker(edit tx, "cart", at(0s)) else panic("cart is a service")
+  lost = relay.add_worker(edit tx, "pay", at(0s)) else panic("pay is a service")
+  relay.mark_ready(edit tx, cart, at(0s))
+  buyer = relay.ask_for_cart(edit tx, "buy", at(0s))
+  relay.finish_job(edit tx, cart, :done(""), at(0s))
+  expect relay.take_reply(buyer) == :answer("")
+
+  if not was_queued { relay.remove_worker(edit tx, lost, at(2s)) }
+  relay.submit(edit tx, buyer, :ask("pay", ""), 0, at(2s))
+  relay.remove_worker(edit tx, lost, at(2s))
+
+  // A tip waits too long, which raises the cutoff and opens a window at 10 s.
+  pay = relay.add_worker(edit tx, "pay", at(9s)) else panic("pay is a service")
+  tipper = relay.sign_in(edit tx)
+  relay.submit(edit tx, tipper, :begin("tip"), 0, at(9s))
+  _ = relay.take_reply(tipper)
+  relay.submit(edit tx, tipper, :ask("pay", ""), 0, at(9s))
+  relay.tick(edit tx, at(10s))
+  relay.mark_ready(edit tx, pay, at(10s))
+  expect relay.has_order(pay)
+
+  for (time, cutoff) in [(window - 1ms, 1), (window, 0)] {
+    relay.tick(edit tx, at(10s + time))
+    expect relay.services.at("pay").gate.cutoff == cutoff
+  }
+}

@@ -5,8 +5,8 @@ fn Relay.may_hold(self, id: ShopperId, reason: Reason) -> Bool {
   reason is :overloaded | :no_workers and @shoppers.at(id).current_visit().may_be_held()
 }
 
-fn Relay.hold(edit self, id: ShopperId, payload: Str, now: MonotonicTime) {
-  hold = Hold { ticket: @shoppers.at(id).new_ticket(now), number: @next_id() }
+fn Relay.hold(edit self, id: ShopperId, payload: Str, now: MonotonicTime, was_queued: Bool) {
+  hold = Hold { ticket: @shoppers.at(id).new_ticket(now), number: @next_id(), was_queued }
   @shoppers.at_to_edit(id).hold(hold, payload)
   @holds.add(@shoppers.at(id).current_visit().route(), hold.ticket)
 }
@@ -37,8 +37,9 @@ fn Relay.resume_everywhere(edit self, edit tx: Tx, now: MonotonicTime) {
 // Gives clear held requests to the service's spare workers.
 fn Relay.resume(edit self, edit tx: Tx, service: Str, now: MonotonicTime) {
   while @services.at(service).first_ready() is some(worker) and @next_held(service) is some(held) {
+    was_queued = @shoppers.at(held.shopper).current_hold().was_queued
     payload = @end_hold(held.shopper, now)
-    @note_arrival(held.shopper, now)
+    if not was_queued { @note_arrival(held.shopper, now) }
     ticket = @enqueue(held.shopper, payload, now)
     @start_job(edit tx, service, worker, ticket, now)
   }

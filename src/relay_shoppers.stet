@@ -145,7 +145,7 @@ fn Relay.ask(
   visit = copy @shoppers.at(id).visit else return @correct(id, :no_visit)
   if service != visit.next_service() { return @correct(id, :wrong_service) }
   match @refusal_of(id) {
-    some(refusal) if @may_hold(id, refusal.reason) => @hold(id, payload, now)
+    some(refusal) if @may_hold(id, refusal.reason) => @hold(id, payload, now, was_queued: false)
     some(refusal) => @turn_away(id, refusal)
     none => @admit(edit tx, id, payload, now)
   }
@@ -251,12 +251,27 @@ fn Relay.withdraw(edit self, edit tx: Tx, id: ShopperId, refusal: Refusal) {
   tx.wake_all(reply_added.derive(Int(id)))
 }
 
-fn Relay.refuse_backlog(edit self, edit tx: Tx, service: Str, reason: Reason) {
-  @refuse_below(edit tx, service, max_rank + 1, reason)
+// Takes a request out of its queue, and holds it if it may, or else refuses it.
+fn Relay.shed(edit self, edit tx: Tx, id: ShopperId, refusal: Refusal, now: MonotonicTime) {
+  if not @may_hold(id, refusal.reason) { return @withdraw(edit tx, id, refusal) }
+  (ticket, payload) = @shoppers.at_to_edit(id).leave_queue()
+  @services.at_to_edit(@shoppers.at(id).current_visit().next_service()).backlog.remove(ticket)
+  @hold(id, payload, now, was_queued: true)
 }
 
-// Refuses each request in the service's queue whose rank is below `cutoff`.
-fn Relay.refuse_below(edit self, edit tx: Tx, service: Str, cutoff: Cutoff, reason: Reason) {
+fn Relay.shed_backlog(edit self, edit tx: Tx, service: Str, reason: Reason, now: MonotonicTime) {
+  @shed_below(edit tx, service, max_rank + 1, reason, now)
+}
+
+// Sheds each request in the service's queue whose rank is below `cutoff`.
+fn Relay.shed_below(
+  edit self,
+  edit tx: Tx,
+  service: Str,
+  cutoff: Cutoff,
+  reason: Reason,
+  now: MonotonicTime,
+) {
   claim if (old self).is_consistent() {
     every ticket: Ticket {
       if @has_lost_ticket(old self, service, ticket) { ticket.rank < cutoff }
@@ -279,11 +294,18 @@ fn Relay.refuse_below(edit self, edit tx: Tx, service: Str, cutoff: Cutoff, reas
     invariant @has_only_shed(old self)
     invariant if (old self).is_consistent() { @is_consistent() }
 
-    if rank < cutoff { @refuse_rank(edit tx, service, rank, reason) }
+    if rank < cutoff { @shed_rank(edit tx, service, rank, reason, now) }
   }
 }
 
-fn Relay.refuse_rank(edit self, edit tx: Tx, service: Str, rank: Rank, reason: Reason) {
+fn Relay.shed_rank(
+  edit self,
+  edit tx: Tx,
+  service: Str,
+  rank: Rank,
+  reason: Reason,
+  now: MonotonicTime,
+) {
   claim if (old self).is_consistent() {
     every ticket: Ticket {
       if @has_lost_ticket(old self, service, ticket) { ticket.rank == rank }
@@ -307,7 +329,7 @@ fn Relay.refuse_rank(edit self, edit tx: Tx, service: Str, rank: Rank, reason: R
     invariant @has_only_shed(old self)
     invariant if (old self).is_consistent() { @is_consistent() }
 
-    @refuse(edit tx, ticket.shopper, reason)
+    @shed(edit tx, ticket.shopper, Refusal { reason, service }, now)
   }
 }
 

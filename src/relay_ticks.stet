@@ -24,7 +24,7 @@ pub fn Relay.tick(edit self, edit tx: Tx, now: MonotonicTime) {
     invariant every each: ShopperId { @is_on_course(old self, each) }
 
     if @workers.at(id).presence is :busy(since) and now - since >= patience {
-      @mark_absent(edit tx, id)
+      @mark_absent(edit tx, id, now)
     }
   }
 
@@ -33,7 +33,7 @@ pub fn Relay.tick(edit self, edit tx: Tx, now: MonotonicTime) {
 }
 
 fn Relay.adjust_cutoff(edit self, edit tx: Tx, name: Str, now: MonotonicTime) {
-  // Rule 2: whoever is refused is below the new cutoff, and whoever stays isn't.
+  // Rule 2: whoever is refused or held is below the new cutoff, and whoever stays isn't.
   claim if (old self).is_consistent() {
     every ticket: Ticket {
       if @has_lost_ticket(old self, name, ticket) { ticket.rank < @cutoff_of(name) }
@@ -46,7 +46,7 @@ fn Relay.adjust_cutoff(edit self, edit tx: Tx, name: Str, now: MonotonicTime) {
   claim if (old self).is_consistent() { @is_consistent() }
 
   @services.at_to_edit(name).adjust_cutoff(now, @tuning)
-  @refuse_below(edit tx, name, @services.at(name).gate.cutoff, :overloaded)
+  @shed_below(edit tx, name, @services.at(name).gate.cutoff, :overloaded, now)
 }
 
 fn Relay.deadline_of(self, job: Job) -> MonotonicTime {
@@ -57,6 +57,6 @@ fn Relay.deadline_of(self, job: Job) -> MonotonicTime {
 pub fn Relay.shut_down(edit self, edit tx: Tx, now: MonotonicTime) {
   if @stops_at is not none { return }
   @stops_at = now + shutdown_grace
-  for name in @services.keys() { @refuse_backlog(edit tx, name, :shutting_down) }
+  for name in @services.keys() { @shed_backlog(edit tx, name, :shutting_down, now) }
   for id in @held_shoppers() { @refuse(edit tx, id, :shutting_down) }
 }

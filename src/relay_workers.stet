@@ -37,18 +37,18 @@ fn Relay.set_presence(edit self, id: WorkerId, presence: Presence) {
   worker.presence = presence
 }
 
-fn Relay.mark_absent(edit self, edit tx: Tx, id: WorkerId) {
+fn Relay.mark_absent(edit self, edit tx: Tx, id: WorkerId, now: MonotonicTime) {
   claim @has_only_shed(old self)
   claim if (old self).is_consistent() { @is_consistent() }
 
   @set_presence(id, :absent)
   service = copy @workers.at(id).service
-  if @services.at(service).worker_count == 0 { @refuse_backlog(edit tx, service, :no_workers) }
+  if @services.at(service).worker_count == 0 { @shed_backlog(edit tx, service, :no_workers, now) }
 }
 
 pub fn Relay.remove_worker(edit self, edit tx: Tx, id: WorkerId, now: MonotonicTime) {
   if not @workers.has(id) { return }  // A cleanup may run twice.
-  @mark_absent(edit tx, id)
+  @mark_absent(edit tx, id, now)
   worker = copy @workers.at(id)
   if worker.job is some(job) {
     @count_time(job, now)
@@ -154,7 +154,7 @@ fn Relay.dispatch(edit self, edit tx: Tx, service: Str, now: MonotonicTime) {
     invariant @has_only_shed(old self)
 
     refusal = @refusal_of(ticket.shopper) else return @start_job(edit tx, service, id, ticket, now)
-    @withdraw(edit tx, ticket.shopper, refusal)
+    @shed(edit tx, ticket.shopper, refusal, now)
   }
 }
 

@@ -6,8 +6,11 @@ import ./protocol { Order, Reply }
 import ./report { Work }
 import ./visit { Visit }
 
-// Holds are numbered in the order in which they begin, since many may begin in one instant.
-pub data Hold { ticket: Ticket, number: Int }
+pub data Hold {
+  ticket: Ticket,
+  number: Int,  // This gives the order in which holds began, since many may begin in one instant.
+  was_queued: Bool,  // If so, its service has already counted its arrival.
+}
 
 pub type Stage =
   | idle
@@ -20,7 +23,7 @@ pub type Stage =
 pub spec fn Stage.follows(self, before: Stage) -> Bool {
   match before {
     :idle | :replied(_) => self == before
-    :queued(_, _) => self == before or self is :running(_) | :replied(_)
+    :queued(_, _) => self == before or self is :held(_, _) | :running(_) | :replied(_)
     :held(_, _) => self == before or self is :queued(_, _) | :running(_) | :replied(_)
     :running(_) => self == before or self is :replied(_)
   }
@@ -62,6 +65,12 @@ pub fn Shopper.queue(edit self, payload: Str, now: MonotonicTime) -> Ticket {
   ticket = @new_ticket(now)
   @stage = :queued(ticket, payload)
   ticket
+}
+
+// Returns the request's ticket and its payload.
+pub fn Shopper.leave_queue(edit self) -> (Ticket, Text) {
+  :queued(ticket, payload) = replace(edit @stage, :idle) else panic("the shopper is queued")
+  (ticket, payload)
 }
 
 pub fn Shopper.hold(edit self, hold: Hold, payload: Str) {
