@@ -22,6 +22,7 @@ const worker_services: List<Text> = ["cart", "pay", "cart", "stock"]
 const seat_count = 8
 const max_delay = 100ms
 const job_timeout = 500ms
+const max_holds = [0s, 500ms]
 
 type Kind = Int where 0 <= it < 4
 type Seat = Int where 0 <= it < seat_count
@@ -37,10 +38,20 @@ type Action =
   | pass(ms: u8)
   | shut_down
 
-type SeenVisit { journey: Journey, rank: Int, step: Size = 0, jobs: Int = 0, ms: Int = 0 }
+type SeenVisit {
+  journey: Journey,
+  rank: Int,
+  step: Size = 0,
+  jobs: Int = 0,
+  ms: Int = 0,
+  holds: List<Duration> = [],  // those that have ended
+}
+
+type Place = queue | hold | worker
 
 // A request's payload is its number, and a worker answers with the same.
-type Request { number: Int, sent_at: MonotonicTime, is_started: Bool = false }
+// `turn` counts up as requests come to their places.
+type Request { number: Int, place: Place = :queue, since: MonotonicTime, turn: Int }
 
 type SeenShopper {
   id: ShopperId,
@@ -63,18 +74,21 @@ type World {
   relay: Relay,
   tx: Tx,
   now: MonotonicTime,
+  max_hold: Duration,
   shut_down_at: MonotonicTime? = none,
   shoppers: List<SeenShopper> = [],
   workers: List<SeenWorker> = List.filled(worker_services.size, SeenWorker {}),
   request_count: Int = 0,
+  turn_count: Int = 0,
   counts: Map<Text, Int> = Map(),
   reported: Map<Text, Int> = Map(),
   reasons: Set<Reason> = Set(),
+  moves: Set<(Place, Place)> = Set(),
 }
 
-fn World.new() -> World {
-  relay = Relay(journeys, Tuning { max_delay, window: 300ms }, job_timeout, seat_count)
-  var world = World { relay, tx: Tx.for_test(), now: Clock.monotonic() }
+fn World.new(max_hold: Duration) -> World {
+  relay = Relay(journeys, Tuning { max_delay, window: 300ms }, job_timeout, seat_count, max_hold)
+  var world = World { relay, tx: Tx.for_test(), now: Clock.monotonic(), max_hold }
   for seat in 0..seat_count {
     seen = world.sign_in(seat)
     world.shoppers.push(seen)
@@ -113,18 +127,69 @@ fn World.workers_of(self, service: Str) -> List<SeenWorker> {
   found
 }
 
+fn World.would_refuse(self, service: Str, visit: SeenVisit) -> Bool {
+  @workers_of(service).is_empty() or visit.rank < @cutoff(service)
+}
+
+fn World.blocker_of(self, visit: SeenVisit) -> Text? {
+  visit.route().first_where(name => @would_refuse(name, visit))
+}
+
 fn World.is_clear(self, visit: SeenVisit) -> Bool {
-  @shut_down_at is none
-    and visit.route().all(name => @workers_of(name).size > 0 and visit.rank >= @cutoff(name))
+  @shut_down_at is none and @blocker_of(visit) is none
+}
+
+// This includes a hold that's going on.
+fn World.time_held(self, seat: Int) -> Duration {
+  request = @request_at(seat)
+  var total = if request.place is :hold { @now - request.since } else { 0s }
+  for time in @visit_at(seat).holds { total += time }
+  total
+}
+
+fn World.may_be_held(self, seat: Int) -> Bool {
+  @visit_at(seat).jobs > 0
+    and @time_held(seat) < @max_hold
+    and @shut_down_at is none
+    and not @shoppers[seat].has_left
+}
+
+// The seats whose requests are in such a place, in the order in which they came there.
+fn World.seats_in(self, place: Place) -> List<Int> {
+  List
+    .filled_by(seat_count, seat => seat)
+    .filter(seat => @shoppers[seat].request?.place == place)
+    .sorted_by(seat => @request_at(seat).turn)
 }
 
 // The seats whose requests wait for this service, in the order in which they're due to be served.
-fn World.queue_of(self, service: Str) -> List<Int> {
-  List
-    .filled_by(seat_count, seat => seat)
-    .filter(seat => @shoppers[seat].request?.is_started == false)
+fn World.line_of(self, service: Str, place: Place) -> List<Int> {
+  @seats_in(place)
     .filter(seat => @visit_at(seat).route()[0] == service)
-    .sorted_by(seat => (-@visit_at(seat).rank, @request_at(seat).number))
+    .sorted_by(seat => -@visit_at(seat).rank)
+}
+
+fn World.queue_of(self, service: Str) -> List<Int> { @line_of(service, :queue) }
+
+// The request that the service's next ready worker comes to.
+fn World.next_at(self, service: Str) -> Int? {
+  queue = @queue_of(service)
+  held = @line_of(service, :hold).first_where(seat => @is_clear(@visit_at(seat)))
+    else return queue.first()
+  importance = @visit_at(held).journey.importance
+  if queue.any(seat => @visit_at(seat).journey.importance >= importance) { queue[0] } else { held }
+}
+
+fn World.move(edit self, seat: Int, place: Place) {
+  request = @request_at(seat)
+  if request.place is :hold and edit @shoppers[seat].visit is some(visit) {
+    visit.holds.push(@now - request.since)
+  }
+
+  if place is :hold { expect @may_be_held(seat) }
+  @moves.add((request.place, place))
+  @turn_count += 1
+  @shoppers[seat].request = Request { ..request, place, since: @now, turn: @turn_count }
 }
 
 fn World.act(edit self, action: Action) {
@@ -153,6 +218,7 @@ fn World.act(edit self, action: Action) {
   @read_report()
   @deliver()
   @check_queues()
+  @check_holds()
   @check_jobs()
   @check_report()
 }
@@ -164,8 +230,11 @@ fn World.shop(edit self, seat: Seat, journey: Journey, group: Group) {
   is_clear = not seen.has_left and @is_clear(visit)
 
   @request_count += 1
-  @shoppers[seat].request = Request { number: @request_count, sent_at: @now }
+  @turn_count += 1
+  @shoppers[seat].request = Request { number: @request_count, since: @now, turn: @turn_count }
   @shoppers[seat].visit = visit
+  is_held = not is_clear and @may_be_held(seat)
+  if is_held { @move(seat, :hold) }
   if seen.visit is none {
     @counts.increment("{journey.name} visits")
     @relay.submit(edit @tx, seen.id, :begin(journey.name), group, @now)
@@ -173,9 +242,10 @@ fn World.shop(edit self, seat: Seat, journey: Journey, group: Group) {
     @relay.submit(edit @tx, seen.id, :ask(visit.route()[0], "{@request_count}"), group, @now)
   }
 
-  // Rules 2 and 4: it's refused at once exactly if a service that it still needs would refuse it.
+  // Rules 2 and 4: it's held or refused at once exactly if a service that it still needs would
+  // refuse it.
   reply = @relay.take_reply(seen.id)
-  expect (reply is some(:refused(_))) != is_clear
+  expect (reply is some(:refused(_))) == (not is_clear and not is_held)
   expect (reply is some(:begun(_))) == (is_clear and seen.visit is none)
   if reply is some(given) { @receive_reply(seat, given) }
 
@@ -268,22 +338,49 @@ fn World.deliver(edit self) {
     @receive_reply(seat, reply)
   }
 
-  for desk in 0..worker_services.size {
-    id = @workers[desk].id else continue
-    if @relay.take_order(id) is some(order) { @receive_order(desk, order) }
+  // Whoever is still waiting, when it can't stay where it is, has been held.
+  for seat in @seats_in(:queue) {
+    visit = @visit_at(seat)
+    if @would_refuse(visit.route()[0], visit) { @move(seat, :hold) }
+  }
+
+  var orders = List<Order?>()
+  for seen in copy @workers {
+    orders.push(if seen.id is some(id) { @relay.take_order(id) } else { none })
+  }
+
+  for service in services { @serve(service, edit orders) }
+  expect orders.all(order => order is none)  // Nobody is waiting for any other job (rule 5).
+
+  for seat in @seats_in(:hold) {
+    if @time_held(seat) >= @max_hold {
+      expect @is_clear(@visit_at(seat))
+      @move(seat, :queue)
+    }
   }
 }
 
-fn World.receive_order(edit self, desk: Desk, order: Order) {
-  service = worker_services[desk]
-  seat = @queue_of(service).first() else panic("nobody is waiting for this job, against rule 5")
+// No worker stays ready while a request waits for it. `orders` has what each desk has been told.
+fn World.serve(edit self, service: Str, edit orders: List<Order?>) {
+  while @workers_of(service).any(seen => seen.is_ready) and @next_at(service) is some(seat) {
+    if not @is_clear(@visit_at(seat)) {
+      @move(seat, :hold)
+      continue
+    }
+
+    payload = "{@request_at(seat).number}"
+    expected = Order { shopper: "seat-{seat}", rank: @visit_at(seat).rank, payload }
+    desk = orders.find_where(order => order == expected) else panic("{expected} is due to start")
+    expect worker_services[desk] == service and @workers[desk].is_ready
+    orders[desk] = none
+    @start_job(desk, seat)
+  }
+}
+
+fn World.start_job(edit self, desk: Desk, seat: Int) {
+  @move(seat, :worker)
   request = @request_at(seat)
   visit = @visit_at(seat)
-  expect order == Order { shopper: "seat-{seat}", rank: visit.rank, payload: "{request.number}" }
-  expect @is_clear(visit)
-  expect @workers[desk].is_ready
-
-  @shoppers[seat].request = Request { ..request, is_started: true }
   @shoppers[seat].visit = SeenVisit { ..visit, jobs: visit.jobs + 1 }
   @workers[desk].is_ready = false
   @workers[desk].silence = 0s
@@ -297,18 +394,19 @@ fn World.receive_order(edit self, desk: Desk, order: Order) {
 fn World.receive_reply(edit self, seat: Seat, reply: Reply) {
   request = @request_at(seat)
   visit = @visit_at(seat)
+  if reply is :refused(refusal) { @check_refusal(seat, request, refusal) }
   @shoppers[seat].request = none
   match reply {
     :begun(rank) => expect rank == visit.rank
     :answer(_) => @shoppers[seat].visit = SeenVisit { ..visit, step: visit.step + 1 }
     :finished(_) => {
       expect visit.jobs == visit.journey.steps.size
+      if not visit.holds.is_empty() { @counts.increment("{visit.journey.name} saved") }
       @end_visit(seat, "finished")
     }
     :failed(_) => @end_visit(seat, "failed")
     :refused(refusal) => {
       @reasons.add(refusal.reason)
-      @check_refusal(seat, request, refusal)
       @end_visit(seat, match refusal.reason {
         :left => "abandoned"
         _ if visit.jobs == 0 => "turned_away"
@@ -339,18 +437,20 @@ fn World.is_late(self, job: SeenJob) -> Bool { @now - job.started_at >= job_time
 fn World.check_refusal(self, seat: Seat, request: Request, refusal: Refusal) {
   visit = @visit_at(seat)
   if refusal.reason is :overloaded | :no_workers {
-    expect visit.route().has(refusal.service)
+    expect visit.route().has(refusal.service) and not @may_be_held(seat)
+    if request.place is :hold { expect refusal.service == @blocker_of(visit) }
   } else {
     expect refusal.service == visit.route()[0]
   }
 
   jobs = @jobs_for(request)
+  is_started = request.place is :worker
   match refusal.reason {
-    :overloaded => expect not request.is_started and visit.rank < @cutoff(refusal.service)
-    :no_workers => expect not request.is_started and @workers_of(refusal.service).is_empty()
+    :overloaded => expect not is_started and visit.rank < @cutoff(refusal.service)
+    :no_workers => expect not is_started and @workers_of(refusal.service).is_empty()
     :timed_out => expect jobs is [job] and @is_late(job)
-    :worker_lost => expect request.is_started and jobs.is_empty()
-    :shutting_down => expect not request.is_started and @shut_down_at is not none
+    :worker_lost => expect is_started and jobs.is_empty()
+    :shutting_down => expect not is_started and @shut_down_at is not none
     :left => expect @shoppers[seat].has_left
   }
 }
@@ -361,17 +461,22 @@ fn World.check_queues(self) {
     workers = @workers_of(service)
     for seat in @queue_of(service) {
       expect @visit_at(seat).rank >= @cutoff(service)
-      expect @now - @request_at(seat).sent_at <= max_delay
+      expect @now - @request_at(seat).since <= max_delay
       expect @shut_down_at is none and not @shoppers[seat].has_left
       expect workers.size > 0 and not workers.any(seen => seen.is_ready)
     }
   }
 }
 
+// Rule 11: nobody stays held for too long, after leaving or through a shutdown.
+fn World.check_holds(self) {
+  for seat in @seats_in(:hold) { expect @may_be_held(seat) }
+}
+
 // Rule 3: any other request that has no reply is with one worker, who still has time.
 fn World.check_jobs(self) {
   for seen in @shoppers {
-    if seen.request is some(request) and request.is_started {
+    if seen.request is some(request) and request.place is :worker {
       expect @jobs_for(request) is [job] and not @is_late(job) and not seen.has_left
     }
   }
@@ -396,9 +501,15 @@ fn World.check_report(self) {
     if seen.visit is some(visit) { expected.increment("{visit.journey.name} open") }
   }
 
+  for seat in @seats_in(:hold) {
+    visit = @visit_at(seat)
+    expected.increment("{visit.journey.name} held")
+    if @blocker_of(visit) is some(service) { expected.increment("{service} blocking") }
+  }
+
   for service in services {
     workers = @workers_of(service)
-    delays = @queue_of(service).map(seat => (@now - @request_at(seat).sent_at).ms())
+    delays = @queue_of(service).map(seat => (@now - @request_at(seat).since).ms())
     expected["{service} cutoff"] = @cutoff(service)
     expected["{service} workers"] = workers.size
     expected["{service} idle"] = workers.count(seen => seen.is_ready)
@@ -411,12 +522,13 @@ fn World.check_report(self) {
   expect expected.all((name, _) => @reported.has(name))
 }
 
-fn play(actions: [Action]) -> World {
-  var world = World()
+fn play(actions: [Action], max_hold: Duration) -> World {
+  var world = World(max_hold)
   for action in actions { world.act(action) }
 
-  // Rule 3: even if every worker now hangs, every request gets its reply.
-  for _ in 0..2 { world.act(:pass(250)) }
+  // Rule 3: even if every worker now hangs, every request gets its reply. A hold can come after
+  // a turn in a queue, and before a job.
+  for _ in 0..if max_hold == 0s { 2 } else { 5 } { world.act(:pass(250)) }
   expect world.shoppers.all(seen => seen.request is none)
   world
 }
@@ -436,16 +548,20 @@ fn busy_actions(edit rng: random.Rng, count: Size) -> List<Action> {
   })
 }
 
-test "the rules hold after any actions" (actions: List<Action>) { _ = play(actions) }
+test "the rules hold after any actions" (actions: List<Action>) {
+  for max_hold in max_holds { _ = play(actions, max_hold) }
+}
 
 test "the rules hold through a shutdown of a busy relay" (seed: u32) {
   var rng = random.new(seed)
-  _ = play(busy_actions(edit rng, 100) + [Action.shut_down] + busy_actions(edit rng, 40))
+  actions = busy_actions(edit rng, 100) + [Action.shut_down] + busy_actions(edit rng, 40)
+  for max_hold in max_holds { _ = play(actions, max_hold) }
 }
 
 test "the rules hold in a long run, which reaches every ending" {
   var rng = random.new(1)
-  world = play(busy_actions(edit rng, 10_000) + [Action.shut_down] + busy_actions(edit rng, 100))
+  actions = busy_actions(edit rng, 10_000) + [Action.shut_down] + busy_actions(edit rng, 100)
+  world = play(actions, each(max_holds))
   for journey in journeys {
     for ending in ["finished", "turned_away", "cut_short", "failed", "abandoned"] {
       expect world.counts.has("{journey.name} {ending}")
@@ -453,4 +569,8 @@ test "the rules hold in a long run, which reaches every ending" {
   }
 
   expect world.reasons == Set.of(Reason.all)
+  if world.max_hold > 0s {
+    expect world.counts.has("buy saved")
+    expect world.moves.has((:hold, :worker)) and world.moves.has((:hold, :queue))
+  }
 }
