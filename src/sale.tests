@@ -1,5 +1,6 @@
 // Plays a sale against the relay, a millisecond at a time, to see whether admitted shoppers finish.
-// A purchase needs six services, whose workers take 20 ms a job on average.
+// A purchase needs six services, whose workers take 20 ms a job on average, unless a test says
+// otherwise.
 import random
 import shared_state { Tx }
 import ./gate { Tuning }
@@ -12,39 +13,69 @@ const checkout: List<Text> = ["catalog", "cart", "stock", "pricing", "payment", 
 // How many visits of each kind begin in a second.
 type Crowd { buyers: Size, browsers: Size = 0 }
 type Guest { id: ShopperId, step: Size = 0 }
-type Event = ask(Guest) | finish(WorkerId)
+type Event = ask(Guest) | finish(WorkerId) | dial_payment
+
+// Payment's workers answer nothing for a while, or finish their jobs and are gone for a while.
+table Trouble | ms: Int {
+  stall       | 1500
+  restart     | 2000
+}
 
 type Sale {
   relay: Relay,
   tx: Tx,
   rng: random.Rng,
   think_ms: Int,  // a shopper's average pause between steps
+  job_ms: Int,
   ms: Int = 0,
   events: Map<Int, List<Event>> = Map(),
   waiting: List<Guest> = [],
   idle: List<WorkerId> = [],
+  payment_workers: Set<WorkerId> = Set(),
+  trouble: (Trouble, Int)? = none,  // with the time at which it ends
 }
 
 // `workers` has a count for each service of a checkout.
-fn Sale.new(workers: [Int], think_ms: Int = 100, seed: u32 = 1) -> Sale {
+fn Sale.new(
+  workers: [Int],
+  think_ms: Int = 100,
+  seed: u32 = 1,
+  max_hold: Duration = 0s,
+  job_ms: Int = 20,
+) -> Sale {
   journeys = [
     Journey { name: "checkout", importance: 9, steps: checkout },
     Journey { name: "browse", importance: 1, steps: ["catalog"] },
   ]
-  relay = Relay(journeys, Tuning { max_delay: 1s, window: 1s }, 10s, max_shoppers: 100_000)
-  var sale = Sale { relay, tx: Tx.for_test(), rng: random.new(seed), think_ms }
+  relay = Relay(journeys, Tuning { max_delay: 1s, window: 1s }, 10s, 100_000, max_hold)
+  var sale = Sale { relay, tx: Tx.for_test(), rng: random.new(seed), think_ms, job_ms }
   for step, count in workers {
-    for _ in 0..count {
-      worker = sale.relay.add_worker(edit sale.tx, checkout[step], sale.now())
-        else panic("the service is known")
-      sale.mark_ready(worker)
-    }
+    for _ in 0..count { sale.dial(checkout[step]) }
   }
 
   sale
 }
 
 fn Sale.now(self) -> MonotonicTime { MonotonicTime.distant_past() + 1h + Duration.from_ms(@ms) }
+
+fn Sale.dial(edit self, service: Str) {
+  worker = @relay.add_worker(edit @tx, service, @now()) else panic("the service is known")
+  if service == "payment" { @payment_workers.add(worker) }
+  @mark_ready(worker)
+}
+
+fn Sale.restart(edit self, worker: WorkerId) {
+  @relay.remove_worker(edit @tx, worker, @now())
+  @events.get_or_insert(@ms + Trouble.restart.ms, []).push(:dial_payment)
+}
+
+fn Sale.start_trouble(edit self, trouble: Trouble) {
+  @trouble = (trouble, @ms + trouble.ms)
+  if trouble is :stall { return }
+  for worker in replace(edit @idle, []) {
+    if @payment_workers.has(worker) { @restart(worker) } else { @idle.push(worker) }
+  }
+}
 
 fn Sale.mark_ready(edit self, worker: WorkerId) {
   @relay.mark_ready(edit @tx, worker, @now())
@@ -70,24 +101,34 @@ fn Sale.handle(edit self, event: Event) {
       @relay.submit(edit @tx, guest.id, :ask(checkout[guest.step], ""), 0, @now())
       @waiting.push(Guest { ..guest, step: guest.step + 1 })
     }
-    :finish(worker) => {
-      @relay.finish_job(edit @tx, worker, :done(""), @now())
-      @mark_ready(worker)
-    }
+    :finish(worker) => @finish(worker)
+    :dial_payment => @dial("payment")
   }
+}
+
+fn Sale.finish(edit self, worker: WorkerId) {
+  is_troubled = @payment_workers.has(worker) and @trouble is some((_, end)) and @ms < end
+  if is_troubled and @trouble is some((:stall, end)) {
+    return @events.get_or_insert(end, []).push(:finish(worker))
+  }
+
+  @relay.finish_job(edit @tx, worker, :done(""), @now())
+  if is_troubled { @restart(worker) } else { @mark_ready(worker) }
 }
 
 fn Sale.deliver(edit self) {
   for worker in replace(edit @idle, []) {
-    if @relay.take_order(worker) is none {
-      @idle.push(worker)
+    if @relay.has_order(worker) {
+      _ = @relay.take_order(worker)
+      @schedule(:finish(worker), @job_ms)
     } else {
-      @schedule(:finish(worker), 20)
+      @idle.push(worker)
     }
   }
 
   for guest in replace(edit @waiting, []) {
-    match @relay.take_reply(guest.id) {
+    reply = if @relay.has_reply(guest.id) { @relay.take_reply(guest.id) } else { none }
+    match reply {
       none => @waiting.push(guest)
       some(:begun(_) | :answer(_)) => @schedule(:ask(guest), @think_ms)
       some(_) => @relay.remove_shopper(edit @tx, guest.id)
@@ -126,11 +167,12 @@ fn Sale.run(edit self, time: Duration, crowd: Crowd) -> Map<Text, Int> {
 
 // Four workers can do 200 jobs a second. Dropping a tenth of each service's requests at random
 // would ruin 47% of the purchases.
-test "under overload, admitted shoppers finish and the workers stay busy" {
+test "under overload, admitted shoppers finish and the workers stay busy, with holds or without" {
+  set_time_limit(120s)
   workers = each([4, 4, 4, 4, 4, 4], [12, 12, 12, 12, 4, 12])
   crowd = Crowd { buyers: each(222, 400) }
   think_ms = each(100, 1000)
-  var finished = 0
+  var finished = 0, finished_with_holds = 0
   for seed in 1..=3 {
     var sale = Sale(workers, think_ms, u32(seed))
     _ = sale.run(10s, crowd)
@@ -140,10 +182,36 @@ test "under overload, admitted shoppers finish and the workers stay busy" {
     expect counts["checkout cut_short"] * 100 <= counts["checkout finished"] * 6
     expect counts["checkout wasted_jobs"] * 100 <= counts["checkout useful_jobs"] * 3
     finished += counts["checkout finished"]
+
+    var holding = Sale(workers, think_ms, u32(seed), max_hold: 10s)
+    _ = holding.run(10s, crowd)
+    finished_with_holds += holding.run(30s, crowd)["checkout finished"]
   }
 
   // One sale's count varies by a few percent with the luck of the draw.
   expect finished >= 3 * 30 * 165
+  expect finished_with_holds * 100 >= finished * 95
+}
+
+// Returns how many visits are cut short in five sales at half capacity, with slow shoppers.
+fn cut_short_by(trouble: Trouble, max_hold: Duration) -> Int {
+  var total = 0
+  for seed in 1..=5 {
+    var sale = Sale([5, 5, 5, 5, 5, 5], 3000, u32(seed), max_hold, job_ms: 50)
+    total += sale.run(30s, Crowd { buyers: 50 })["checkout cut_short"]
+    sale.start_trouble(trouble)
+    total += sale.run(40s, Crowd { buyers: 50 })["checkout cut_short"]
+  }
+
+  total
+}
+
+test "holding saves nine in ten of the visits that trouble at payment cuts short" {
+  set_time_limit(120s)
+  trouble = each(Trouble.all)
+  without_holds = cut_short_by(trouble, 0s)
+  expect without_holds >= 5 * 100
+  expect cut_short_by(trouble, 10s) * 10 <= without_holds
 }
 
 test "nobody is refused while the workers keep up" {
