@@ -2,6 +2,7 @@
 import exec
 import net
 import settings
+import tasks
 import server/listener { Connection }
 
 pub const max_line_size = 16 << 10
@@ -37,6 +38,12 @@ pub fn read_report(port: net.Port) -> Text {
   socket = net.connect("127.0.0.1", port)
   socket.add("report {token("report")}\n".bytes)
   read_to_end(socket)
+}
+
+pub fn wait_for_report(port: net.Port, part: Str) {
+  while not read_report(port).contains(part) {
+    confirm(tasks.sleep(10ms) is :woke, "the report shows {part}")
+  }
 }
 
 // PROGRAM has the relay's path, and PORT a free port.

@@ -4,7 +4,7 @@ import exec
 import net
 import tasks
 import server/listener { Connection }
-import ./client { confirm, exchange, max_line_size, read_report, sign_in, start_relay }
+import ./client { confirm, exchange, max_line_size, sign_in, start_relay, wait_for_report }
 
 const crowd_size = 7000
 
@@ -49,12 +49,6 @@ fn ask_for_cart(socket: net.Conn) -> Text {
   var connection = listener.wrap_outgoing(socket.id(), 60s)
   confirm(exchange(edit connection, "begin browse").starts_with("begun "), "a visit begins")
   exchange(edit connection, "ask cart")
-}
-
-fn wait_for_report(port: net.Port, part: Str) {
-  while not read_report(port).contains(part) {
-    confirm(tasks.sleep(10ms) is :woke, "the report shows {part}")
-  }
 }
 
 fn play(port: net.Port, shoppers: [net.Conn], turn: Turn) {
