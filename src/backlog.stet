@@ -62,7 +62,13 @@ pub fn Backlog.visit_tables(edit self, edit visitor: Visitor) {
   @lines.visit_with_rows(edit visitor, Line.visit)
 }
 
-pub fn Backlog.is_empty(self) -> Bool { @lines.is_empty() }
+pub fn Backlog.is_empty(self) -> Bool {
+  claim if result {
+    every ticket: Ticket { not @has(ticket) }
+  }
+
+  not @lines.any((_, _) => true)  // A Table doesn't claim that its size counts its rows.
+}
 
 pub fn Backlog.add(edit self, ticket: Ticket) {
   claim every other: Ticket { @has(other) == ((old self).has(other) or other == ticket) }

@@ -7,19 +7,53 @@ import ./backlog { Backlog, Ticket }
 // No backlog is empty. A ticket's `queued_at` is when its hold began.
 pub type Holds { routes: Table<List<Text>, Backlog> = Table() }
 
-pub fn Holds.new() -> Holds { Holds {} }
+pub spec fn Holds.has(self, route: [Text], ticket: Ticket) -> Bool {
+  opaque
+
+  @routes.get(route) is some(backlog) and backlog.has(ticket)
+}
+
+pub fn Holds.new() -> Holds {
+  claim every route: List<Text> {
+    every ticket: Ticket { not result.has(route, ticket) }
+  }
+
+  Holds {}
+}
 
 pub fn Holds.visit_tables(edit self, edit visitor: Visitor) {
+  claim every route: List<Text> {
+    every ticket: Ticket { @has(route, ticket) == (old self).has(route, ticket) }
+  }
+
   @routes.visit_with_rows(edit visitor, Backlog.visit_tables)
 }
 
-pub fn Holds.is_empty(self) -> Bool { @routes.is_empty() }
+pub fn Holds.is_empty(self) -> Bool {
+  claim every route: [Text] {
+    every ticket: Ticket { not (result and @has(route, ticket)) }
+  }
+
+  not @routes.any((_, _) => true)  // A Table doesn't claim that its size counts its rows.
+}
 
 pub fn Holds.add(edit self, route: [Text], ticket: Ticket) {
+  claim every key: List<Text> {
+    every other: Ticket {
+      @has(key, other) == ((old self).has(key, other) or (key == route and other == ticket))
+    }
+  }
+
   @routes.get_or_insert(route, Backlog()).add(ticket)
 }
 
 pub fn Holds.remove(edit self, route: [Text], ticket: Ticket) {
+  claim every key: List<Text> {
+    every other: Ticket {
+      @has(key, other) == ((old self).has(key, other) and not (key == route and other == ticket))
+    }
+  }
+
   edit backlog = @routes.at_to_edit(route)
   backlog.remove(ticket)
   if backlog.is_empty() { @routes.remove(route) }

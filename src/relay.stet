@@ -14,7 +14,7 @@ import ./protocol { Mistake, Order, Outcome, Reason, Refusal, Reply, ShopperComm
 import ./rank { Group, Rank, importance_of, max_rank }
 import ./report { Ending, Tally, Work }
 import ./service { Service }
-import ./shopper { Hold, Shopper }
+import ./shopper { Shopper }
 import ./visit { Visit }
 
 pub shared port Shared = SharedState<Relay>
@@ -58,7 +58,8 @@ pub type Relay {
     }
   }
 
-  // Rule 3: each waiting request is in one queue or one worker's job, and nothing else is there.
+  // Rule 3: each waiting request is in one queue, one hold or one worker's job, and nothing else is
+  // there.
   claim every pub method {
     if (old self).is_consistent() { @is_consistent() }
   }

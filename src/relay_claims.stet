@@ -10,6 +10,30 @@ spec fn Relay.is_queued(self, id: ShopperId, service: Text, ticket: Ticket) -> B
     and visit.next_service() == service
 }
 
+spec fn Relay.is_held(self, id: ShopperId) -> Bool {
+  @shoppers.get(id) is some(shopper) and shopper.stage is :held(_, _)
+}
+
+// The shopper is held with this ticket, and still needs these services.
+spec fn Relay.is_held_for(self, id: ShopperId, route: [Text], ticket: Ticket) -> Bool {
+  @shoppers.get(id) is some(shopper)
+    and shopper.stage is :held(hold, _)
+    and hold.ticket == ticket
+    and shopper.visit is some(visit)
+    and visit.route() == route
+}
+
+spec fn Relay.is_held_too_long(self, id: ShopperId, now: MonotonicTime) -> Bool {
+  @shoppers.get(id) is some(shopper)
+    and shopper.stage is :held(hold, _)
+    and shopper.visit is some(visit)
+    and visit.held_for + (now - hold.ticket.queued_at) >= visit.max_hold
+}
+
+spec fn Relay.has_started(self, id: ShopperId) -> Bool {
+  @shoppers.get(id) is some(shopper) and shopper.stage is :running(_)
+}
+
 // The shopper is waiting for this worker.
 spec fn Relay.is_running(self, id: ShopperId, worker: WorkerId) -> Bool {
   @shoppers.get(id) is some(shopper) and shopper.stage is :running(given) and given == worker
@@ -27,6 +51,7 @@ spec fn Relay.waits_as_in(self, before: Relay, id: ShopperId) -> Bool {
   @shoppers.get(id) is some(now)
     and now.id == was.id
     and now.stage == was.stage
+    and now.may_be_held() == was.may_be_held()
     and now.visit?.next_service() == was.visit?.next_service()
     and @steps_left(id) == before.steps_left(id)
     and @rank_of(id) == before.rank_of(id)
@@ -36,7 +61,7 @@ spec fn Relay.waits_as_in(self, before: Relay, id: ShopperId) -> Bool {
 spec fn Relay.is_on_course(self, before: Relay, id: ShopperId) -> Bool {
   was = before.shoppers.get(id) else return true
   @shoppers.get(id) is some(now)
-    and now.stage.follows(was.stage)
+    and now.follows(was)
     and (now.visit is none or @rank_of(id) == before.rank_of(id))
 }
 
@@ -63,15 +88,33 @@ spec fn Relay.has_lost_ticket(self, before: Relay, name: Text, ticket: Ticket) -
   before.has_ticket(name, ticket) and not @has_ticket(name, ticket)
 }
 
+spec fn Relay.is_ready(self, name: Text, id: WorkerId) -> Bool {
+  @services.get(name) is some(service) and service.ready.has(id)
+}
+
+spec fn Relay.has_ready_workers_of(self, before: Relay) -> Bool {
+  every name: Text {
+    every id: WorkerId { @is_ready(name, id) == before.is_ready(name, id) }
+  }
+}
+
 spec fn Relay.has_job(self, id: WorkerId, shopper: ShopperId) -> Bool {
   @workers.get(id) is some(worker) and worker.job is some(job) and job.shopper == shopper
 }
 
-// A shopper has one stage, so these two put each waiting request in exactly one place.
+// A shopper has one stage, so these three put each waiting request in exactly one place.
 spec fn Relay.queues_match_shoppers(self) -> Bool {
   every name: Text {
     every ticket: Ticket {
       @has_ticket(name, ticket) == @is_queued(ticket.shopper, name, ticket)
+    }
+  }
+}
+
+spec fn Relay.holds_match_shoppers(self) -> Bool {
+  every route: List<Text> {
+    every ticket: Ticket {
+      @holds.has(route, ticket) == @is_held_for(ticket.shopper, route, ticket)
     }
   }
 }
@@ -85,7 +128,7 @@ spec fn Relay.jobs_match_shoppers(self) -> Bool {
 spec fn Relay.ready_workers_are_free(self) -> Bool {
   every name: Text {
     every id: WorkerId {
-      if @services.get(name) is some(service) and service.ready.has(id) {
+      if @is_ready(name, id) {
         @workers.get(id) is some(worker) and worker.service == name and worker.job is none
       }
     }
@@ -140,7 +183,8 @@ spec fn Relay.has_no_new_job(self, before: Relay) -> Bool {
   }
 }
 
-// Requests may have been refused, but none has been queued or started, and no cutoff has moved.
+// Requests may have been held or refused, but none has been queued or started, and no cutoff has
+// moved.
 spec fn Relay.has_only_shed(self, before: Relay) -> Bool {
   (every id: ShopperId { @is_on_course(before, id) })
     and @has_no_new_job(before)
@@ -151,11 +195,57 @@ spec fn Relay.has_only_shed(self, before: Relay) -> Bool {
     }
 }
 
+spec fn Relay.has_workers(self, name: Text) -> Bool {
+  @services.get(name) is some(service) and service.worker_count > 0
+}
+
+// Each service has the workers that it had, and admits the same ranks.
+spec fn Relay.serves_as_in(self, before: Relay) -> Bool {
+  (every name: Text {
+    @cutoff_of(name) == before.cutoff_of(name) and @has_workers(name) == before.has_workers(name)
+  }) and every id: WorkerId { @workers.get(id)?.service == before.workers.get(id)?.service }
+}
+
+// Nothing has happened to any shopper but this one, or to whom the services admit.
+spec fn Relay.has_only_moved(self, before: Relay, id: ShopperId) -> Bool {
+  @serves_as_in(before) and every other: ShopperId {
+    other == id or identical(@shoppers.get(other), before.shoppers.get(other))
+  }
+}
+
+// What Relay claims of every method's queues and jobs, said of part of a change.
+spec fn Relay.keeps_rules(self, before: Relay) -> Bool {
+  if before.queues_respect_cutoffs() and not @queues_respect_cutoffs() { return false }
+  if not before.is_consistent() { return true }
+  @is_consistent()
+    and (every id: ShopperId { @is_on_course(before, id) })
+    and (not before.queues_respect_cutoffs() or @new_jobs_are_clear(before))
+}
+
+// Holds may have ended, by the rules, and nothing has happened to anyone who wasn't held.
+spec fn Relay.has_only_ended_holds(self, before: Relay) -> Bool {
+  @serves_as_in(before)
+    and (every id: ShopperId {
+      if @is_held(id) or not before.is_held(id) {
+        identical(@shoppers.get(id), before.shoppers.get(id))
+      }
+    })
+    and (every id: ShopperId { @is_on_course(before, id) })
+    and @keeps_rules(before)
+}
+
 // This isn't a plain claim on Relay, since helpers are called partway through a change. A new relay
 // is consistent, and every pub method keeps it so. The same goes for `queues_respect_cutoffs`.
 pub spec fn Relay.is_consistent(self) -> Bool {
   @queues_match_shoppers()
+    and @holds_match_shoppers()
     and @jobs_match_shoppers()
     and @ready_workers_are_free()
     and @ids_are_issued()
+}
+
+// Ending holds disturbs no job that was started earlier in the same change.
+proof fn holds_end_safely(first: Relay, second: Relay, third: Relay) {
+  require second.keeps_rules(first), third.has_only_ended_holds(second)
+  claim third.keeps_rules(first)
 }

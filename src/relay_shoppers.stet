@@ -181,11 +181,20 @@ fn Relay.admit(edit self, edit tx: Tx, id: ShopperId, payload: Str, now: Monoton
 
   service = @shoppers.at(id).current_visit().next_service()
   @note_arrival(id, now)
+  prove if (old self).is_consistent() { @is_consistent() }
   _ = @enqueue(id, payload, now)
+  prove if (old self).queues_respect_cutoffs() { @queues_respect_cutoffs() }
   @dispatch(edit tx, service, now)
 }
 
 fn Relay.note_arrival(edit self, id: ShopperId, now: MonotonicTime) {
+  claim @serves_as_in(old self) and @has_ready_workers_of(old self)
+  claim every name: Text {
+    every ticket: Ticket {
+      @has_ticket(name, ticket) == (old self).has_ticket(name, ticket)
+    }
+  }
+
   visit = @shoppers.at(id).current_visit()
   @services.at_to_edit(visit.next_service()).gate.note_arrival(visit.lead(now))
 }
@@ -193,6 +202,18 @@ fn Relay.note_arrival(edit self, id: ShopperId, now: MonotonicTime) {
 // This is the only way into a service's queue.
 fn Relay.enqueue(edit self, id: ShopperId, payload: Str, now: MonotonicTime) -> Ticket {
   proved require @is_clear(id)
+  claim @has_only_moved(old self, id) and @has_ready_workers_of(old self) and @is_clear(id)
+  claim (old @shoppers).get(id) is some(was)
+    and was.visit is some(visit)
+    and result.shopper == was.id
+    and @has_ticket(visit.next_service(), result)
+    and @shoppers.get(id) is some(shopper)
+    and shopper.stage is :queued(ticket, queued)
+    and ticket == result
+    and queued == payload
+    and identical(shopper.visit, was.visit)
+  claim if (old self).queues_respect_cutoffs() { @queues_respect_cutoffs() }
+  claim if (old self).is_consistent() { @is_consistent() }
 
   ticket = @shoppers.at_to_edit(id).queue(payload, now)
   @services.at_to_edit(@shoppers.at(id).current_visit().next_service()).backlog.add(ticket)
@@ -236,7 +257,7 @@ fn Relay.withdraw(edit self, edit tx: Tx, id: ShopperId, refusal: Refusal) {
     }
   }
 
-  claim @has_only_shed(old self)
+  claim @has_only_shed(old self) and @has_only_moved(old self, id) and @has_reply(id)
   claim if (old self).is_consistent() { @is_consistent() }
 
   service = @shoppers.at(id).current_visit().next_service()
@@ -253,6 +274,15 @@ fn Relay.withdraw(edit self, edit tx: Tx, id: ShopperId, refusal: Refusal) {
 
 // Takes a request out of its queue, and holds it if it may, or else refuses it.
 fn Relay.shed(edit self, edit tx: Tx, id: ShopperId, refusal: Refusal, now: MonotonicTime) {
+  claim every name: Text {
+    every ticket: Ticket {
+      if @has_lost_ticket(old self, name, ticket) { ticket.shopper == (old @shoppers).at(id).id }
+    }
+  }
+
+  claim @has_only_shed(old self)
+  claim if (old self).is_consistent() { @is_consistent() }
+
   if not @may_hold(id, refusal.reason) { return @withdraw(edit tx, id, refusal) }
   (ticket, payload) = @shoppers.at_to_edit(id).leave_queue()
   @services.at_to_edit(@shoppers.at(id).current_visit().next_service()).backlog.remove(ticket)

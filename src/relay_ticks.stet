@@ -8,6 +8,24 @@ pub const shutdown_grace = 2s
 
 // Call this every `tick_interval`.
 pub fn Relay.tick(edit self, edit tx: Tx, now: MonotonicTime) {
+  // Rule 11: no request stays held once its visit's time has run out.
+  claim if (old self).is_consistent() {
+    every id: ShopperId { not @is_held_too_long(id, now) }
+  }
+
+  @check_delays(edit tx, now)
+  spec checked = self
+  @resume_everywhere(edit tx, now)
+  proof holds_end_safely(old self, checked, self)
+  spec resumed = self
+  @expire_holds(edit tx, now)
+  proof holds_end_safely(old self, resumed, self)
+}
+
+// Moves the cutoffs, and gives up on jobs and workers that are too slow.
+fn Relay.check_delays(edit self, edit tx: Tx, now: MonotonicTime) {
+  claim @keeps_rules(old self)
+
   for name in @services.keys() { @adjust_cutoff(edit tx, name, now) }
 
   for id in @workers.keys() {
@@ -27,9 +45,6 @@ pub fn Relay.tick(edit self, edit tx: Tx, now: MonotonicTime) {
       @mark_absent(edit tx, id, now)
     }
   }
-
-  @resume_everywhere(edit tx, now)
-  @expire_holds(edit tx, now)
 }
 
 fn Relay.adjust_cutoff(edit self, edit tx: Tx, name: Str, now: MonotonicTime) {
@@ -46,6 +61,15 @@ fn Relay.adjust_cutoff(edit self, edit tx: Tx, name: Str, now: MonotonicTime) {
   claim if (old self).is_consistent() { @is_consistent() }
 
   @services.at_to_edit(name).adjust_cutoff(now, @tuning)
+  prove every other: Text {
+    every ticket: Ticket {
+      @has_ticket(other, ticket) == (old self).has_ticket(other, ticket)
+    }
+  }
+
+  prove @has_ready_workers_of(old self)
+
+  prove if (old self).is_consistent() { @is_consistent() }
   @shed_below(edit tx, name, @services.at(name).gate.cutoff, :overloaded, now)
 }
 
@@ -57,6 +81,17 @@ fn Relay.deadline_of(self, job: Job) -> MonotonicTime {
 pub fn Relay.shut_down(edit self, edit tx: Tx, now: MonotonicTime) {
   if @stops_at is not none { return }
   @stops_at = now + shutdown_grace
-  for name in @services.keys() { @shed_backlog(edit tx, name, :shutting_down, now) }
-  for id in @held_shoppers() { @refuse(edit tx, id, :shutting_down) }
+  for name in @services.keys() {
+    invariant @has_only_shed(old self)
+    invariant if (old self).is_consistent() { @is_consistent() }
+
+    @shed_backlog(edit tx, name, :shutting_down, now)
+  }
+
+  for id in @held_shoppers() {
+    invariant @has_only_shed(old self)
+    invariant if (old self).is_consistent() { @is_consistent() }
+
+    @refuse(edit tx, id, :shutting_down)
+  }
 }

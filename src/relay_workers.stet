@@ -27,6 +27,10 @@ pub fn Relay.add_worker(edit self, edit tx: Tx, service: Str, now: MonotonicTime
 // A service counts only the workers that aren't absent.
 fn Relay.set_presence(edit self, id: WorkerId, presence: Presence) {
   claim every shopper: ShopperId { @waits_as_in(old self, shopper) }
+  claim every other: WorkerId {
+    identical(@workers.get(other)?.job, (old @workers).get(other)?.job)
+  }
+
   claim @has_only_shed(old self)
   claim if (old self).is_consistent() { @is_consistent() }
 
@@ -89,12 +93,30 @@ pub fn Relay.mark_ready(edit self, edit tx: Tx, id: WorkerId, now: MonotonicTime
   require @workers.at(id).job is none
 
   was_absent = @workers.at(id).presence is :absent
+  service = copy @workers.at(id).service
+  @join_ready(id)
+  @dispatch(edit tx, service, now)
+  spec before = self
+  if was_absent { @resume_everywhere(edit tx, now) } else { @resume(edit tx, service, now) }
+  proof holds_end_safely(old self, before, self)
+}
+
+fn Relay.join_ready(edit self, id: WorkerId) {
+  proved require @workers.get(id) is some(worker) and worker.job is none
+  claim @has_only_shed(old self)
+  claim if (old self).is_consistent() { @is_consistent() }
+
   @set_presence(id, :ready)
   service = copy @workers.at(id).service
+  spec before = self
   @services.at_to_edit(service).ready.push_back(id)
-  prove if (old self).is_consistent() { @is_consistent() }
-  @dispatch(edit tx, service, now)
-  if was_absent { @resume_everywhere(edit tx, now) } else { @resume(edit tx, service, now) }
+  prove every name: Text {
+    every other: WorkerId {
+      if @is_ready(name, other) {
+        before.is_ready(name, other) or (name == service and other == id)
+      }
+    }
+  }
 }
 
 pub fn Relay.has_order(self, id: WorkerId) -> Bool { @workers.at(id).unsent is not none }
@@ -108,7 +130,27 @@ pub fn Relay.finish_job(
   outcome: Outcome,
   now: MonotonicTime,
 ) {
-  // The outcome goes to the shopper who was waiting for this worker, and to nobody else.
+  // The outcome goes to the shopper who was waiting for this worker, and to nobody else. If the
+  // worker had hung, its coming back may start requests that were held.
+  claim if (old self).is_consistent() {
+    every shopper: ShopperId {
+      if (old self).is_running(shopper, id) {
+        @is_told(shopper, outcome, (old self).steps_left(shopper))
+      } else {
+        @waits_as_in(old self, shopper) or ((old self).is_held(shopper) and @has_started(shopper))
+      }
+    }
+  }
+
+  was_absent = @workers.at(id).presence is :absent
+  @end_job(edit tx, id, outcome, now)
+  if not was_absent { return }
+  spec before = self
+  @resume_everywhere(edit tx, now)
+  proof holds_end_safely(old self, before, self)
+}
+
+fn Relay.end_job(edit self, edit tx: Tx, id: WorkerId, outcome: Outcome, now: MonotonicTime) {
   claim if (old self).is_consistent() {
     every shopper: ShopperId {
       if (old self).is_running(shopper, id) {
@@ -119,16 +161,23 @@ pub fn Relay.finish_job(
     }
   }
 
-  was_absent = @workers.at(id).presence is :absent
+  claim @has_no_new_job(old self)
+  claim if (old self).queues_respect_cutoffs() { @queues_respect_cutoffs() }
+  claim if (old self).is_consistent() {
+    @is_consistent() and every each: ShopperId { @is_on_course(old self, each) }
+  }
+
   @set_presence(id, :busy(now))
   job = @workers.at_to_edit(id).job.take() else panic("only a worker with a job finishes one")
   @count_time(job, now)
   if job.shopper is some(shopper) { @answer(edit tx, shopper, outcome) }
-  if was_absent { @resume_everywhere(edit tx, now) }
+  prove if (old self).is_consistent() { @holds_match_shoppers() }
+  prove if (old self).is_consistent() { @jobs_match_shoppers() }
 }
 
 fn Relay.count_time(edit self, job: Job, now: MonotonicTime) {
   claim every id: ShopperId { @waits_as_in(old self, id) }
+  claim if (old self).holds_match_shoppers() { @holds_match_shoppers() }
   claim if (old self).is_consistent() { @is_consistent() }
 
   work = Work.of_time(now - job.started_at)
@@ -170,6 +219,7 @@ fn Relay.start_job(
     and row.ready.has(id)
     and row.backlog.has(ticket)
   proved require @is_clear(ticket.shopper)
+  claim @has_only_moved(old self, ticket.shopper) and @has_started(ticket.shopper)
   claim every each: ShopperId { @is_on_course(old self, each) }
   claim if (old self).is_consistent() and (old self).queues_respect_cutoffs() {
     @new_jobs_are_clear(old self)
@@ -180,6 +230,14 @@ fn Relay.start_job(
 
   @services.at_to_edit(service).backlog.remove(ticket)
   @services.at_to_edit(service).ready.remove(id)
+  prove every name: Text {
+    every other: WorkerId {
+      if @is_ready(name, other) {
+        (old self).is_ready(name, other) and (name != service or other != id)
+      }
+    }
+  }
+
   edit shopper = @shoppers.at_to_edit(ticket.shopper)
   shopper.add_work(Work { jobs: 1 })
 
@@ -192,5 +250,9 @@ fn Relay.start_job(
   }
 
   worker.unsent = shopper.start(id)
+  prove every other: WorkerId {
+    other == id or identical(@workers.get(other), (old @workers).get(other))
+  }
+
   tx.wake_all(order_added.derive(Int(id)))
 }

@@ -19,16 +19,6 @@ pub type Stage =
   | running(WorkerId)
   | replied(Reply)
 
-// A request goes from a queue to one worker, and from either to one reply. It never goes back.
-pub spec fn Stage.follows(self, before: Stage) -> Bool {
-  match before {
-    :idle | :replied(_) => self == before
-    :queued(_, _) => self == before or self is :held(_, _) | :running(_) | :replied(_)
-    :held(_, _) => self == before or self is :queued(_, _) | :running(_) | :replied(_)
-    :running(_) => self == before or self is :replied(_)
-  }
-}
-
 pub type Shopper {
   pub readonly id: ShopperId,
   name: Text,
@@ -40,10 +30,42 @@ pub type Shopper {
   claim if @stage is :queued(ticket, _) { @visit is some(visit) and ticket.rank == visit.rank }
   claim if @stage is :queued(ticket, _) { ticket.shopper == @id }
 
+  // Only a visit that's under way, and has time left, is held. It's held at its rank too.
+  claim if @stage is :held(hold, _) {
+    @visit is some(visit)
+      and visit.work.jobs > 0
+      and visit.held_for < visit.max_hold
+      and hold.ticket.rank == visit.rank
+      and hold.ticket.shopper == @id
+  }
+
   // Nothing changes the rank of a visit that goes on.
   claim every method {
     if (old self).visit is some(was) and @visit is some(now) { now.rank == was.rank }
   }
+
+  // Nothing gives a visit more time to be held.
+  claim every method {
+    if (old self).visit is some(was) and @visit is some(now) {
+      now.max_hold == was.max_hold and now.held_for >= was.held_for
+    }
+  }
+
+pub spec fn Shopper.may_be_held(self) -> Bool { @visit is some(visit) and visit.may_be_held() }
+
+// A request goes from a queue or a hold to one worker, and from any of those to one reply. It goes
+// from a hold back to a queue only once its visit can't be held again.
+pub spec fn Shopper.follows(self, before: Shopper) -> Bool {
+  match (before.stage, @stage) {
+    (:queued(_, _) | :held(_, _), :running(_) | :replied(_)) => true
+    (:running(_), :replied(_)) => true
+    (:queued(_, was), :held(_, now)) => before.may_be_held() and now == was
+    (:queued(_, was) | :held(_, was), :queued(_, now))
+      if before.may_be_held() and not @may_be_held() => now == was
+    (:queued(_, _), _) => @stage == before.stage and @may_be_held() == before.may_be_held()
+    else => @stage == before.stage
+  }
+}
 
 pub fn Shopper.new(id: ShopperId, name: Str) -> Shopper { Shopper { id, name } }
 
@@ -55,7 +77,7 @@ pub fn Shopper.begin(edit self, take visit: Visit) {
   @visit = visit
 }
 
-pub fn Shopper.new_ticket(self, now: MonotonicTime) -> Ticket {
+fn Shopper.new_ticket(self, now: MonotonicTime) -> Ticket {
   Ticket { shopper: @id, rank: @current_visit().rank, queued_at: now }
 }
 
@@ -73,10 +95,18 @@ pub fn Shopper.leave_queue(edit self) -> (Ticket, Text) {
   (ticket, payload)
 }
 
-pub fn Shopper.hold(edit self, hold: Hold, payload: Str) {
+pub fn Shopper.hold(
+  edit self,
+  payload: Str,
+  now: MonotonicTime,
+  number: Int,
+  was_queued: Bool,
+) -> Ticket {
   require @stage is :idle and @current_visit().may_be_held()
 
-  @stage = :held(hold, payload)
+  ticket = @new_ticket(now)
+  @stage = :held(Hold { ticket, number, was_queued }, payload)
+  ticket
 }
 
 pub fn Shopper.current_hold(self) -> Hold {
@@ -92,6 +122,11 @@ pub fn Shopper.is_held_too_long(self, now: MonotonicTime) -> Bool {
 
 // Counts the hold against the visit's time, and returns the request's payload.
 pub fn Shopper.end_hold(edit self, now: MonotonicTime) -> Text {
+  claim (old @stage) is :held(hold, _)
+    and (old @visit) is some(was)
+    and @visit is some(visit)
+    and visit.held_for == was.held_for + (now - hold.ticket.queued_at)
+
   :held(hold, payload) = replace(edit @stage, :idle) else panic("the shopper is held")
   edit visit = @visit else panic("the shopper has a visit")
   visit.count_hold(now - hold.ticket.queued_at)
