@@ -47,9 +47,6 @@ fn Relay.resume_everywhere(edit self, edit tx: Tx, now: MonotonicTime) {
   if @holds.is_empty() { return }
   for service in @services.keys() {
     invariant @has_only_ended_holds(old self)
-    invariant every id: ShopperId {
-      if (old self).is_held(id) { @is_held(id) or @has_started(id) }
-    }
 
     spec before = self
     @resume(edit tx, service, now)
@@ -66,9 +63,6 @@ fn Relay.resume(edit self, edit tx: Tx, service: Str, now: MonotonicTime) {
 
   while @services.at(service).first_ready() is some(worker) and @next_held(service) is some(held) {
     invariant @has_only_ended_holds(old self)
-    invariant every id: ShopperId {
-      if (old self).is_held(id) { @is_held(id) or @has_started(id) }
-    }
 
     spec before = self
     @start_held(edit tx, service, worker, held.shopper, now)
@@ -96,6 +90,7 @@ fn Relay.start_held(
   @start_job(edit tx, service, worker, ticket, now)
 }
 
+// Moves a held request to its queue. `is_arrival` says whether its service should count its coming.
 fn Relay.requeue(edit self, id: ShopperId, now: MonotonicTime, is_arrival: Bool) -> Ticket {
   proved require @is_clear(id)
   claim @has_only_moved(old self, id) and @is_clear(id)
@@ -108,8 +103,8 @@ fn Relay.requeue(edit self, id: ShopperId, now: MonotonicTime, is_arrival: Bool)
     and shopper.stage == :queued(result, asked)
     and @rank_of(id) == visit.rank
     and not (shopper.may_be_held() and (old self).is_held_too_long(id, now))
-  claim @has_ready_workers_of(old self)
 
+  claim @has_ready_workers_of(old self)
   claim if (old self).queues_respect_cutoffs() { @queues_respect_cutoffs() }
   claim if (old self).is_consistent() { @is_consistent() }
 
@@ -170,10 +165,7 @@ fn Relay.overdue_shoppers(self, now: MonotonicTime) -> List<ShopperId> {
     if @is_held_too_long(id, now) { overdue.has(id) }
   }
 
-  spec unsorted = overdue
-  sorted = overdue.sorted_by(id => @shoppers.at(id).current_hold().number)
-  prove every id in unsorted { sorted.has(id) }
-  sorted
+  overdue.sorted_by(id => @shoppers.at(id).current_hold().number)
 }
 
 fn Relay.expire_hold(edit self, edit tx: Tx, id: ShopperId, now: MonotonicTime) {

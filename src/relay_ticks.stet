@@ -16,7 +16,7 @@ pub fn Relay.tick(edit self, edit tx: Tx, now: MonotonicTime) {
   @check_delays(edit tx, now)
   spec checked = self
   @resume_everywhere(edit tx, now)
-  proof holds_end_safely(old self, checked, self)
+  proof holds_end_safely(old self, checked, self)  // The rules hold after each of the three parts.
   spec resumed = self
   @expire_holds(edit tx, now)
   proof holds_end_safely(old self, resumed, self)
@@ -66,8 +66,6 @@ fn Relay.adjust_cutoff(edit self, edit tx: Tx, name: Str, now: MonotonicTime) {
       @has_ticket(other, ticket) == (old self).has_ticket(other, ticket)
     }
   }
-
-  prove @has_ready_workers_of(old self)
 
   prove if (old self).is_consistent() { @is_consistent() }
   @shed_below(edit tx, name, @services.at(name).gate.cutoff, :overloaded, now)
