@@ -10,6 +10,8 @@ same shoppers at every service, as early as it can, so that those it admits fini
 - A visit is refused as soon as it asks for anything while below the cutoff of **any service that it
   still needs**. Usually that's before its first step. A queued request is checked again when its turn
   comes.
+- With `--max-hold`, a visit that's partway through is **held** for a while instead, so that a short
+  stall or a restart doesn't cut it short.
 
 ## Run it
 Each operand is a *journey*: a kind of visit, its importance, and the services that it needs in order.
@@ -34,6 +36,7 @@ Then play a worker and a shopper from bash, and read the report:
 | `--max-delay` | 1s | The queue delay at which a cutoff rises. Make it many times a job's length |
 | `--window` | 1s | The least time between two falls of a cutoff |
 | `--job-timeout` | 10s | How long a worker has to answer |
+| `--max-hold` | 0s | How long a visit may be held, in all. With `0s`, nothing is held |
 | `--rotate-every` | 1h | How often shoppers change groups |
 | `--max-connections` | as many as fit | The relay's *limit* is this, or as many connections as fit if that's fewer |
 | `--keep-places` | a tenth of the limit, rounded down | How many places signed-in shoppers can't take, from 0 to one less than the limit |
@@ -45,6 +48,19 @@ not. A shopper who gets no place hears `bye full` in place of `welcome`, and cou
 A shopper who has no visit, and has been silent for 5 s, makes room with `bye idle`. It does so for any
 newcomer when the relay is full, and for a new shopper when the shoppers' places are. Only one goes for
 each newcomer. If the relay is full and nobody can go, even a worker hears `bye full`.
+
+## Holding
+**Make `--max-hold` longer than a restart of a service's workers, and shorter than the front end will
+wait for a reply.** Holding adds no capacity, so lasting overload still cuts visits short, only later.
+
+- A visit is *under way* once one of its requests has gone to a worker. Wherever its request would be
+  refused `overloaded` or `no_workers`, it's held instead, in no queue, and its shopper hears nothing
+  yet. Other visits are refused at once, and so is any request for any other reason.
+- A held request is *clear* while every service that its visit still needs has a worker, and a cutoff
+  that admits it. Clear requests use spare workers: a ready worker takes one unless a request of equal
+  or higher importance is queued for it. The highest rank goes first, and then the earliest hold.
+- A visit's holds add up. When they reach `--max-hold`, its request is treated as if just asked, and
+  so is queued or refused. That visit is never held again.
 
 ## Protocol
 Lines are UTF-8, with no byte below a space. The relay reads lines of up to 16 KiB, and writes lines
@@ -78,9 +94,13 @@ next shopper's answer.
 | `turned_away`, `cut_short` | Refused before, or after, any of its requests went to a worker |
 | `useful_jobs`, `useful_ms` | Workers' jobs and time, for visits that finished |
 | `wasted_jobs`, `wasted_ms` | The same, for visits that ended in any other way |
+| `held` | Requests that are held now. Their visits are also `open` |
+| `saved` | Visits that were ever held, and are also `finished` |
 
 A line for each service follows, with its `cutoff`, `workers`, `idle` workers, `waiting` requests,
-and the longest of their delays as `delay_ms`. A worker that has hung isn't counted.
+and the longest of their delays as `delay_ms`. A worker that has hung isn't counted, and nor is a held
+request. Last comes `blocking`, the held requests for which this is the first service on their remaining
+route that would refuse them.
 
 ## What's proved, and what's tested
 **Proved**
@@ -88,8 +108,8 @@ and the longest of their delays as `delay_ms`. A worker that has hung isn't coun
 These are about the relay's state and its decisions. Reading and writing lines, and passing the
 options on, are only tested. src/relay.stet has the claims that hold across every change.
 
-- No change to the relay alters the rank of a visit in progress, and each request is queued and made
-  into a job at that rank. Importance always outweighs group.
+- No change to the relay alters the rank of a visit in progress, and each request is queued, held and
+  made into a job at that rank. Importance always outweighs group.
 - A request is queued, or made into a job, only while every service that its visit still needs has a
   worker, and a cutoff that admits it. Counting the workers is only tested. So is that every such
   request is let in, and that none waits while a worker is ready.
@@ -100,11 +120,15 @@ options on, are only tested. src/relay.stet has the claims that hold across ever
 - A queue gives out its highest rank first. The order among equal ranks is only tested.
 - An adjustment puts the cutoff above every overdue request that it's shown, and raises it no further.
   Collecting those requests, and how a cutoff falls, are only tested.
-- A request that has no reply yet is in exactly one place: the queue of its next service, or one
-  worker's job. No queue or job names a shopper who isn't waiting for it.
-- While its shopper stays, a request is never dropped, never goes back to a queue or on to a second
-  worker, and has at most one reply, which is taken once. A worker's outcome becomes the reply of
-  the shopper who was waiting for that worker, and of nobody else.
+- A request that has no reply yet is in exactly one place: the queue of its next service, a hold, or
+  one worker's job. No queue, hold or job names a shopper who isn't waiting for it.
+- While its shopper stays, a request is never dropped, never goes on from a worker to a queue, a hold
+  or a second worker, and has at most one reply, which is taken once. A worker's outcome becomes the
+  reply of the shopper who was waiting for that worker, and of nobody else.
+- Only a visit that has had a job, and has time left, is held. A hold's length is added to the visit's
+  time when its request goes on, and that time never shrinks. A check leaves no request held whose
+  visit's time has run out. Checking every 25 ms, and giving each visit `--max-hold`, are only tested.
+  So are that a request is held whenever it may be, and the order in which held requests go on.
 - A step that's done moves its visit on by one step, and gets `finished` exactly if it's the last.
 - Handling a command sends at most one reply, and sends one if it ends normally. That a reply comes
   at all is only tested, since it depends on timeouts, on waking the connection and on no panic.
@@ -117,17 +141,20 @@ options on, are only tested. src/relay.stet has the claims that hold across ever
   group from a name and the time is only tested.
 - A journey's counts of visits add up. A visit that ends with a reply counts as finished, and its
   work as useful, exactly if that reply is `finished`. Otherwise its work is wasted. That each visit
-  and job is counted just once, and which other ending a visit counts as, are only tested.
+  and job is counted just once, and which other ending a visit counts as, are only tested. So are
+  `held`, `saved` and `blocking`.
 
 **Checked on every call:** a shopper's last reply was taken before its next command, a worker that
 asks for a job has none, a refusal for overload is below the cutoff of the service that it names,
-a shopper whom a new one displaces has no visit, and the library's queue holds the key that it says is
-first.
+a held request is taken by a worker of its next service, a shopper whom a new one displaces has no
+visit, and the library's queue holds the key that it says is first.
 
 **Tested**
-- Rules 1 to 7 in NOTES.md but the rotation, each refusal's reason and the report's counts, while
-  the shoppers of four journeys and their workers come, go and act in any order. That includes
-  mistaken commands, giving up and a shutdown (src/relay_rules.tests).
+- Rules 1 to 7 and 11 in NOTES.md but the rotation, who is held and served next, each refusal's reason
+  and the report's counts, while the shoppers of four journeys and their workers come, go and act in
+  any order. That includes mistaken commands, giving up and a shutdown (src/relay_rules.tests).
+- Holds through a restart and a stall, and each way that they end, on a simulated network
+  (src/holding.tests).
 - The protocol, tokens, options, timeouts and shutdown, on a simulated network (src/main.tests).
 - Rules 8 to 10, and that a restarted worker and the report get in, while shoppers dial together, speak,
   fall silent and leave in any order, on a simulated network (src/places.tests).
@@ -135,6 +162,10 @@ first.
   10 s, purchases finish at over 80% of capacity, at most 6 are cut short for each 100 that finish,
   and at most 3% of jobs are wasted. Those are three runs of each, whose shoppers pause for 0.1 s or
   1 s between steps. Slower shoppers do worse: with 10 s, a trial reached about 75 to 85% of capacity.
+  With `--max-hold 10s`, at least 95% as many purchases finish as without it.
+- Simulated sales at half capacity, in which payment stalls for 1.5 s or restarts for 2 s. With
+  `--max-hold 10s`, at most a tenth as many visits are cut short (src/sale.tests).
 - The built relay, with 600 shoppers who send the longest lines, and with a half close (test/run.stet).
 - The built relay, with 7,000 shoppers who rush in and queue for one worker (test/crowd.stet).
+- The built relay, with 5,000 shoppers who are held until payment is back (test/held_crowd.stet).
 - The built relay, with workers who dial in behind shoppers who got no place (test/kept_places.stet).
