@@ -21,7 +21,7 @@ fn Relay.sign_in(edit self, edit tx: Tx) -> ShopperId {
 fn Relay.ask_for_cart(edit self, edit tx: Tx, journey: Str, now: MonotonicTime) -> ShopperId {
   shopper = @sign_in(edit tx)
   @submit(edit tx, shopper, :begin(journey), 0, now)
-  expect @take_reply(shopper) == :begun(if journey == "buy" { 128 } else { 0 })
+  expect @take_reply(shopper) == :begun(if journey == "browse" { 0 } else { 128 })
   @submit(edit tx, shopper, :ask("cart", ""), 0, now)
   shopper
 }
@@ -160,4 +160,82 @@ test "a visit's way to a service counts once, and without the time for which it 
     relay.tick(edit tx, at(10s + time))
     expect relay.services.at("pay").gate.cutoff == cutoff
   }
+}
+
+// Both journeys start with the cart and then pay, and are equally important.
+fn holding_relay() -> Relay {
+  journeys = [
+    Journey { name: "buy", importance: 1, steps: ["cart", "pay"] },
+    Journey { name: "gift", importance: 1, steps: ["cart", "pay", "wrap"] },
+  ]
+  Relay(journeys, Tuning { max_delay: 1s, window: 1s }, 10s, 4, max_hold: 5s)
+}
+
+fn Relay.dial(edit self, edit tx: Tx, service: Str, now: MonotonicTime) -> WorkerId {
+  @add_worker(edit tx, service, now) else panic("the service is known")
+}
+
+// Takes a new shopper of rank 128 through the cart, at time 0.
+fn Relay.fill_cart(edit self, edit tx: Tx, journey: Str) -> ShopperId {
+  cart = @dial(edit tx, "cart", at(0s))
+  @mark_ready(edit tx, cart, at(0s))
+  shopper = @ask_for_cart(edit tx, journey, at(0s))
+  @finish_job(edit tx, cart, :done(""), at(0s))
+  expect @take_reply(shopper) == :answer("")
+  shopper
+}
+
+test "equal ranks that are held in one instant keep their order, however their holds end" {
+  (were_queued, has_run_out) = (each(true, false), each(true, false))
+  var relay = holding_relay(), tx = Tx.for_test()
+  lost = relay.dial(edit tx, "pay", at(0s))
+  _ = relay.dial(edit tx, "wrap", at(0s))
+  shoppers = ["buy", "gift", "gift", "buy"].map(journey => relay.fill_cart(edit tx, journey))
+
+  order = [2, 0, 3, 1]
+  if not were_queued { relay.remove_worker(edit tx, lost, at(0s)) }
+  for n in order {
+    relay.submit(edit tx, shoppers[n], :ask("pay", "{n}"), 0, at(0s))
+  }
+
+  relay.remove_worker(edit tx, lost, at(0s))
+
+  pay = relay.dial(edit tx, "pay", at(1s))
+  if has_run_out { relay.tick(edit tx, at(5s)) }
+  expect relay.held_shoppers().size == if has_run_out { 0 } else { 4 }
+  for n in order {
+    relay.mark_ready(edit tx, pay, at(5s))
+    expect relay.take_order(pay)?.payload == "{n}"
+    relay.finish_job(edit tx, pay, :done(""), at(5s))
+  }
+}
+
+test "a hung worker's next line starts the requests that it clears, without waiting for a tick" {
+  has_job = each(true, false)
+  var relay = holding_relay(), tx = Tx.for_test()
+  (pay, wrap) = (relay.dial(edit tx, "pay", at(0s)), relay.dial(edit tx, "wrap", at(0s)))
+  shoppers = List.filled_by(3, _ => relay.fill_cart(edit tx, "gift"))
+  relay.mark_ready(edit tx, pay, at(0s))
+  if has_job {
+    relay.submit(edit tx, shoppers[0], :ask("pay", ""), 0, at(0s))
+    _ = relay.take_order(pay)
+    relay.finish_job(edit tx, pay, :done(""), at(0s))
+    _ = relay.take_reply(shoppers[0])
+    relay.submit(edit tx, shoppers[0], :ask("wrap", ""), 0, at(0s))
+    for worker in [pay, wrap] { relay.mark_ready(edit tx, worker, at(0s)) }
+  }
+
+  relay.tick(edit tx, at(10s))
+  spare = relay.dial(edit tx, "pay", at(10s))
+  relay.mark_ready(edit tx, spare, at(10s))
+  for id in shoppers[1..] { relay.submit(edit tx, id, :ask("pay", ""), 0, at(10s)) }
+  expect not relay.has_order(pay) and not relay.has_order(spare)
+
+  if has_job {
+    relay.finish_job(edit tx, wrap, :done(""), at(11s))
+  } else {
+    relay.mark_ready(edit tx, wrap, at(11s))
+  }
+
+  expect relay.has_order(pay) and relay.has_order(spare)
 }
