@@ -4,7 +4,7 @@
 None.
 
 ## Rules that must always hold
-1. My rank stays the same from the first step of my purchase to the last, held or not.
+1. My rank stays the same from the first step of my purchase to the last, held, retried or not.
 2. A service never refuses me for overload while it admits someone of lower rank under the same
    cutoff.
 3. Each of my requests gets exactly one answer or refusal.
@@ -17,6 +17,8 @@ None.
 9. No place is ever lost: once shoppers have gone, as many can sign in as at the start.
 10. I never lose my visit to make room for anyone.
 11. I'm never held for longer than `--max-hold` in one visit, give or take the relay's 25 ms check.
+12. A retry never has me repeat a step that was done, or skip the one that failed.
+13. I can only retry a step that a worker said no to.
 
 ## Other rules
 - An early refusal is the later service's, and names it. So the catalog may turn one shopper away for
@@ -28,6 +30,14 @@ None.
 - Requests that are held in the same instant keep the order that they had in their queue. Those whose
   time runs out at the same check are asked again in the order in which their holds began, after that
   check has moved the cutoffs.
+- A visit that's retried is the same visit. It keeps its rank through a rotation, it's under way even at
+  its first step, and its holds go on adding up.
+- A retry takes back what the report counted at the failure, so `failed` and the wasted work can fall.
+  All of the visit's jobs, the failed ones too, then count by how it ends.
+- The time from `failed` to `retry` doesn't count in how long visits take to reach a service.
+- From `failed` to `retry` a shopper has no visit, so it makes room like any other who has none, and
+  the chance to retry goes with its connection.
+- `retry` hears `begun` even in a shutdown, or after a half close. It's the `ask` that's refused.
 - Importance belongs to the visit, and not to a step.
 - The first outcome to arrive after the relay sends a job is that job's.
 - A shopper's name is taken on trust from whoever holds the shopper token, which is meant to be the
