@@ -5,13 +5,13 @@ import ./main {
   with_relay, worker_token,
 }
 
-fn dial_worker(service: Str, is_ready: Bool = true) {
+pub fn dial_worker(service: Str, is_ready: Bool = true) {
   greeting = "worker {worker_token} {service}\n"
   expect send(service, if is_ready { "{greeting}ready\n" } else { greeting }) == "welcome\n"
 }
 
 // Each service has a worker, on a connection with its name. All but `unready` have said `ready`.
-fn with_shop(options: Str = "--max-hold 5s", unready: Str = "", scene: fn()) {
+pub fn with_shop(options: Str = "--max-hold 5s", unready: Str = "", scene: fn()) {
   arguments = "{options} buy:9:cart,stock,payment look:1:cart,stock"
   with_arguments(arguments.words().map(word => "{word}"), () => {
     for service in ["cart", "stock", "payment"] { dial_worker(service, service != unready) }
@@ -20,7 +20,7 @@ fn with_shop(options: Str = "--max-hold 5s", unready: Str = "", scene: fn()) {
 }
 
 // Has the service's worker, who is ready, do the shopper's next step. Returns the reply.
-fn take_step(name: Str, service: Str) -> Text {
+pub fn take_step(name: Str, service: Str) -> Text {
   expect send(name, "ask {service}\n") == ""
   expect receive(service).starts_with("job {name} ")
   _ = send(service, "done\nready\n")
@@ -28,14 +28,14 @@ fn take_step(name: Str, service: Str) -> Text {
 }
 
 // Connects a shopper, takes it through the cart and returns its rank.
-fn get_under_way(name: Str, journey: Str = "buy") -> Int {
+pub fn get_under_way(name: Str, journey: Str = "buy") -> Int {
   rank = begin(name, journey)
   expect take_step(name, "cart") == "answer\n"
   rank
 }
 
 // Each item is a journey or a service, and then fields that its line has, as in "buy open=1".
-fn expect_report(expected: [Str]) {
+pub fn expect_report(expected: [Str]) {
   lines = report().lines().map(line => line.words().map(word => "{word}"))
   for item in expected {
     words = item.words().list()

@@ -5,7 +5,7 @@ pub const max_line_size = 16 << 10
 
 pub type Role = shopper(name: Text) | worker(service: Text) | report
 pub data Greeting { token: Text, role: Role }
-pub type ShopperCommand = begin(journey: Text) | ask(service: Text, payload: Text)
+pub type ShopperCommand = begin(journey: Text) | ask(service: Text, payload: Text) | retry
 
 // What a worker made of a job.
 pub type Outcome = done(Text) | failed(Text)
@@ -58,6 +58,7 @@ pub fn parse_shopper_command(line: [u8]) -> ShopperCommand? {
       (service, payload) = request.cut(' ')
       :ask(service, payload else "")
     }
+    ("retry", none) => :retry
     else => none
   }
 }

@@ -1,5 +1,6 @@
 expect parse_shopper_command("ask cart") == :ask("cart", "")
 expect parse_shopper_command("ask cart  två  hattar ") == :ask("cart", " två  hattar ")
+expect parse_shopper_command("retry") == :retry
 expect parse_outcome("failed") == :failed("")
 expect parse_outcome(concat(["done ", [0xff]])) is none
 

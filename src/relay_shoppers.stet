@@ -87,6 +87,7 @@ pub fn Relay.submit(
   match command {
     :begin(journey) => @begin(id, journey, group, now)
     :ask(service, payload) => @ask(edit tx, id, service, payload, now)
+    :retry => @retry(id)
   }
 }
 
@@ -132,6 +133,15 @@ fn Relay.begin(edit self, id: ShopperId, journey_name: Str, group: Group, now: M
     some(refusal) => @turn_away(id, refusal)
     none => @shoppers.at_to_edit(id).reply(:begun(visit.rank))
   }
+}
+
+// Nothing is refused here. The request that follows is checked like any other.
+fn Relay.retry(edit self, id: ShopperId) {
+  if @shoppers.at(id).visit is not none { return @correct(id, :visit_in_progress) }
+  visit = copy @shoppers.at(id).failed_visit else return @correct(id, :no_visit)
+  @shoppers.at_to_edit(id).retry()
+  @tallies.at_to_edit(visit.journey.name).reopen_visit(visit.work)
+  @shoppers.at_to_edit(id).reply(:begun(visit.rank))
 }
 
 fn Relay.ask(

@@ -10,6 +10,11 @@ pub fn Work.add(edit self, other: Work) {
   @micros += other.micros
 }
 
+fn Work.subtract(edit self, other: Work) {
+  @jobs -= other.jobs
+  @micros -= other.micros
+}
+
 pub type Ending = finished | failed | refused | abandoned
 
 pub type Tally {
@@ -54,6 +59,13 @@ pub fn Tally.end_visit(edit self, ending: Ending, work: Work, was_held: Bool) {
 
   if ending is :finished and was_held { @saved += 1 }
   if ending is :finished { @useful.add(work) } else { @wasted.add(work) }
+}
+
+// Takes back the ending of a visit that failed with this work, so that it isn't counted twice.
+pub fn Tally.reopen_visit(edit self, work: Work) {
+  @failed -= 1
+  @open += 1
+  @wasted.subtract(work)
 }
 
 // Counts time that a worker spent on a job whose visit has already ended.

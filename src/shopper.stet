@@ -23,6 +23,7 @@ pub type Shopper {
   pub readonly id: ShopperId,
   name: Text,
   pub readonly visit: Visit? = none,
+  pub readonly failed_visit: Visit? = none,  // the last visit, for as long as it may be retried
   pub readonly stage: Stage = :idle,
   pub readonly has_left: Bool = false,  // It may still have commands to be read, and hear replies.
 }
@@ -75,6 +76,14 @@ pub fn Shopper.begin(edit self, take visit: Visit) {
   require @visit is none
 
   @visit = visit
+  @failed_visit = none
+}
+
+// Takes up the visit that failed, at the step that failed.
+pub fn Shopper.retry(edit self) {
+  require @visit is none
+
+  @visit = @failed_visit.take() else panic("the shopper's last visit failed")
 }
 
 fn Shopper.new_ticket(self, now: MonotonicTime) -> Ticket {
@@ -164,6 +173,7 @@ pub fn Shopper.advance(edit self, take reply: Reply) {
 
 // Gives the visit its last reply, and returns it.
 pub fn Shopper.end_visit(edit self, take reply: Reply) -> Visit {
+  if reply is :failed(_) { @failed_visit = @visit }
   @reply(reply)
   @visit.take() else panic("the shopper has a visit")
 }
