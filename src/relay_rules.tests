@@ -30,6 +30,7 @@ type Desk = Int where 0 <= it < 4
 
 type Action =
   | shop(Seat, Kind, Group)  // Begins a visit, or asks for its next step.
+  | retry(Seat, Group)       // The group may have changed since the visit began.
   | blunder(Seat, Kind, is_begin: Bool)
   | give_up(Seat)  // Closes the sending side.
   | leave(Seat)
@@ -42,6 +43,7 @@ type SeenVisit {
   journey: Journey,
   rank: Int,
   step: Size = 0,
+  retries: Int = 0,
   jobs: Int = 0,
   ms: Int = 0,
   holds: List<Duration> = [],  // those that have ended
@@ -56,6 +58,7 @@ type Request { number: Int, place: Place = :queue, since: MonotonicTime, turn: I
 type SeenShopper {
   id: ShopperId,
   visit: SeenVisit? = none,
+  failed: SeenVisit? = none,  // This joins the counts once it can't be retried.
   request: Request? = none,
   has_left: Bool = false,
 }
@@ -83,6 +86,7 @@ type World {
   counts: Map<Text, Int> = Map(),
   reported: Map<Text, Int> = Map(),
   reasons: Set<Reason> = Set(),
+  retried_endings: Set<Text> = Set(),
   moves: Set<(Place, Place)> = Set(),
 }
 
@@ -195,6 +199,7 @@ fn World.move(edit self, seat: Int, place: Place) {
 fn World.act(edit self, action: Action) {
   match action {
     :shop(seat, kind, group) => @shop(seat, journeys[kind], group)
+    :retry(seat, group) => @retry(seat, group)
     :blunder(seat, kind, is_begin) => @blunder(seat, journeys[kind], is_begin)
     :give_up(seat) => {
       @shoppers[seat].has_left = true
@@ -236,6 +241,7 @@ fn World.shop(edit self, seat: Seat, journey: Journey, group: Group) {
   is_held = not is_clear and @may_be_held(seat)
   if is_held { @move(seat, :hold) }
   if seen.visit is none {
+    @end_chance(seat)
     @counts.increment("{journey.name} visits")
     @relay.submit(edit @tx, seen.id, :begin(journey.name), group, @now)
   } else {
@@ -251,6 +257,27 @@ fn World.shop(edit self, seat: Seat, journey: Journey, group: Group) {
 
   // A shopper who has closed its side runs out of commands, after any number of them.
   if seen.has_left and group % 2 == 0 { @leave(seat) }
+}
+
+// Rules 1, 12 and 13: only a visit that failed goes on, as it was, whatever state the shop is in.
+fn World.retry(edit self, seat: Seat, group: Group) {
+  seen = copy @shoppers[seat]
+  if seen.request is not none { return }
+  @relay.submit(edit @tx, seen.id, :retry, group, @now)
+  reply = @relay.take_reply(seen.id)
+  match (seen.visit, seen.failed) {
+    (some(_), _) => expect reply == :mistake(:visit_in_progress)
+    (none, none) => expect reply == :mistake(:no_visit)
+    (none, some(visit)) => {
+      expect reply == :begun(visit.rank)
+      @shoppers[seat].visit = SeenVisit { ..visit, retries: visit.retries + 1 }
+      @shoppers[seat].failed = none
+    }
+  }
+}
+
+fn World.end_chance(edit self, seat: Seat) {
+  if @shoppers[seat].failed.take() is some(visit) { count_ending(edit @counts, visit, "failed") }
 }
 
 // Sends a command that's out of place. It gets one reply, and nothing here changes.
@@ -274,6 +301,7 @@ fn World.leave(edit self, seat: Seat) {
   for _ in 0..2 { @relay.remove_shopper(edit @tx, @shoppers[seat].id) }  // as a cleanup may
 
   if @shoppers[seat].visit is not none { @end_visit(seat, "abandoned") }
+  @end_chance(seat)
   @shoppers[seat] = @sign_in(seat)
 }
 
@@ -400,11 +428,11 @@ fn World.receive_reply(edit self, seat: Seat, reply: Reply) {
     :begun(rank) => expect rank == visit.rank
     :answer(_) => @shoppers[seat].visit = SeenVisit { ..visit, step: visit.step + 1 }
     :finished(_) => {
-      expect visit.jobs == visit.journey.steps.size
+      expect visit.jobs == visit.journey.steps.size + visit.retries
       if not visit.holds.is_empty() { @counts.increment("{visit.journey.name} saved") }
       @end_visit(seat, "finished")
     }
-    :failed(_) => @end_visit(seat, "failed")
+    :failed(_) => @shoppers[seat].failed = @shoppers[seat].visit.take()
     :refused(refusal) => {
       @reasons.add(refusal.reason)
       @end_visit(seat, match refusal.reason {
@@ -417,13 +445,18 @@ fn World.receive_reply(edit self, seat: Seat, reply: Reply) {
   }
 }
 
-fn World.end_visit(edit self, seat: Seat, ending: Str) {
-  visit = @visit_at(seat)
+fn count_ending(edit counts: Map<Text, Int>, visit: SeenVisit, ending: Str) {
   name = visit.journey.name
   kind = if ending == "finished" { "useful" } else { "wasted" }
-  @counts.increment("{name} {ending}")
-  @counts.get_or_insert("{name} {kind}_jobs", 0) += visit.jobs
-  @counts.get_or_insert("{name} {kind}_ms", 0) += visit.ms
+  counts.increment("{name} {ending}")
+  counts.get_or_insert("{name} {kind}_jobs", 0) += visit.jobs
+  counts.get_or_insert("{name} {kind}_ms", 0) += visit.ms
+}
+
+fn World.end_visit(edit self, seat: Seat, ending: Str) {
+  visit = @visit_at(seat)
+  count_ending(edit @counts, visit, ending)
+  if visit.retries > 0 { @retried_endings.add(ending) }
   @shoppers[seat] = SeenShopper { ..@shoppers[seat], visit: none, request: none }
 }
 
@@ -499,6 +532,7 @@ fn World.check_report(self) {
   var expected = copy @counts
   for seen in @shoppers {
     if seen.visit is some(visit) { expected.increment("{visit.journey.name} open") }
+    if seen.failed is some(visit) { count_ending(edit expected, visit, "failed") }
   }
 
   for seat in @seats_in(:hold) {
@@ -535,7 +569,7 @@ fn play(actions: [Action], max_hold: Duration) -> World {
 
 // Generated lists are too even a mix for many visits to finish, so this one favors progress.
 fn busy_actions(edit rng: random.Rng, count: Size) -> List<Action> {
-  List.filled_by(count, _ => match rng.below(100) {
+  List.filled_by(count, _ => match rng.below(115) {
     0..=1 => Action.leave(rng.below(seat_count))
     2..=3 => Action.quit(rng.below(4))
     4..=5 => Action.pass(250)
@@ -544,6 +578,7 @@ fn busy_actions(edit rng: random.Rng, count: Size) -> List<Action> {
     60..=61 => Action.give_up(rng.below(seat_count))
     62..=65 => Action.blunder(rng.below(seat_count), rng.below(4), rng.below(2) == 0)
     66..=82 => Action.shop(rng.below(seat_count), rng.below(4), rng.below(2))  // so that ranks tie
+    83..=97 => Action.retry(rng.below(seat_count), rng.below(128))
     else => Action.shop(rng.below(seat_count), rng.below(4), rng.below(128))
   })
 }
@@ -554,13 +589,13 @@ test "the rules hold after any actions" (actions: List<Action>) {
 
 test "the rules hold through a shutdown of a busy relay" (seed: u32) {
   var rng = random.new(seed)
-  actions = busy_actions(edit rng, 100) + [Action.shut_down] + busy_actions(edit rng, 40)
+  actions = busy_actions(edit rng, 115) + [Action.shut_down] + busy_actions(edit rng, 46)
   for max_hold in max_holds { _ = play(actions, max_hold) }
 }
 
 test "the rules hold in a long run, which reaches every ending" {
   var rng = random.new(1)
-  actions = busy_actions(edit rng, 10_000) + [Action.shut_down] + busy_actions(edit rng, 100)
+  actions = busy_actions(edit rng, 11_500) + [Action.shut_down] + busy_actions(edit rng, 115)
   world = play(actions, each(max_holds))
   for journey in journeys {
     for ending in ["finished", "turned_away", "cut_short", "failed", "abandoned"] {
@@ -569,6 +604,7 @@ test "the rules hold in a long run, which reaches every ending" {
   }
 
   expect world.reasons == Set.of(Reason.all)
+  expect world.retried_endings.keys().sorted() == ["abandoned", "cut_short", "finished"]
   if world.max_hold > 0s {
     expect world.counts.has("buy saved")
     expect world.moves.has((:hold, :worker)) and world.moves.has((:hold, :queue))
