@@ -162,6 +162,45 @@ test "a visit's way to a service counts once, and without the time for which it 
   }
 }
 
+test "a visit's way to a service doesn't count the time from a failure to its retry" {
+  journeys = [
+    Journey { name: "buy", importance: 1, steps: ["cart", "pay"] },
+    Journey { name: "tip", importance: 0, steps: ["pay"] },
+  ]
+  var relay = Relay(journeys, Tuning { max_delay: 100ms, window: 300ms }, 1h, 2)
+  var tx = Tx.for_test()
+  (cart, pay) = (relay.dial(edit tx, "cart", at(0s)), relay.dial(edit tx, "pay", at(0s)))
+  relay.mark_ready(edit tx, cart, at(0s))
+  buyer = relay.ask_for_cart(edit tx, "buy", at(0s))
+
+  // The cart takes 1 s over each of three tries, which begin a minute apart.
+  for time in [1m, 2m] {
+    relay.finish_job(edit tx, cart, :failed(""), at(time - 59s))
+    expect relay.take_reply(buyer) == :failed("")
+    relay.mark_ready(edit tx, cart, at(time))
+    relay.submit(edit tx, buyer, :retry, 0, at(time))
+    expect relay.take_reply(buyer) == :begun(128)
+    relay.submit(edit tx, buyer, :ask("cart", ""), 0, at(time))
+  }
+
+  relay.finish_job(edit tx, cart, :done(""), at(121s))
+  expect relay.take_reply(buyer) == :answer("")
+
+  // A tip waits too long, which raises the cutoff and opens a window.
+  tipper = relay.sign_in(edit tx)
+  relay.submit(edit tx, tipper, :begin("tip"), 0, at(121s))
+  _ = relay.take_reply(tipper)
+  relay.submit(edit tx, tipper, :ask("pay", ""), 0, at(121s))
+  relay.tick(edit tx, at(122s))
+  relay.mark_ready(edit tx, pay, at(122s))
+  relay.submit(edit tx, buyer, :ask("pay", ""), 0, at(122s))
+
+  for (time, cutoff) in [(4s - 1ms, 1), (4s, 0)] {
+    relay.tick(edit tx, at(122s + time))
+    expect relay.services.at("pay").gate.cutoff == cutoff
+  }
+}
+
 // Both journeys start with the cart and then pay, and are equally important.
 fn holding_relay() -> Relay {
   journeys = [

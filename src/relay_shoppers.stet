@@ -87,7 +87,7 @@ pub fn Relay.submit(
   match command {
     :begin(journey) => @begin(id, journey, group, now)
     :ask(service, payload) => @ask(edit tx, id, service, payload, now)
-    :retry => @retry(id)
+    :retry => @retry(id, now)
   }
 }
 
@@ -136,10 +136,10 @@ fn Relay.begin(edit self, id: ShopperId, journey_name: Str, group: Group, now: M
 }
 
 // Nothing is refused here. The request that follows is checked like any other.
-fn Relay.retry(edit self, id: ShopperId) {
+fn Relay.retry(edit self, id: ShopperId, now: MonotonicTime) {
   if @shoppers.at(id).visit is not none { return @correct(id, :visit_in_progress) }
   visit = copy @shoppers.at(id).failed_visit else return @correct(id, :no_visit)
-  @shoppers.at_to_edit(id).retry()
+  @shoppers.at_to_edit(id).retry(now)
   @tallies.at_to_edit(visit.journey.name).reopen_visit(visit.work)
   @shoppers.at_to_edit(id).reply(:begun(visit.rank))
 }
@@ -235,7 +235,7 @@ fn Relay.correct(edit self, id: ShopperId, mistake: Mistake) {
 }
 
 // Passes on what a worker made of the shopper's request.
-fn Relay.answer(edit self, edit tx: Tx, id: ShopperId, outcome: Outcome) {
+fn Relay.answer(edit self, edit tx: Tx, id: ShopperId, outcome: Outcome, now: MonotonicTime) {
   claim @is_told(id, outcome, (old self).steps_left(id)) and @keeps_rank(old self, id)
   claim @shoppers.get(id)?.id == (old @shoppers).get(id)?.id
   claim every other: ShopperId {
@@ -246,7 +246,10 @@ fn Relay.answer(edit self, edit tx: Tx, id: ShopperId, outcome: Outcome) {
   match outcome {
     :done(payload) if is_last => @end_visit(id, :finished, :finished(payload))
     :done(payload) => @shoppers.at_to_edit(id).advance(:answer(payload))
-    :failed(payload) => @end_visit(id, :failed, :failed(payload))
+    :failed(payload) => {
+      @shoppers.at_to_edit(id).pause_visit(now)
+      @end_visit(id, :failed, :failed(payload))
+    }
   }
 
   tx.wake_all(reply_added.derive(Int(id)))

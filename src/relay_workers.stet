@@ -170,7 +170,7 @@ fn Relay.end_job(edit self, edit tx: Tx, id: WorkerId, outcome: Outcome, now: Mo
   @set_presence(id, :busy(now))
   job = @workers.at_to_edit(id).job.take() else panic("only a worker with a job finishes one")
   @count_time(job, now)
-  if job.shopper is some(shopper) { @answer(edit tx, shopper, outcome) }
+  if job.shopper is some(shopper) { @answer(edit tx, shopper, outcome, now) }
   prove if (old self).is_consistent() { @holds_match_shoppers() }
   prove if (old self).is_consistent() { @jobs_match_shoppers() }
 }

@@ -80,10 +80,12 @@ pub fn Shopper.begin(edit self, take visit: Visit) {
 }
 
 // Takes up the visit that failed, at the step that failed.
-pub fn Shopper.retry(edit self) {
+pub fn Shopper.retry(edit self, now: MonotonicTime) {
   require @visit is none
 
-  @visit = @failed_visit.take() else panic("the shopper's last visit failed")
+  var visit = @failed_visit.take() else panic("the shopper's last visit failed")
+  visit.end_pause(now)
+  @visit = visit
 }
 
 fn Shopper.new_ticket(self, now: MonotonicTime) -> Ticket {
@@ -171,7 +173,12 @@ pub fn Shopper.advance(edit self, take reply: Reply) {
   visit.advance()
 }
 
-// Gives the visit its last reply, and returns it.
+pub fn Shopper.pause_visit(edit self, now: MonotonicTime) {
+  edit visit = @visit else panic("the shopper has a visit")
+  visit.pause(now)
+}
+
+// Gives the visit its last reply, and returns it. One that failed is kept, for a retry.
 pub fn Shopper.end_visit(edit self, take reply: Reply) -> Visit {
   if reply is :failed(_) { @failed_visit = @visit }
   @reply(reply)

@@ -10,6 +10,8 @@ pub type Visit {
   pub readonly max_hold: Duration,
   pub readonly held_for: Duration = 0s,  // in the holds that have ended
   pub readonly was_held: Bool = false,   // A hold may end in the instant that it begins.
+  paused_at: MonotonicTime? = none,      // A visit is paused from a failure to its retry.
+  paused_for: Duration = 0s,
   pub work: Work = Work {},
   steps_done: Size = 0,
 } where steps_done < journey.steps.size
@@ -44,8 +46,17 @@ pub fn Visit.advance(edit self) {
   @steps_done += 1
 }
 
-// How long the visit has taken to get this far, without its holds.
-pub fn Visit.lead(self, now: MonotonicTime) -> Duration { now - @began_at - @held_for }
+// How long the visit has taken to get this far, without its holds and pauses.
+pub fn Visit.lead(self, now: MonotonicTime) -> Duration {
+  now - @began_at - @held_for - @paused_for
+}
+
+pub fn Visit.pause(edit self, now: MonotonicTime) { @paused_at = now }
+
+pub fn Visit.end_pause(edit self, now: MonotonicTime) {
+  since = @paused_at.take() else panic("the visit is paused")
+  @paused_for += now - since
+}
 
 pub fn Visit.is_under_way(self) -> Bool { @work.jobs > 0 }
 
