@@ -206,6 +206,22 @@ test "a shopper isn't silent while it waits for its last answer" with scenarios 
   })
 }
 
+test "a shopper whose step failed makes room, unless it has retried" with scenarios {
+  has_retried = each(true, false)
+  limit = each(4, 3)  // With 3, the whole relay is full.
+  with_workers(["--max-connections", "{limit}", "--keep-places", "{limit - 1}"], () => {
+    rank = begin("bo", "browse")
+    _ = send("bo", "ask cart\n")
+    _ = send("cart", "ready\n")
+    _ = send("cart", "failed\nready\n")
+    expect receive("bo") == "failed\n"
+    if has_retried { expect send("bo", "retry\n") == "begun {rank}\n" }
+    wait(6s)
+    expect dial_shopper("cy") == if has_retried { "bye full\n" } else { "welcome\n" }
+    expect receive("bo") == if has_retried { "" } else { "bye idle\n" }
+  })
+}
+
 test "only one goes for a newcomer, whichever places are full" with scenarios {
   (kept, places) = each((0, 18), (2, 18), (3, 17), (4, 16))
   with_workers(["--max-connections", "20", "--keep-places", "{kept}"], () => {

@@ -1,4 +1,5 @@
 // These tests have shoppers say `retry` to the real main, on a simulated network and clock.
+import tasks
 import server/scenarios { close, move_clock, wait, write_bytes }
 import ./holding { dial_worker, expect_report, get_under_way, take_step, with_shop }
 import ./main { begin, connect_shopper, expect_after, receive, report, send, shopper_token }
@@ -184,6 +185,25 @@ test "a shopper who leaves after a retry has abandoned its visit" with scenarios
     close("ann")
     wait(100ms)
     expect_report(["buy visits=1 open=0 failed=0 abandoned=1 wasted_jobs=3"])
+  })
+}
+
+test "shoppers who retry at once each go on from their own step" with scenarios {
+  services = ["cart", "stock", "payment"]
+  with_shop("", () => {
+    ranks = List.filled_by(3, n => begin("shopper-{n}", "buy"))
+    for n, service in services {
+      for done in services[..n] { expect take_step("shopper-{n}", done) == "answer\n" }
+      fail_step("shopper-{n}", service)
+    }
+
+    simulate(only: [], () => {
+      replies = tasks.map_index(3, n => send("shopper-{n}", "retry\nask {services[n]}\n"))
+      expect replies == ranks.map(rank => "begun {rank}\n")
+    })
+
+    for n, service in services { expect receive(service) == "job shopper-{n} {ranks[n]}\n" }
+    expect_report(["buy visits=3 open=3 failed=0 wasted_jobs=0 wasted_ms=0"])
   })
 }
 
