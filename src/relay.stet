@@ -73,6 +73,15 @@ pub type Relay {
     }
   }
 
+  // Rule 13: only a worker's outcome gives a shopper something to retry, and nothing alters that.
+  claim every pub method except [finish_job] {
+    if (old self).is_consistent() {
+      every each: ShopperId {
+        @failed_visit_of(each) is none or @keeps_failed_visit(old self, each)
+      }
+    }
+  }
+
   // Rule 8: shoppers never have more than their places, whose number is fixed.
   claim @shoppers.size() <= @max_shoppers
   claim every pub method { @max_shoppers == old @max_shoppers }

@@ -51,10 +51,54 @@ spec fn Relay.waits_as_in(self, before: Relay, id: ShopperId) -> Bool {
   @shoppers.get(id) is some(now)
     and now.id == was.id
     and now.stage == was.stage
+    and identical(now.failed_visit, was.failed_visit)
+    and (was.visit is none or @stands_as_in(before, id))
     and now.may_be_held() == was.may_be_held()
     and now.visit?.next_service() == was.visit?.next_service()
     and @steps_left(id) == before.steps_left(id)
     and @rank_of(id) == before.rank_of(id)
+}
+
+spec fn Relay.stands_as_in(self, before: Relay, id: ShopperId) -> Bool {
+  before.shoppers.get(id)?.visit is some(was)
+    and @shoppers.get(id)?.visit is some(now)
+    and now.stands_as(was)
+}
+
+spec fn Relay.failed_visit_of(self, id: ShopperId) -> Visit? { @shoppers.get(id)?.failed_visit }
+
+// The shopper may retry just what it could before.
+spec fn Relay.keeps_failed_visit(self, before: Relay, id: ShopperId) -> Bool {
+  identical(@failed_visit_of(id), before.failed_visit_of(id))
+}
+
+spec fn Relay.keeps_failed_visits(self, before: Relay) -> Bool {
+  every id: ShopperId { @keeps_failed_visit(before, id) }
+}
+
+// The shopper may retry exactly if its worker said no, and then from where its visit stood.
+spec fn Relay.may_retry_after(self, before: Relay, id: ShopperId, outcome: Outcome) -> Bool {
+  match @failed_visit_of(id) {
+    some(kept) =>
+      outcome is :failed(_) and before.shoppers.get(id)?.visit is some(was) and kept.stands_as(was)
+    none => outcome is :done(_)
+  }
+}
+
+// The shopper has been told `begun` and has its failed visit back, or else it has been told why
+// not.
+spec fn Relay.has_retried(self, before: Relay, id: ShopperId) -> Bool {
+  was = before.shoppers.get(id) else return false
+  now = @shoppers.get(id) else return false
+  now.failed_visit is none and match was.failed_visit {
+    some(failed) => now.stage == :replied(:begun(failed.rank))
+      and now.visit is some(visit)
+      and visit.stands_as(failed)
+      and visit.work == failed.work
+    none => identical(now.visit, was.visit)
+      and now.stage
+        == :replied(:mistake(if was.visit is none { :no_visit } else { :visit_in_progress }))
+  }
 }
 
 // The shopper is still here at its rank, and its request has stayed put or moved toward its reply.
@@ -187,6 +231,7 @@ spec fn Relay.has_no_new_job(self, before: Relay) -> Bool {
 // moved.
 spec fn Relay.has_only_shed(self, before: Relay) -> Bool {
   (every id: ShopperId { @is_on_course(before, id) })
+    and @keeps_failed_visits(before)
     and @has_no_new_job(before)
     and every name: Text {
       @cutoff_of(name) == before.cutoff_of(name) and every ticket: Ticket {
@@ -231,6 +276,7 @@ spec fn Relay.has_only_ended_holds(self, before: Relay) -> Bool {
       }
     })
     and (every id: ShopperId { @is_on_course(before, id) })
+    and @keeps_failed_visits(before)
     and @keeps_rules(before)
 }
 

@@ -84,6 +84,10 @@ pub fn Relay.submit(
   claim @shoppers.get(id) is some(shopper) and shopper.stage is not :idle
   claim every other: ShopperId { other == id or @is_on_course(old self, other) }
 
+  // Rules 1, 11 and 12: a retry goes on at the step that failed, with the same rank and time to be
+  // held.
+  claim if command is :retry { @has_retried(old self, id) and @has_no_new_job(old self) }
+
   match command {
     :begin(journey) => @begin(id, journey, group, now)
     :ask(service, payload) => @ask(edit tx, id, service, payload, now)
@@ -137,6 +141,11 @@ fn Relay.begin(edit self, id: ShopperId, journey_name: Str, group: Group, now: M
 
 // Nothing is refused here. The request that follows is checked like any other.
 fn Relay.retry(edit self, id: ShopperId, now: MonotonicTime) {
+  proved require @shoppers.get(id) is some(shopper) and shopper.stage is :idle
+  claim @has_retried(old self, id) and @has_only_moved(old self, id)
+  claim if (old self).queues_respect_cutoffs() { @queues_respect_cutoffs() }
+  claim if (old self).is_consistent() { @is_consistent() }
+
   if @shoppers.at(id).visit is not none { return @correct(id, :visit_in_progress) }
   visit = copy @shoppers.at(id).failed_visit else return @correct(id, :no_visit)
   @shoppers.at_to_edit(id).retry(now)
@@ -179,7 +188,7 @@ fn Relay.refusal_of(self, id: ShopperId) -> Refusal? {
 
 fn Relay.admit(edit self, edit tx: Tx, id: ShopperId, payload: Str, now: MonotonicTime) {
   proved require @is_clear(id)
-  claim @keeps_rank(old self, id)
+  claim @keeps_rank(old self, id) and @keeps_failed_visits(old self)
   claim @shoppers.get(id) is some(shopper) and shopper.stage is not :idle
   claim every other: ShopperId { other == id or @is_on_course(old self, other) }
   claim if (old self).is_consistent() and (old self).queues_respect_cutoffs() {
@@ -237,6 +246,7 @@ fn Relay.correct(edit self, id: ShopperId, mistake: Mistake) {
 // Passes on what a worker made of the shopper's request.
 fn Relay.answer(edit self, edit tx: Tx, id: ShopperId, outcome: Outcome, now: MonotonicTime) {
   claim @is_told(id, outcome, (old self).steps_left(id)) and @keeps_rank(old self, id)
+  claim @may_retry_after(old self, id, outcome)
   claim @shoppers.get(id)?.id == (old @shoppers).get(id)?.id
   claim every other: ShopperId {
     other == id or identical(@shoppers.get(other), (old @shoppers).get(other))

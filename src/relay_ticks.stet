@@ -24,7 +24,7 @@ pub fn Relay.tick(edit self, edit tx: Tx, now: MonotonicTime) {
 
 // Moves the cutoffs, and gives up on jobs and workers that are too slow.
 fn Relay.check_delays(edit self, edit tx: Tx, now: MonotonicTime) {
-  claim @keeps_rules(old self)
+  claim @keeps_rules(old self) and @keeps_failed_visits(old self)
 
   for name in @services.keys() { @adjust_cutoff(edit tx, name, now) }
 
@@ -38,7 +38,7 @@ fn Relay.check_delays(edit self, edit tx: Tx, now: MonotonicTime) {
   // Visits that counted on a hung worker would be let in, only to be cut short.
   patience = max(@job_timeout, @tuning.max_delay)
   for id in @workers.keys() {
-    invariant @has_no_new_job(old self)
+    invariant @has_no_new_job(old self) and @keeps_failed_visits(old self)
     invariant every each: ShopperId { @is_on_course(old self, each) }
 
     if @workers.at(id).presence is :busy(since) and now - since >= patience {
@@ -56,7 +56,7 @@ fn Relay.adjust_cutoff(edit self, edit tx: Tx, name: Str, now: MonotonicTime) {
   }
 
   claim every each: ShopperId { @is_on_course(old self, each) }
-  claim @has_no_new_job(old self)
+  claim @has_no_new_job(old self) and @keeps_failed_visits(old self)
   claim if (old self).queues_respect_cutoffs() { @queues_respect_cutoffs() }
   claim if (old self).is_consistent() { @is_consistent() }
 

@@ -136,9 +136,17 @@ pub fn Relay.finish_job(
     every shopper: ShopperId {
       if (old self).is_running(shopper, id) {
         @is_told(shopper, outcome, (old self).steps_left(shopper))
+          and @may_retry_after(old self, shopper, outcome)
       } else {
         @waits_as_in(old self, shopper) or ((old self).is_held(shopper) and @has_started(shopper))
       }
+    }
+  }
+
+  // Rule 13: it gives nobody else anything to retry.
+  claim if (old self).is_consistent() {
+    every shopper: ShopperId {
+      (old self).is_running(shopper, id) or @keeps_failed_visit(old self, shopper)
     }
   }
 
@@ -155,6 +163,7 @@ fn Relay.end_job(edit self, edit tx: Tx, id: WorkerId, outcome: Outcome, now: Mo
     every shopper: ShopperId {
       if (old self).is_running(shopper, id) {
         @is_told(shopper, outcome, (old self).steps_left(shopper))
+          and @may_retry_after(old self, shopper, outcome)
       } else {
         @waits_as_in(old self, shopper)
       }
@@ -190,6 +199,7 @@ fn Relay.count_time(edit self, job: Job, now: MonotonicTime) {
 // Call this after adding a request or a ready worker to a service. It leaves the worker ready if a
 // held request goes first.
 fn Relay.dispatch(edit self, edit tx: Tx, service: Str, now: MonotonicTime) {
+  claim @keeps_failed_visits(old self)
   claim every each: ShopperId { @is_on_course(old self, each) }
   claim if (old self).is_consistent() and (old self).queues_respect_cutoffs() {
     @new_jobs_are_clear(old self)
@@ -220,6 +230,7 @@ fn Relay.start_job(
     and row.backlog.has(ticket)
   proved require @is_clear(ticket.shopper)
   claim @has_only_moved(old self, ticket.shopper) and @has_started(ticket.shopper)
+  claim @keeps_failed_visits(old self)
   claim every each: ShopperId { @is_on_course(old self, each) }
   claim if (old self).is_consistent() and (old self).queues_respect_cutoffs() {
     @new_jobs_are_clear(old self)

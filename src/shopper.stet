@@ -40,6 +40,9 @@ pub type Shopper {
       and hold.ticket.shopper == @id
   }
 
+  // A new visit ends the chance to retry the one before.
+  claim @visit is none or @failed_visit is none
+
   // Nothing changes the rank of a visit that goes on.
   claim every method {
     if (old self).visit is some(was) and @visit is some(now) { now.rank == was.rank }
@@ -180,9 +183,10 @@ pub fn Shopper.pause_visit(edit self, now: MonotonicTime) {
 
 // Gives the visit its last reply, and returns it. One that failed is kept, for a retry.
 pub fn Shopper.end_visit(edit self, take reply: Reply) -> Visit {
-  if reply is :failed(_) { @failed_visit = @visit }
   @reply(reply)
-  @visit.take() else panic("the shopper has a visit")
+  visit = @visit.take() else panic("the shopper has a visit")
+  if @stage is :replied(:failed(_)) { @failed_visit = visit }
+  visit
 }
 
 pub fn Shopper.take_reply(edit self) -> Reply? {

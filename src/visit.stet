@@ -37,6 +37,15 @@ pub fn Visit.next_service(self) -> Text {
 // The services that the visit still needs, starting with the next.
 pub fn Visit.route(self) -> [Text] { @journey.steps[@steps_done..] }
 
+// It's the same visit at the same step, whatever time has passed and whatever work has been done.
+pub spec fn Visit.stands_as(self, other: Visit) -> Bool {
+  identical(@journey, other.journey)
+    and @steps_done == other.steps_done
+    and @rank == other.rank
+    and @max_hold == other.max_hold
+    and @held_for == other.held_for
+}
+
 pub fn Visit.is_at_last_step(self) -> Bool { @steps_done + 1 == @journey.steps.size }
 
 pub fn Visit.advance(edit self) {
