@@ -309,6 +309,7 @@ fn Relay.shed(edit self, edit tx: Tx, id: ShopperId, refusal: Refusal, now: Mono
   if not @may_hold(id, refusal.reason) { return @withdraw(edit tx, id, refusal) }
   (ticket, payload) = @shoppers.at_to_edit(id).leave_queue()
   @services.at_to_edit(@shoppers.at(id).current_visit().next_service()).backlog.remove(ticket)
+  prove if (old self).is_consistent() { @is_consistent() }  // This shortens the search.
   @hold(id, payload, now, was_queued: true)
 }
 

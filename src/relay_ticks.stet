@@ -88,7 +88,6 @@ pub fn Relay.shut_down(edit self, edit tx: Tx, now: MonotonicTime) {
 
   for id in @held_shoppers() {
     invariant @has_only_shed(old self)
-    invariant if (old self).is_consistent() { @is_consistent() }
 
     @refuse(edit tx, id, :shutting_down)
   }
