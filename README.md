@@ -68,16 +68,30 @@ of up to 32 KiB, since a job has both a name and a request. `TEXT` is optional, 
 is. When the relay ends a connection, it says `bye REASON`.
 
 **A shopper** says `shopper TOKEN NAME`, and hears `welcome`. Then each command gets one reply, in
-order: `begin JOURNEY` starts a visit, and `ask SERVICE TEXT` requests its next step.
+order: `begin JOURNEY` starts a visit, `ask SERVICE TEXT` requests its next step, and `retry` takes up
+a visit that failed.
 
 | Reply | Meaning | The visit |
 |-|-|-|
-| `begun RANK` | The visit is admitted | goes on |
+| `begun RANK` | The visit is admitted, or taken up again | goes on |
 | `answer TEXT` | The step is done | goes on |
 | `finished TEXT` | The last step is done | ends |
-| `failed TEXT` | The worker said no, as to a declined card | ends |
+| `failed TEXT` | The worker said no, as to a declined card | ends, but may be retried |
 | `refused REASON SERVICE` | With `overloaded`, `no_workers` or `shutting_down`, no worker saw the request. With `timed_out`, `worker_lost` or `left`, one may have acted on it | ends |
 | `error WHAT` | `unknown_journey`, `visit_in_progress`, `no_visit` or `wrong_service` | is unchanged |
+
+**To try another card,** say `retry`, alone on its line, after `failed`. The same visit goes on at the
+step that failed, with the same rank and whatever is left of its `--max-hold`. The reply is `begun RANK`,
+and the shopper then asks for that step again, with any text. Any step may be retried, as often as it fails.
+
+- `retry` is never refused or held, and starts no job. The `ask` that follows is admitted, held or refused
+  like any other of a visit that's under way.
+- It works while this connection's last visit is one that ended with `failed`. An `error` changes nothing,
+  but a `begin` that starts another visit ends the chance, even if it's refused.
+- During a visit, the reply is `error visit_in_progress`. With nothing to take up, it's `error no_visit`.
+  That includes after `finished`, and after any `refused`, since a card may already have been charged.
+- Until it says `retry`, the shopper has no visit, and may have to make room after 5 silent seconds. To
+  keep its place while someone looks for a card, say `retry` at once.
 
 **A worker** says `worker TOKEN SERVICE`, and hears `welcome`. For each job it says `ready`, hears
 `job SHOPPER RANK TEXT`, and says `done TEXT` or `failed TEXT`. To do several jobs at once, it opens
@@ -96,6 +110,9 @@ next shopper's answer.
 | `wasted_jobs`, `wasted_ms` | The same, for visits that ended in any other way |
 | `held` | Requests that are held now. Their visits are also `open` |
 | `saved` | Visits that were ever held, and are also `finished` |
+
+A visit that's retried still counts once. It goes from `failed` back to `open`, and its work leaves the
+wasted counts, so those can fall. All of its jobs, the failed ones too, count again when it ends.
 
 A line for each service follows, with its `cutoff`, `workers`, `idle` workers, `waiting` requests,
 and the longest of their delays as `delay_ms`. A worker that has hung isn't counted, and nor is a held
@@ -130,6 +147,10 @@ options on, are only tested. src/relay.stet has the claims that hold across ever
   visit's time has run out. Checking every 25 ms, and giving each visit `--max-hold`, are only tested.
   So are that a request is held whenever it may be, and the order in which held requests go on.
 - A step that's done moves its visit on by one step, and gets `finished` exactly if it's the last.
+- Only a worker's `failed` gives a shopper something to retry, and only the shopper who was waiting for
+  that worker. `retry` then gives back that visit at the step that failed, with its rank and the time
+  for which it has been held, and starts no job. With a visit in progress or nothing to retry, it gets
+  its `error`. That a refused `begin` ends the chance, and that errors and waiting don't, are only tested.
 - Handling a command sends at most one reply, and sends one if it ends normally. That a reply comes
   at all is only tested, since it depends on timeouts, on waking the connection and on no panic.
 - No more shoppers are signed in than there are places for them. A free place is never refused, and
@@ -141,20 +162,21 @@ options on, are only tested. src/relay.stet has the claims that hold across ever
   group from a name and the time is only tested.
 - A journey's counts of visits add up. A visit that ends with a reply counts as finished, and its
   work as useful, exactly if that reply is `finished`. Otherwise its work is wasted. That each visit
-  and job is counted just once, and which other ending a visit counts as, are only tested. So are
-  `held`, `saved` and `blocking`.
+  and job is counted just once, even if it's retried, and which other ending a visit counts as, are only
+  tested. So are `held`, `saved` and `blocking`.
 
 **Checked on every call:** a shopper's last reply was taken before its next command, a worker that
 asks for a job has none, a refusal for overload is below the cutoff of the service that it names,
 a held request is taken by a worker of its next service, a shopper whom a new one displaces has no
-visit, and the library's queue holds the key that it says is first.
+visit, a retry takes no count below 0, and the library's queue holds the key that it says is first.
 
 **Tested**
-- Rules 1 to 7 and 11 in NOTES.md but the rotation, who is held and served next, each refusal's reason
+- Rules 1 to 7 and 11 to 13 in NOTES.md but the rotation, who is held and served next, each refusal's reason
   and the report's counts, while the shoppers of four journeys and their workers come, go and act in
-  any order. That includes mistaken commands, giving up and a shutdown (src/relay_rules.tests).
+  any order. That includes retries, mistaken commands, giving up and a shutdown (src/relay_rules.tests).
 - Holds through a restart and a stall, and each way that they end, on a simulated network
   (src/holding.tests).
+- Retries, with rotations, holds, refusals and the report, on a simulated network (src/retrying.tests).
 - The protocol, tokens, options, timeouts and shutdown, on a simulated network (src/main.tests).
 - Rules 8 to 10, and that a restarted worker and the report get in, while shoppers dial together, speak,
   fall silent and leave in any order, on a simulated network (src/places.tests).
