@@ -122,58 +122,74 @@ route that would refuse them.
 ## What's proved, and what's tested
 **Proved**
 
-These are about the relay's state and its decisions. Reading and writing lines, and passing the
-options on, are only tested. src/relay.stet has the claims that hold across every change.
+The proofs cover the relay's state and its decisions. These are only tested throughout: reading and
+writing lines, passing the options on, keeping time, counting a service's workers, and that a job
+carries its shopper's name and text. src/relay.stet has the claims that hold across every change.
 
-- No change to the relay alters the rank of a visit in progress, and each request is queued, held and
-  made into a job at that rank. Importance always outweighs group.
-- A request is queued, or made into a job, only while every service that its visit still needs has a
-  worker, and a cutoff that admits it. Counting the workers is only tested. So is that every such
-  request is let in, and that none waits while a worker is ready.
-- Under the same cutoff, a new request that a service admits outranks any new request that it
-  refuses for overload.
-- No request is left in a service's queue, or given to one of its workers, below its cutoff. Moving
-  the cutoff takes only the requests below it out of that queue.
-- A queue gives out its highest rank first. The order among equal ranks is only tested.
-- An adjustment puts the cutoff above every overdue request that it's shown, and raises it no further.
-  Collecting those requests, and how a cutoff falls, are only tested.
-- A request that has no reply yet is in exactly one place: the queue of its next service, a hold, or
-  one worker's job. No queue, hold or job names a shopper who isn't waiting for it.
-- While its shopper stays, a request is never dropped, never goes on from a worker to a queue, a hold
-  or a second worker, and has at most one reply, which is taken once. A worker's outcome becomes the
-  reply of the shopper who was waiting for that worker, and of nobody else.
-- Only a visit that has had a job, and has time left, is held. A hold's length is added to the visit's
-  time when its request goes on, and that time never shrinks. A check leaves no request held whose
-  visit's time has run out. Checking every 25 ms, and giving each visit `--max-hold`, are only tested.
-  So are that a request is held whenever it may be, and the order in which held requests go on.
-- A step that's done moves its visit on by one step, and gets `finished` exactly if it's the last.
-- Only a worker's `failed` gives a shopper something to retry, and only the shopper who was waiting for
-  that worker. `retry` then gives back that visit at the step that failed, with its rank and the time
-  for which it has been held, and starts no job. With a visit in progress or nothing to retry, it gets
-  its `error`. That a refused `begin` ends the chance, and that errors and waiting don't, are only tested.
-- Handling a command sends at most one reply, and sends one if it ends normally. That a reply comes
-  at all is only tested, since it depends on timeouts, on waking the connection and on no panic.
-- No more shoppers are signed in than there are places for them. A free place is never refused, and
-  removing a shopper frees its place, whatever it was doing. Working out how many places there are,
-  and removing a shopper however its connection ends, are only tested.
-- A new shopper displaces at most one other, and only if the shoppers' places are all taken. Timing the
-  silence is only tested. So is making room when the whole relay is full, which the listener does.
-- Three rotations in a row never all leave a shopper in the lower half of the groups. Getting the
-  group from a name and the time is only tested.
-- A journey's counts of visits add up. A visit that ends with a reply counts as finished, and its
-  work as useful, exactly if that reply is `finished`. Otherwise its work is wasted. That each visit
-  and job is counted just once, even if it's retried, and which other ending a visit counts as, are only
-  tested. So are `held`, `saved` and `blocking`.
+*Ranks and cutoffs*
+- A visit keeps one rank, whether its request is queued, held or with a worker. Importance always
+  outweighs group.
+- No shopper is in the lower half of the groups for three periods in a row. Getting the group from a name
+  and the time is only tested.
+- A request joins a queue, or goes to a worker, only if at that moment every service that its visit still
+  needs has a worker, and a cutoff that admits it. That every such request is let in, and that none waits
+  while a worker is ready, are only tested.
+- Under the same cutoff, a new request that a service admits outranks any new request that it refuses for
+  overload.
+- No request stays in a service's queue below its cutoff, and a rising cutoff takes no others out.
+- The first in a queue has its highest rank. That workers are given requests in that order, and the order
+  among equal ranks, are only tested.
+- A cutoff rises just past the best request that has queued for too long, and no further. Finding the
+  queued requests, and how a cutoff falls, are only tested.
 
-**Checked on every call:** a shopper's last reply was taken before its next command, a worker that
-asks for a job has none, a refusal for overload is below the cutoff of the service that it names,
-a held request is taken by a worker of its next service, a shopper whom a new one displaces has no
-visit, a retry takes no count below 0, and the library's queue holds the key that it says is first.
+*Requests and replies*
+- A request that has no reply yet is in exactly one place: the queue of its next service, a hold, or one
+  worker's job. No queue, hold or job names a shopper who isn't waiting for it.
+- While its shopper stays, a request is never dropped. Once a worker has it, it's never queued or held
+  again, or given to a second worker.
+- A command never gets two replies. That a reply comes at all is only tested.
+- A worker's outcome goes to the shopper who was waiting for that worker, and to nobody else.
+- A step that's done moves its visit on by one step, and gets `finished` exactly if it's the last. That
+  nothing else moves a visit on, and that an `ask` for another service gets `error`, are only tested.
+
+*Holds and retries*
+- Only a visit that's under way, and has time left, is held. Its holds add up, and each check ends those
+  whose time has run out. That a request is held whenever it may be, and the order in which held requests
+  go on, are only tested.
+- A shopper has something to retry only after its own worker said `failed`. Otherwise `retry` gets its
+  `error`.
+- `retry` gives back that visit at the step that failed, with its rank and its held time, and starts no
+  job. That a refused `begin` ends the chance, and that errors and waiting don't, are only tested.
+
+*Places*
+- No more shoppers are signed in than there are places for them, and removing a shopper frees its place.
+  Working out how many places there are, and removing a shopper however its connection ends, are only
+  tested.
+- A shopper is never refused a free shopper's place, provided that the relay has room for its connection.
+  If workers and other callers have filled the relay, it can still hear `bye full`.
+- When the relay has room, a new shopper displaces at most one other, and only if the shoppers' places are
+  all taken. Making room when the whole relay is full is only tested.
+
+*The report*
+- A journey's `visits` is the sum of `open` and the five endings.
+- When a visit is counted, its work is useful if it finished, and otherwise wasted. A visit that ends with
+  a reply is counted as finished exactly if that reply is `finished`.
+- The rest is only tested: measuring the work, counting each visit and job just once, taking a failure
+  back at a retry, which other ending a visit counts as, and `held`, `saved` and `blocking`.
+
+**Checked on every call,** and not proved
+- A shopper's last reply was taken before its next command, and a worker that asks for a job has none.
+- A request that's refused for overload is below the cutoff of the service that the refusal names.
+- A held request goes to a worker of its next service.
+- A shopper who gives up its place to a new shopper has no visit.
+- A retry takes no count below 0.
+- The library's queue holds the key that it says is first.
 
 **Tested**
-- Rules 1 to 7 and 11 to 13 in NOTES.md but the rotation, who is held and served next, each refusal's reason
-  and the report's counts, while the shoppers of four journeys and their workers come, go and act in
-  any order. That includes retries, mistaken commands, giving up and a shutdown (src/relay_rules.tests).
+- Rules 1 to 5, 7 and 11 to 13 in NOTES.md, who is held and served next, each refusal's reason and the
+  report's counts, while the shoppers of four journeys and their workers come, go and act in any order.
+  That includes retries, mistaken commands, giving up and a shutdown (src/relay_rules.tests).
+- Rule 6: a shopper has every group in turn (src/rank.tests).
 - Holds through a restart and a stall, and each way that they end, on a simulated network
   (src/holding.tests).
 - Retries, with rotations, holds, refusals and the report, on a simulated network (src/retrying.tests).
