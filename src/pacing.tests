@@ -1,8 +1,11 @@
 // These tests have refused shoppers come straight back to the real main, on a simulated network and
 // clock.
+import net
+import tasks
+import server/listener
 import server/scenarios { checkpoint, close, send_sigterm, wait, write_bytes }
 import ./holding { dial_worker, expect_report }
-import ./main { connect_shopper, receive, send, shopper_token, with_arguments }
+import ./main { begin, connect_shopper, receive, send, shopper_token, with_arguments, worker_token }
 
 const no_pay = "refused no_workers pay\n"
 
@@ -110,5 +113,102 @@ test "a shopper isn't silent while its refusals wait" with scenarios {
     wait(200ms)
     connect_shopper("bo")
     expect receive("ann").starts_with("bye ")
+  })
+}
+
+test "the refusal of an ask doesn't wait, and doesn't hold up a begin's" with scenarios {
+  without_pay(() => {
+    connect_shopper("ann")
+    is_ask_first = each(true, false)
+    if not is_ask_first { expect send("ann", "begin buy\n") == no_pay }
+    expect send("ann", "begin look\n").starts_with("begun ")
+    close("cart")
+    wait(100ms)
+    expect send("ann", "ask cart\n") == "refused no_workers cart\n"
+    if is_ask_first { expect send("ann", "begin buy\n") == no_pay }
+  })
+}
+
+// What a shopper may say between two visits. Only its replies' timing depends on what went before.
+table Move        | lines: Str                  | replies: Str {
+  meet_no_workers | "begin buy\n"               | "refused no_workers pay"
+  meet_overload   | "begin wrap\n"              | "refused overloaded gift"
+  finish_visit    | "begin look\nask cart\n"    | "begun,finished"
+  be_declined     | "begin look\nask cart no\n" | "begun,failed"
+  blunder         | "begin nope\nask cart\n"    | "error unknown_journey,error no_visit"
+}
+
+type Tenths = Int where 0 <= it <= 12
+type Turn { pause: Tenths, move: Move }
+type Turns = List<Turn> where it.size <= 12
+
+// Returns the replies that the turns should get, each with its time from the start.
+fn timetable(turns: [Turn]) -> List<(Text, Duration)> {
+  var replies = List<(Text, Duration)>(), sent_at = 0s, heard_at = 0s, refused_at = -1s
+  for turn in turns {
+    sent_at += 100ms * turn.pause
+    heard_at = max(heard_at, sent_at)
+    if turn.move is :meet_no_workers | :meet_overload {
+      heard_at = max(heard_at, refused_at + 1s)
+      refused_at = heard_at
+    }
+
+    for reply in turn.move.replies.split(',') { replies.push(("{reply}", heard_at)) }
+  }
+
+  replies
+}
+
+// Unlike `send`, a socket of the test's own shows just when each line arrives.
+fn sign_in(greeting: Str) -> net.Conn {
+  socket = net.connect("127.0.0.1", scenarios.port)
+  socket.add("{greeting}\n".bytes)
+  expect socket.next() == "welcome\n"
+  socket
+}
+
+// Answers each job at once, until it's canceled.
+fn work(socket: net.Conn) {
+  socket.add("ready\n".bytes)
+  while socket.next() is some(job) {
+    outcome = if job.ends_with(" no\n") { "failed" } else { "done" }
+    socket.add("{outcome}\nready\n".bytes)
+  }
+}
+
+fn play(turns: [Turn]) {
+  socket = sign_in("shopper {shopper_token} ann")
+  started_at = Clock.monotonic()
+  _ = tasks.all(
+    () => for turn in turns {
+      _ = tasks.sleep(100ms * turn.pause)
+      socket.add(turn.move.lines.bytes)
+    },
+    () => {
+      var connection = listener.wrap_outgoing(socket.id(), 1m)
+      for (reply, time) in timetable(turns) {
+        expect connection.read_line(100).starts_with(reply)
+        expect time <= Clock.monotonic() - started_at < time + 50ms
+      }
+    },
+  )
+}
+
+test "whatever two shoppers send, only a repeated refusal waits" (first: Turns, second: Turns)
+    with scenarios {
+  options: List<Text> = ["wrap:5:gift", "--window", "1h", "--job-timeout", "1h"]
+  without_pay(options, () => {
+    // The cutoff for gifts rises past the name Ann, which both connections use, and stays there.
+    dial_worker("gift", is_ready: false)
+    _ = begin("ann", "wrap")
+    expect write_bytes("ann", "ask gift\n", 2s).bytes() == "refused overloaded gift\n"
+
+    cart = sign_in("worker {worker_token} cart")
+    close("cart")
+    wait(100ms)
+    tasks.cancel_when(
+      () => _ = tasks.all(() => play(first), () => play(second)),
+      () => work(cart) catch _ { expect tasks.is_canceled() },
+    )
   })
 }
