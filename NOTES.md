@@ -19,6 +19,7 @@ None.
 11. I'm never held for longer than `--max-hold` in one visit, give or take the relay's 25 ms check.
 12. A retry never has me repeat a step that was done, or skip the one that failed.
 13. I can only retry a step that a worker said no to.
+14. A `begin` that's admitted is answered as soon as it's read, however often I was refused before.
 
 ## Other rules
 - An early refusal is the later service's, and names it. So the catalog may turn one shopper away for
@@ -46,6 +47,8 @@ None.
 - A connection has one visit at a time, and closing it is the way to abandon one. Closing just the
   sending side while a request waits, or is held, counts too. The reply is `refused left`, and so is
   that to any visit that was sent ahead.
+- A refusal that's waiting out its second stands, and still waits, through a close, a shutdown or its
+  service's return. Closing meanwhile abandons only the visits that were sent ahead.
 - A shopper is disconnected after 15 silent minutes.
 - When only the shoppers' places are full, it's the longest silent who makes room. A silence counts
   from the shopper's last byte or the relay's last reply, whichever is later.

@@ -80,6 +80,13 @@ a visit that failed.
 | `refused REASON SERVICE` | With `overloaded`, `no_workers` or `shutting_down`, no worker saw the request. With `timed_out`, `worker_lost` or `left`, one may have acted on it | ends |
 | `error WHAT` | `unknown_journey`, `visit_in_progress`, `no_visit` or `wrong_service` | is unchanged |
 
+**A connection's visits are turned away at most once a second,** so that shoppers who come straight
+back don't crowd out the admitted. A `begin` is judged and counted when it's read. If it's refused
+`overloaded` or `no_workers` within 1 s of the last such reply to a `begin` on that connection, its reply
+waits out that second. No other reply waits, except behind that one, and a shopper whose reply is waiting
+isn't silent. **This can't slow a front end that dials afresh each time,** so keep each shopper's
+connection, or pause before dialing again.
+
 **To try another card,** say `retry`, alone on its line, after `failed`. The same visit goes on at the
 step that failed, with the same rank and whatever is left of its `--max-hold`. The reply is `begun RANK`,
 and the shopper then asks for that step again, with any text. Any step may be retried, as often as it fails.
@@ -193,6 +200,8 @@ carries its shopper's name and text. src/relay.stet has the claims that hold acr
 - Holds through a restart and a stall, and each way that they end, on a simulated network
   (src/holding.tests).
 - Retries, with rotations, holds, refusals and the report, on a simulated network (src/retrying.tests).
+- Rule 14, and when each reply comes, whatever shoppers send and whenever, on a simulated network
+  (src/pacing.tests).
 - The protocol, tokens, options, timeouts and shutdown, on a simulated network (src/main.tests).
 - Rules 8 to 10, and that a restarted worker and the report get in, while shoppers dial together, speak,
   fall silent and leave in any order, on a simulated network (src/places.tests).

@@ -7,8 +7,14 @@ const shopper_idle_timeout = 15m
 // After this, one who has no visit makes room. The listener's `:any_idle` allows the same time.
 const max_silence_when_full = 5s
 
+// Without this, shoppers who came straight back would keep the relay too busy for the admitted.
+const min_time_between_refusals = 1s
+
 // However a connection ends, its session is dropped, and that removes it from the relay.
-unique type ShopperSession { id: ShopperId } cleanup remove_shopper(id)
+unique type ShopperSession {
+  id: ShopperId,
+  next_refusal_at: MonotonicTime = MonotonicTime.distant_past(),
+} cleanup remove_shopper(id)
 
 fn remove_shopper(id: ShopperId) {
   shared_state.change(Shared, (state, tx) => state.remove_shopper(edit tx, id))
@@ -17,7 +23,7 @@ fn remove_shopper(id: ShopperId) {
 fn serve_shopper(edit connection: Connection, name: Str, rotate_every: Period) {
   id = shared_state.change(Shared, (state, tx) => state.add_shopper(edit tx, name))
     else return hang_up_as_full(edit connection)
-  session = ShopperSession { id }
+  var session = ShopperSession { id }
   connection.idle_timeout = shopper_idle_timeout
   connection.send(welcome)
   loop {
@@ -29,7 +35,7 @@ fn serve_shopper(edit connection: Connection, name: Str, rotate_every: Period) {
     if not has_visit { linger(edit connection, session.id) }
     line = connection.read_line(max_line_size)
     command = protocol.parse_shopper_command(line) else return connection.send(bad_line)
-    serve_command(edit connection, session.id, command, group_at(name, Clock.now(), rotate_every))
+    serve_command(edit connection, edit session, command, group_at(name, Clock.now(), rotate_every))
   }
 }
 
@@ -78,7 +84,7 @@ fn has_lost_place(id: ShopperId) -> Bool {
 
 fn serve_command(
   edit connection: Connection,
-  id: ShopperId,
+  edit session: ShopperSession,
   command: ShopperCommand,
   group: Group,
 ) {
@@ -88,10 +94,28 @@ fn serve_command(
 
   shared_state.change(
     Shared,
-    (state, tx) => state.submit(edit tx, id, command, group, Clock.monotonic()),
+    (state, tx) => state.submit(edit tx, session.id, command, group, Clock.monotonic()),
   )
-  reply = wait_for_reply(edit connection, id)
+  reply = wait_for_reply(edit connection, session.id)
+  if command is :begin(_)
+      and reply is :refused(refusal)
+      and refusal.reason is :overloaded | :no_workers {
+    pace_refusal(edit connection, edit session)
+  }
+
   connection.send(reply.line())
+}
+
+// Returns when the refusal may be sent. A plain sleep would miss a close, and the visits that were
+// sent ahead would then be worked on.
+fn pace_refusal(edit connection: Connection, edit session: ShopperSession) {
+  loop {
+    time_left = session.next_refusal_at - Clock.monotonic()
+    if time_left <= 0s { break }
+    wait_watching_for_close(edit connection, session.id, time_left)
+  }
+
+  session.next_refusal_at = Clock.monotonic() + min_time_between_refusals
 }
 
 fn wait_for_reply(edit connection: Connection, id: ShopperId) -> Reply {
@@ -100,14 +124,19 @@ fn wait_for_reply(edit connection: Connection, id: ShopperId) -> Reply {
       return reply
     }
 
-    connection.flush()
-    wait_end = connection.wait_for(
-      relay.reply_added.derive(Int(id)),
-      forever,
-      () => shared_state.read(Shared, state => state.has_reply(id)),
-    )
-    if wait_end is :peer_closed {
-      shared_state.change(Shared, (state, tx) => state.give_up(edit tx, id))
-    }
+    wait_watching_for_close(edit connection, id, forever)
+  }
+}
+
+// Waits for at most `timeout`, until the relay has a new reply, or the shopper gives up by closing.
+fn wait_watching_for_close(edit connection: Connection, id: ShopperId, timeout: Duration) {
+  connection.flush()
+  wait_end = connection.wait_for(
+    relay.reply_added.derive(Int(id)),
+    timeout,
+    () => shared_state.read(Shared, state => state.has_reply(id)),
+  )
+  if wait_end is :peer_closed {
+    shared_state.change(Shared, (state, tx) => state.give_up(edit tx, id))
   }
 }
