@@ -46,19 +46,17 @@ pub fn wait_for_report(port: net.Port, part: Str) {
   }
 }
 
-// PROGRAM has the relay's path, and PORT a free port.
-pub fn start_relay(arguments: [Text]) -> (exec.Child, net.Port) {
+// PROGRAM has the relay's path, and PORT a free port. `memory` is a limit such as "512M".
+pub fn start_relay(arguments: [Text], memory: Str? = none) -> (exec.Child, net.Port) {
   program = Env.get("PROGRAM") else panic("PROGRAM isn't set")
   port = settings.port("PORT") else panic("PORT isn't set")
   listen: List<Text> = ["--listen", "127.0.0.1:{port}"]
   command = exec.any_program(program, listen + arguments)
   tokens = ["shopper", "worker", "report"].map(role => "{role}:{token(role)}").join(",")
-  start = exec.Start {
-    output: :pipe,
-    error: :inherit,
-    env: [exec.Variable { name: "TOKENS", value: tokens }],
-  }
+  var env: List<exec.Variable> = [exec.Variable { name: "TOKENS", value: tokens }]
+  if memory is some(limit) { env.push(exec.Variable { name: "STET_MEMORY", value: limit }) }
 
+  start = exec.Start { output: :pipe, error: :inherit, env }
   :started(server) = exec.start(command, start) else panic("the relay didn't start")
   confirm(Exec.stream(server, :output)?.next() is not none, "the relay listens")
   (server, port)
