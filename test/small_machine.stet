@@ -9,7 +9,17 @@ import ./client {
 }
 
 const services: List<Text> = ["a", "b", "c", "d", "e", "f"]
+const longest_name = max_line_size - "shopper {token("shopper")} ".size
 const longest_text = max_line_size - "ask a ".size
+
+// What every shopper does in one run. Each field adds to what the relay has to keep for it.
+data Habits {
+  name_size: Size = 0,
+  text_size: Size = longest_text,
+  extra_purchases: Size = 0,  // sent behind the one that's under way
+  mistakes: Size = 0,         // sent behind its first request, so that replies pile up
+  is_slow: Bool = false,      // It stops partway through a line, and reads its replies late.
+}
 
 fn start_shop(options: Str, memory: Str) -> (exec.Child, net.Port) {
   Console.print("{memory} {options}")
@@ -26,7 +36,7 @@ fn work(port: net.Port, service: Str) {
   }
 }
 
-fn with_workers<E>(port: net.Port, names: [Text], scene: fn() fails E) {
+fn with_workers<T, E>(port: net.Port, names: [Text], scene: fn() -> T fails E) -> T {
   tasks.cancel_when(
     () => {
       for name in names { wait_for_report(port, "service {name} cutoff=0 workers=1 ") }
@@ -46,13 +56,16 @@ fn dial_worker(port: net.Port, service: Str) -> net.Conn {
 }
 
 // Signs shoppers in until one gets no place. Each begins to buy, and may take its first step.
-fn fill_relay(port: net.Port, is_under_way: Bool) -> List<net.Conn> {
+fn fill_relay(port: net.Port, is_under_way: Bool, name_size: Size = 0) -> List<net.Conn> {
   var shoppers = List<net.Conn>()
   loop {
     socket = net.connect("127.0.0.1", port)
     var connection = listener.wrap_outgoing(socket.id(), 60s)
-    reply = exchange(edit connection, "shopper {token("shopper")} {shoppers.size}")
-    if reply == "bye full" { return shoppers }
+    name = "{shoppers.size}".pad_end(name_size, 'n')
+    if exchange(edit connection, "shopper {token("shopper")} {name}") == "bye full" {
+      return shoppers
+    }
+
     confirm(exchange(edit connection, "begin buy").starts_with("begun "), "a visit begins")
     if is_under_way {
       confirm(exchange(edit connection, "ask a") == "answer", "a step is done")
@@ -77,35 +90,63 @@ fn hear_answers(edit connection: Connection, count: Size, text: Str) {
   hear(edit connection, "finished {text}")
 }
 
-// Has a full relay hold every shopper for two seconds, with the rest of its purchase sent ahead.
-fn hold_everyone(options: Str, text_size: Size) {
-  (server, port) = start_shop("--max-hold 10s {options}", "512M")
-  text = "x".repeat(text_size)
-  with_workers(port, services[..5], () => {
+// All that a shopper says after its first step.
+fn Habits.lines(self) -> Text {
+  text = "x".repeat(@text_size)
+  asks(["b"], text)
+    + "retry\n".repeat(@mistakes)
+    + asks(services[2..], text)
+    + "begin buy\n{asks(services, text)}".repeat(@extra_purchases)
+}
+
+fn Habits.speak(self, socket: net.Conn, lines: [u8]) {
+  pause_at = if @is_slow { lines.size - 2 } else { lines.size }
+  socket.add(lines[..pause_at])
+  if @is_slow { _ = tasks.sleep(1s) }
+  socket.add(lines[pause_at..])
+}
+
+fn Habits.listen(self, socket: net.Conn) {
+  if @is_slow { _ = tasks.sleep(700ms) }
+  text = "x".repeat(@text_size)
+  var connection = listener.wrap_outgoing(socket.id(), 60s)
+  hear(edit connection, "answer {text}")
+  for _ in 0..@mistakes { hear(edit connection, "error visit_in_progress") }
+  hear_answers(edit connection, 4, text)
+  for _ in 0..@extra_purchases {
+    hear(edit connection, "begun ")
+    hear_answers(edit connection, 6, text)
+  }
+}
+
+// Has a full relay hold every shopper for `stall`, and then serve them. Returns how many got in.
+fn hold_everyone(options: Str, memory: Str, stall: Duration, habits: Habits) -> Size {
+  (server, port) = start_shop(options, memory)
+  count = with_workers(port, services[..5], () => {
     last_worker = dial_worker(port, "f")
-    shoppers = fill_relay(port, is_under_way: true)
-    confirm(shoppers.size >= 1000, "at least 1,000 shoppers get in")
+    shoppers = fill_relay(port, is_under_way: true, habits.name_size)
     Net.shutdown(last_worker)
     wait_for_report(port, "service f cutoff=0 workers=0 ")
 
-    lines = asks(services[1..], text)
+    lines = habits.lines()
+    finished = shoppers.size * (1 + habits.extra_purchases)
     _ = tasks.all(
-      () => tasks.each_index(shoppers.size, n => {
-        var connection = listener.wrap_outgoing(shoppers[n].id(), 60s)
-        connection.send(lines)
-        hear_answers(edit connection, 5, text)
-      }),
+      () => tasks.each_index(shoppers.size, n => habits.speak(shoppers[n], lines)),
+      () => tasks.each_index(shoppers.size, n => habits.listen(shoppers[n])),
       () => {
-        _ = tasks.sleep(2s)
-        with_workers(port, ["f"], () => wait_for_report(port, " open=0 "))
+        wait_for_report(port, " held={shoppers.size} ")
+        _ = tasks.sleep(stall)
+        with_workers(port, ["f"], () => wait_for_report(port, " visits={finished} open=0 "))
       },
     )
 
-    counts = " finished={shoppers.size} turned_away=0 cut_short=0 failed=0 abandoned=0 "
+    counts = " finished={finished} turned_away=0 cut_short=0 failed=0 abandoned=0 "
     confirm(read_report(port).contains(counts), "the report has every purchase as finished")
+    shoppers.size
   })
 
   confirm(exec.stop(server, :term, 10s) is :exited(0), "the relay stops cleanly")
+  count
 }
 
 fn report_on_a_full_queue() {
@@ -126,8 +167,24 @@ fn report_on_a_full_queue() {
   confirm(exec.stop(server, :term, 10s) is :exited(0), "the relay stops cleanly")
 }
 
+fn try_every_mix_of_habits() {
+  for name_size in [0, longest_name] {
+    for mistakes in [0, 3000] {
+      for is_slow in [false, true] {
+        habits = Habits { name_size, extra_purchases: 1, mistakes, is_slow }
+        Console.print("{habits}")
+        _ = hold_everyone("--max-hold 1m --max-delay 1m --keep-places 8", "32M", 200ms, habits)
+      }
+    }
+  }
+}
+
 fn main() {
-  hold_everyone("--keep-places 50", 16_000)
-  hold_everyone("", longest_text)
+  try_every_mix_of_habits()
+  for (option, text_size) in [("--keep-places 50", 16_000), ("", longest_text)] {
+    count = hold_everyone("--max-hold 10s {option}", "512M", 2s, Habits { text_size })
+    confirm(count >= 1000, "at least 1,000 shoppers get in")
+  }
+
   report_on_a_full_queue()
 }
