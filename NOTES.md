@@ -7,7 +7,7 @@ None.
 1. My rank stays the same from the first step of my purchase to the last, held, retried or not.
 2. A service never refuses me for overload while it admits someone of lower rank under the same
    cutoff.
-3. Each of my requests gets exactly one answer or refusal.
+3. Each of my requests gets exactly one answer or refusal, however full the relay is.
 4. No work is started for me if a later step of my purchase would be refused at that moment.
 5. No request of mine is given to a worker twice, and one that's refused for overload goes to none.
 6. I'm not always the one who is turned away.

@@ -41,6 +41,11 @@ Then play a worker and a shopper from bash, and read the report:
 | `--max-connections` | as many as fit | The relay's *limit* is this, or as many connections as fit if that's fewer |
 | `--keep-places` | a tenth of the limit, rounded down | How many places signed-in shoppers can't take, from 0 to one less than the limit |
 
+The relay lets in only as many as it can serve, whatever they send ahead. It allows each connection
+224 KiB, out of half of its memory, so 1,170 *fit* in 512 MiB, if there are enough file descriptors. Its
+memory is `STET_MEMORY`, or else the container's or the machine's. A container's limit also counts what
+the kernel keeps for sockets, so there set `STET_MEMORY` to about two thirds of it.
+
 **Set `--keep-places` above the number of workers' connections,** with some to spare for restarts, the
 report and callers who are still signing in. Workers and the report may use any free place, kept or
 not. A shopper who gets no place hears `bye full` in place of `welcome`, and counts as no visit.
@@ -216,3 +221,5 @@ carries its shopper's name and text. src/relay.stet has the claims that hold acr
 - The built relay, with 7,000 shoppers who rush in and queue for one worker (test/crowd.stet).
 - The built relay, with 5,000 shoppers who are held until payment is back (test/held_crowd.stet).
 - The built relay, with workers who dial in behind shoppers who got no place (test/kept_places.stet).
+- The built relay, full and with 32 MiB to 1 GiB of memory, whose shoppers send the longest lines ahead,
+  and read late (test/small_machine.stet).

@@ -17,14 +17,20 @@ const welcome = "welcome\n"
 // A bad line closes the connection, since the client may be speaking some other protocol.
 const bad_line = "bye bad_line\n"
 
+// The most that a shopper can make the relay hold, which decides how many connections fit. In
+// lines, it's 4 for the input that the listener reads ahead, 5 for the replies that it holds back,
+// 2 each for the name and for the request or its reply, and 1 for the task. test/small_machine.stet
+// tries it.
+const memory_per_connection = 14 * max_line_size
+
 // A connection has no memory limit, since a report or a worker's leaving may go through a whole
-// queue. What a client can make it hold is bounded by `max_line_size`.
+// queue.
 pub const options: listener.Options = listener.Options {
   shutdown_timeout: relay.shutdown_grace + 3s,
   read_timeout: 60s,
   queues_new_callers: false,  // No command is heavy, and that line takes no account of rank.
   files_per_connection: 0,
-  memory_per_connection: 4 * max_line_size,  // A line is also held while it waits in the relay.
+  memory_per_connection,
 }
 
 pub fn handle_connection(edit connection: Connection, tokens: config.Tokens, rotate_every: Period) {

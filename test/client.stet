@@ -54,7 +54,9 @@ pub fn start_relay(arguments: [Text], memory: Str? = none) -> (exec.Child, net.P
   command = exec.any_program(program, listen + arguments)
   tokens = ["shopper", "worker", "report"].map(role => "{role}:{token(role)}").join(",")
   var env: List<exec.Variable> = [exec.Variable { name: "TOKENS", value: tokens }]
-  if memory is some(limit) { env.push(exec.Variable { name: "STET_MEMORY", value: limit }) }
+  if memory is some(limit) {
+    env.push(exec.Variable { name: "STET_MEMORY", value: limit })
+  }
 
   start = exec.Start { output: :pipe, error: :inherit, env }
   :started(server) = exec.start(command, start) else panic("the relay didn't start")
