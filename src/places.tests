@@ -1,9 +1,9 @@
 // These tests fill the real main with callers, on a simulated network and clock.
 import tasks
-import server/scenarios { close, wait, write_bytes }
+import server/scenarios { checkpoint, close, send_sigterm, wait, write_bytes }
 import ./main {
-  begin, connect_shopper, receive, report, send, shopper_token, with_relay, with_workers,
-  worker_token,
+  begin, connect_shopper, receive, report, send, shopper_token, with_arguments, with_relay,
+  with_workers, worker_token,
 }
 
 fn dial_shopper(name: Str) -> Text { send(name, "shopper {shopper_token} {name}\n") }
@@ -206,19 +206,136 @@ test "a shopper isn't silent while it waits for its last answer" with scenarios 
   })
 }
 
-test "a shopper whose step failed makes room, unless it has retried" with scenarios {
-  has_retried = each(true, false)
-  limit = each(4, 3)  // With 3, the whole relay is full.
-  with_workers(["--max-connections", "{limit}", "--keep-places", "{limit - 1}"], () => {
-    rank = begin("bo", "browse")
-    _ = send("bo", "ask cart\n")
-    _ = send("cart", "ready\n")
-    _ = send("cart", "failed\nready\n")
-    expect receive("bo") == "failed\n"
-    if has_retried { expect send("bo", "retry\n") == "begun {rank}\n" }
-    wait(6s)
-    expect dial_shopper("cy") == if has_retried { "bye full\n" } else { "welcome\n" }
-    expect receive("bo") == if has_retried { "" } else { "bye idle\n" }
+// Ann has been declined, and has the only shopper's place. With a limit of 2, she and pay's worker
+// also fill the whole relay. The scene is given her rank, and when she heard `failed`.
+fn with_ann_declined(limit: Int, scene: fn(Int, MonotonicTime)) {
+  with_arguments(
+    ["--max-connections", "{limit}", "--keep-places", "{limit - 1}", "buy:9:pay"],
+    () => {
+      expect dial_worker("pay") == "welcome\n"
+      rank = begin("ann", "buy")
+      scene(rank, decline_ann())
+    },
+  )
+}
+
+fn decline_ann() -> MonotonicTime {
+  _ = send("ann", "ask pay\n")
+  expect receive("pay").starts_with("job ann ")
+  failed_at = Clock.monotonic()
+  _ = send("pay", "failed declined\nready\n")
+  expect receive("ann") == "failed declined\n"
+  failed_at
+}
+
+fn wait_until(time: MonotonicTime) { wait(time - Clock.monotonic()) }
+
+// Bo gets no place until `time`, and then takes Ann's.
+fn expect_ann_to_make_room_at(time: MonotonicTime, farewell: Str = "bye idle\n") {
+  wait_until(time - 200ms)
+  expect dial_shopper("bo") == "bye full\n"
+  wait_until(time + 200ms)
+  expect dial_shopper("bo") == "welcome\n"
+  expect receive("ann") == farewell
+}
+
+test "a declined shopper keeps her place while she looks for a card" with scenarios {
+  with_ann_declined(each(10, 2), (rank, failed_at) => {
+    for delay in [6s, 119s] {
+      wait_until(failed_at + delay)
+      expect dial_shopper("bo") == "bye full\n"
+    }
+
+    expect send("ann", "retry\n") == "begun {rank}\n"
+    wait(5m)
+    expect dial_shopper("bo") == "bye full\n"
+    expect receive("ann") == ""
+  })
+}
+
+test "a declined shopper counts as failed while she keeps her place" with scenarios {
+  with_ann_declined(10, (_, _) => {
+    wait(1m)
+    expect report().contains(" open=0 finished=0 turned_away=0 cut_short=0 failed=1 abandoned=0 ")
+  })
+}
+
+test "a declined shopper doesn't make room for a worker either" with scenarios {
+  with_arguments(["--max-connections", "2", "--keep-places", "0", "buy:9:pay"], () => {
+    _ = dial_worker("pay")
+    rank = begin("ann", "buy")
+    wait_until(decline_ann() + 6s)
+    expect dial_worker("spare") == "bye full\n"
+    expect send("ann", "retry\n") == "begun {rank}\n"
+  })
+}
+
+test "a declined shopper's silence counts from the end of her 2 minutes, at the earliest"
+    with scenarios {
+  (spoke_at, words, room_at) = each(
+    (1s, "", 125s),
+    (1s, "begin nope\n", 125s),
+    (118s, "ask pay\n", 125s),
+    (123s, "ask pay\n", 128s),
+    (10m, "ask pay\n", 605s),
+  )
+  with_ann_declined(each(10, 2), (_, failed_at) => {
+    wait_until(failed_at + spoke_at)
+    _ = send("ann", words)
+    expect_ann_to_make_room_at(failed_at + room_at)
+  })
+}
+
+test "so does the time that a declined shopper spends on one line" with scenarios {
+  (spoke_at, room_at) = each((100s, 125s), (118s, 125s), (123s, 128s))
+  (limit, farewell) = each((10, "bye idle\n"), (2, "bye full\n"))
+  with_ann_declined(limit, (_, failed_at) => {
+    wait_until(failed_at + spoke_at)
+    _ = send("ann", "ret")
+    expect_ann_to_make_room_at(failed_at + room_at, farewell)
+  })
+}
+
+test "each failure gives another 2 minutes" with scenarios {
+  pause = each(100s, 10m)
+  with_ann_declined(each(10, 2), (rank, _) => {
+    wait(pause)
+    expect send("ann", "retry\n") == "begun {rank}\n"
+    expect_ann_to_make_room_at(decline_ann() + 125s)
+  })
+}
+
+test "a declined shopper makes room as usual once she can't retry" with scenarios {
+  with_ann_declined(each(10, 2), (_, _) => {
+    close("pay")
+    wait(10s)
+    refused_at = Clock.monotonic()
+    expect send("ann", "begin buy\n") == "refused no_workers pay\n"
+    expect dial_worker("pay") == "welcome\n"
+    expect_ann_to_make_room_at(refused_at + 5s)
+  })
+}
+
+test "a declined shopper has the usual 15 minutes, or 60 s partway through a line" with scenarios {
+  (delay, words) = each((0s, ""), (1m, "ask pay\n"), (1s, "ret"), (100s, "ret"), (3m, "ret"))
+  with_ann_declined(each(10, 2), (_, failed_at) => {
+    wait(delay)
+    spoke_at = if words == "" { failed_at } else { Clock.monotonic() }
+    _ = send("ann", words)
+    patience = if words == "ret" { 60s } else { 15m }
+    wait_until(spoke_at + patience - 300ms)
+    expect receive("ann") == ""
+    wait(400ms)
+    expect receive("ann") == "bye idle\n"
+  })
+}
+
+test "a shutdown doesn't wait for a declined shopper" with scenarios {
+  with_ann_declined(each(10, 2), (_, _) => {
+    since = checkpoint()
+    send_sigterm()
+    expect since.exit_codes() == [0] and checkpoint().at - since.at < 1000
+    expect receive("ann") == "bye shutting_down\n"
   })
 }
 
