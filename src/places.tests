@@ -214,17 +214,17 @@ fn with_ann_declined(limit: Int, scene: fn(Int, MonotonicTime)) {
     () => {
       expect dial_worker("pay") == "welcome\n"
       rank = begin("ann", "buy")
-      scene(rank, decline_ann())
+      scene(rank, decline("ann"))
     },
   )
 }
 
-fn decline_ann() -> MonotonicTime {
-  _ = send("ann", "ask pay\n")
-  expect receive("pay").starts_with("job ann ")
+fn decline(name: Str) -> MonotonicTime {
+  _ = send(name, "ask pay\n")
+  expect receive("pay").starts_with("job {name} ")
   failed_at = Clock.monotonic()
   _ = send("pay", "failed declined\nready\n")
-  expect receive("ann") == "failed declined\n"
+  expect receive(name) == "failed declined\n"
   failed_at
 }
 
@@ -264,7 +264,7 @@ test "a declined shopper doesn't make room for a worker either" with scenarios {
   with_arguments(["--max-connections", "2", "--keep-places", "0", "buy:9:pay"], () => {
     _ = dial_worker("pay")
     rank = begin("ann", "buy")
-    wait_until(decline_ann() + 6s)
+    wait_until(decline("ann") + 6s)
     expect dial_worker("spare") == "bye full\n"
     expect send("ann", "retry\n") == "begun {rank}\n"
   })
@@ -301,7 +301,7 @@ test "each failure gives another 2 minutes" with scenarios {
   with_ann_declined(each(10, 2), (rank, _) => {
     wait(pause)
     expect send("ann", "retry\n") == "begun {rank}\n"
-    expect_ann_to_make_room_at(decline_ann() + 125s)
+    expect_ann_to_make_room_at(decline("ann") + 125s)
   })
 }
 
@@ -327,6 +327,20 @@ test "a declined shopper has the usual 15 minutes, or 60 s partway through a lin
     expect receive("ann") == ""
     wait(400ms)
     expect receive("ann") == "bye idle\n"
+  })
+}
+
+test "one who fell silent during a declined shopper's 2 minutes makes room first" with scenarios {
+  with_arguments(["--max-connections", "10", "--keep-places", "8", "buy:9:pay"], () => {
+    _ = dial_worker("pay")
+    _ = begin("ann", "buy")
+    wait_until(decline("ann") + 119s)
+    connect_shopper("bo")
+    wait(10s)
+    for (newcomer, silent) in [("cy", "bo"), ("di", "ann")] {
+      connect_shopper(newcomer)
+      expect receive(silent) == "bye idle\n"
+    }
   })
 }
 
@@ -463,5 +477,83 @@ test "whatever shoppers do, they have their places and no others" (events: Event
     for guest in replace(edit crowd.guests, []) { close(guest.name) }
     wait(100ms)
     crowd.rush(shopper_places)
+  })
+}
+
+type Deed = begin_visit | be_refused | be_declined | pay | retry | blunder
+type Seconds = Int where 0 <= it <= 130
+type Deeds = List<(Deed, Seconds)> where it.size <= 12
+
+// The shopper who has the only place, and what the rules say of it.
+type Holder {
+  name: Text,
+  spoke_at: MonotonicTime,
+  has_visit: Bool = false,
+  declined_at: MonotonicTime? = none,  // for as long as it may retry
+}
+
+fn Holder.makes_room_at(self) -> MonotonicTime {
+  if @has_visit { return MonotonicTime.distant_future() }
+  if @declined_at is some(time) { max(@spoke_at, time + 2m) + 5s } else { @spoke_at + 5s }
+}
+
+fn Holder.act(edit self, deed: Deed) {
+  if deed is :begin_visit | :be_declined | :pay and not @has_visit {
+    expect send(@name, "begin buy\n").starts_with("begun ")
+    @has_visit = true
+    @declined_at = none
+  }
+
+  @spoke_at = Clock.monotonic()
+  match deed {
+    :be_declined => {
+      @spoke_at = decline(@name)
+      @has_visit = false
+      @declined_at = @spoke_at
+    }
+    :pay => {
+      _ = send(@name, "ask pay\n")
+      expect receive("pay").starts_with("job ")
+      @spoke_at = Clock.monotonic()
+      _ = send("pay", "done\nready\n")
+      expect receive(@name) == "finished\n"
+      @has_visit = false
+    }
+    :be_refused if not @has_visit => {
+      expect write_bytes(@name, "begin wrap\n", 2s).bytes() == "refused no_workers gift\n"
+      @spoke_at = Clock.monotonic() - 100ms
+      @declined_at = none
+    }
+    :retry if @declined_at is not none => {
+      expect send(@name, "retry\n").starts_with("begun ")
+      @has_visit = true
+      @declined_at = none
+    }
+    :retry => expect send(@name, "retry\n").starts_with("error ")
+    :begin_visit | :be_refused | :blunder =>
+      expect send(@name, "begin nope\n").starts_with("error ")
+  }
+}
+
+test "whatever a shopper does, it makes room just when it should" (deeds: Deeds, is_full: Bool)
+    with scenarios {
+  limit = if is_full { 2 } else { 10 }
+  options = "--max-connections {limit} --keep-places {limit - 1} buy:9:pay wrap:9:gift"
+  with_arguments(options.words().map(word => "{word}"), () => {
+    _ = dial_worker("pay")
+    var holder = Holder { name: "first", spoke_at: Clock.monotonic() }
+    connect_shopper(holder.name)
+    for n, (deed, seconds) in deeds {
+      holder.act(deed)
+      wait(1s * seconds)
+
+      // The network's delay decides a near thing, so wait until it's past.
+      if -200ms < Clock.monotonic() - holder.makes_room_at() < 200ms { wait(400ms) }
+      newcomer = Holder { name: "guest-{n}", spoke_at: Clock.monotonic() }
+      is_due = newcomer.spoke_at > holder.makes_room_at()
+      expect dial_shopper(newcomer.name) == if is_due { "welcome\n" } else { "bye full\n" }
+      expect receive(holder.name) == if is_due { "bye idle\n" } else { "" }
+      if is_due { holder = newcomer }
+    }
   })
 }
