@@ -20,6 +20,7 @@ None.
 12. A retry never has me repeat a step that was done, or skip the one that failed.
 13. I can only retry a step that a worker said no to.
 14. A `begin` that's admitted is answered as soon as it's read, however often I was refused before.
+15. For 2 minutes after I'm declined, I never lose my retry to make room for anyone.
 
 ## Other rules
 - An early refusal is the later service's, and names it. So the catalog may turn one shopper away for
@@ -36,8 +37,8 @@ None.
 - A retry takes back what the report counted at the failure, so `failed` and the wasted work can fall.
   All of the visit's jobs, the failed ones too, then count by how it ends.
 - The time from `failed` to `retry` doesn't count in how long visits take to reach a service.
-- From `failed` to `retry` a shopper has no visit, so it makes room like any other who has none, and
-  the chance to retry goes with its connection.
+- The chance to retry goes with the shopper's connection. The 2 minutes after `failed` only stop it from
+  making room, and add nothing to the time for which it may be silent.
 - `retry` hears `begun` even in a shutdown, or after a half close. It's the `ask` that's refused.
 - Importance belongs to the visit, and not to a step.
 - The first outcome to arrive after the relay sends a job is that job's.
@@ -51,9 +52,11 @@ None.
   service's return. Closing meanwhile abandons only the visits that were sent ahead.
 - A shopper is disconnected after 15 silent minutes.
 - When only the shoppers' places are full, it's the longest silent who makes room. A silence counts
-  from the shopper's last byte or the relay's last reply, whichever is later.
+  from the shopper's last byte, the relay's last reply or the end of a declined shopper's 2 minutes,
+  whichever is latest.
 - When the whole relay is full, a shopper with no visit also makes room if it has spent 5 s on one
-  line, and then hears `bye full`.
+  line, and then hears `bye full`. Those 5 s also count only from the end of a declined shopper's
+  2 minutes.
 - A command that crosses `bye idle` isn't acted on, and counts as no visit.
 - The relay hangs up at once only on a shopper who gets no place. After any other `bye`, a caller that
   goes on sending may keep its connection for up to 8 s, since its last replies matter more.

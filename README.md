@@ -52,7 +52,8 @@ not. A shopper who gets no place hears `bye full` in place of `welcome`, and cou
 
 A shopper who has no visit, and has been silent for 5 s, makes room with `bye idle`. It does so for any
 newcomer when the relay is full, and for a new shopper when the shoppers' places are. Only one goes for
-each newcomer. If the relay is full and nobody can go, even a worker hears `bye full`.
+each newcomer, and one whose step has failed first gets 2 minutes to retry. If the relay is full and
+nobody can go, even a worker hears `bye full`.
 
 ## Holding
 **Make `--max-hold` longer than a restart of a service's workers, and shorter than the front end will
@@ -102,8 +103,10 @@ and the shopper then asks for that step again, with any text. Any step may be re
   but a `begin` that starts another visit ends the chance, even if it's refused.
 - During a visit, the reply is `error visit_in_progress`. With nothing to take up, it's `error no_visit`.
   That includes after `finished`, and after any `refused`, since a card may already have been charged.
-- Until it says `retry`, the shopper has no visit, and may have to make room after 5 silent seconds. To
-  keep its place while someone looks for a card, say `retry` at once.
+- For 2 minutes after each `failed`, while it may still retry, the shopper makes room for nobody. Its 5 s
+  of silence count only from the end of those minutes. It can still retry later, if it's still connected.
+- **Say `retry` once the new card is in hand.** If it's said sooner, a shopper who gives up counts as
+  `abandoned` and not `failed`, and the search for a card can keep a service's cutoff up.
 
 **A worker** says `worker TOKEN SERVICE`, and hears `welcome`. For each job it says `ready`, hears
 `job SHOPPER RANK TEXT`, and says `done TEXT` or `failed TEXT`. To do several jobs at once, it opens
@@ -193,7 +196,7 @@ carries its shopper's name and text. src/relay.stet has the claims that hold acr
 - A shopper's last reply was taken before its next command, and a worker that asks for a job has none.
 - A request that's refused for overload is below the cutoff of the service that the refusal names.
 - A held request goes to a worker of its next service.
-- A shopper who gives up its place to a new shopper has no visit.
+- A shopper who gives up its place to a new shopper has no visit, and isn't in its 2 minutes to retry.
 - A retry takes no count below 0.
 - The library's queue holds the key that it says is first.
 
@@ -208,8 +211,8 @@ carries its shopper's name and text. src/relay.stet has the claims that hold acr
 - Rule 14, and when each reply comes, whatever shoppers send and whenever, on a simulated network
   (src/pacing.tests).
 - The protocol, tokens, options, timeouts and shutdown, on a simulated network (src/main.tests).
-- Rules 8 to 10, and that a restarted worker and the report get in, while shoppers dial together, speak,
-  fall silent and leave in any order, on a simulated network (src/places.tests).
+- Rules 8 to 10 and 15, and that a restarted worker and the report get in, while shoppers dial together,
+  speak, fall silent and leave in any order, on a simulated network (src/places.tests).
 - Simulated sales of six services at 1.1 and 2 times capacity (src/sale.tests). After the first
   10 s, purchases finish at over 80% of capacity, at most 6 are cut short for each 100 that finish,
   and at most 3% of jobs are wasted. Those are three runs of each, whose shoppers pause for 0.1 s or

@@ -330,6 +330,17 @@ test "a declined shopper has the usual 15 minutes, or 60 s partway through a lin
   })
 }
 
+test "a declined shopper's 60 s start again with each byte" with scenarios {
+  with_ann_declined(each(10, 2), (rank, _) => {
+    for (words, reply) in [("as", ""), ("k pay\nr", "error no_visit\n"), ("e", ""), ("t", "")] {
+      expect send("ann", words) == reply
+      wait(59s)
+    }
+
+    expect send("ann", "ry\n") == "begun {rank}\n"
+  })
+}
+
 test "one who fell silent during a declined shopper's 2 minutes makes room first" with scenarios {
   with_arguments(["--max-connections", "10", "--keep-places", "8", "buy:9:pay"], () => {
     _ = dial_worker("pay")

@@ -117,7 +117,7 @@ test "a service's line has its queue, and the longest delay in milliseconds" {
 test "a new shopper takes a free place, or else the one that has been on offer for longest" {
   var relay = new_relay(), tx = Tx.for_test()
   ids = List.filled_by(2, _ => relay.sign_in(edit tx))
-  for id in reverse ids { relay.offer_place(id) }
+  for id in reverse ids { relay.offer_place(id, at(0s)) }
   for expected in [[true, true], [true, false], [false, false]] {
     _ = relay.sign_in(edit tx)
     expect ids.map(id => relay.has_shopper(id)) == expected

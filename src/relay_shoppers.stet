@@ -60,9 +60,13 @@ fn Relay.is_between_visits(self, id: ShopperId) -> Bool {
   @shoppers.get(id) is some(shopper) and shopper.visit is none and shopper.stage is :idle
 }
 
+pub fn Relay.keeps_place_until(self, id: ShopperId) -> MonotonicTime {
+  @shoppers.at(id).keeps_place_until()
+}
+
 // Lets a new shopper take this one's place, until `withdraw_offer`.
-pub fn Relay.offer_place(edit self, id: ShopperId) {
-  require @is_between_visits(id)
+pub fn Relay.offer_place(edit self, id: ShopperId, now: MonotonicTime) {
+  require @is_between_visits(id) and now >= @keeps_place_until(id)
 
   @offered.push_back(id)
 }

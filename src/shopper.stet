@@ -6,6 +6,9 @@ import ./protocol { Order, Reply }
 import ./report { Work }
 import ./visit { Visit }
 
+// How long a shopper keeps its place after a failure, as someone looks for another card.
+const retry_grace = 2m
+
 pub data Hold {
   ticket: Ticket,
   number: Int,  // This gives the order in which holds began, since many may begin in one instant.
@@ -74,6 +77,13 @@ pub spec fn Shopper.follows(self, before: Shopper) -> Bool {
 pub fn Shopper.new(id: ShopperId, name: Str) -> Shopper { Shopper { id, name } }
 
 pub fn Shopper.current_visit(self) -> Visit { @visit else panic("the shopper has a visit") }
+
+// Until this time, which may have passed, the shopper makes room for nobody.
+pub fn Shopper.keeps_place_until(self) -> MonotonicTime {
+  if @visit is not none { return MonotonicTime.distant_future() }
+  failed_at = @failed_visit?.paused_at else return MonotonicTime.distant_past()
+  failed_at + retry_grace
+}
 
 pub fn Shopper.begin(edit self, take visit: Visit) {
   require @visit is none

@@ -17,6 +17,8 @@ const welcome = "welcome\n"
 // A bad line closes the connection, since the client may be speaking some other protocol.
 const bad_line = "bye bad_line\n"
 
+const max_pause_in_line = 60s
+
 // The most that a shopper can make the relay hold, which decides how many connections fit. In
 // lines, it's 4 for the input that the listener reads ahead, 5 for the replies that it holds back,
 // 2 each for the name and for the request or its reply, and 1 for the task. test/small_machine.stet
@@ -27,7 +29,7 @@ const memory_per_connection = 14 * max_line_size
 // queue.
 pub const options: listener.Options = listener.Options {
   shutdown_timeout: relay.shutdown_grace + 3s,
-  read_timeout: 60s,
+  read_timeout: max_pause_in_line,
   queues_new_callers: false,  // No command is heavy, and that line takes no account of rank.
   files_per_connection: 0,
   memory_per_connection,

@@ -24,14 +24,12 @@ fn serve_shopper(edit connection: Connection, name: Str, rotate_every: Period) {
   id = shared_state.change(Shared, (state, tx) => state.add_shopper(edit tx, name))
     else return hang_up_as_full(edit connection)
   var session = ShopperSession { id }
-  connection.idle_timeout = shopper_idle_timeout
+  set_timeouts(edit connection, silent_for: 0s)
   connection.send(welcome)
   loop {
-    // Shoppers who linger after being turned away mustn't keep workers from dialing in.
-    has_visit = shared_state.read(Shared, state => state.has_visit(session.id))
-    connection.evict_when_full = if has_visit { :never } else { :any_idle }
-
+    connection.evict_when_full = :never
     connection.mark_idle()
+    has_visit = shared_state.read(Shared, state => state.has_visit(session.id))
     if not has_visit { linger(edit connection, session.id) }
     line = connection.read_line(max_line_size)
     command = protocol.parse_shopper_command(line) else return connection.send(bad_line)
@@ -54,11 +52,12 @@ fn hang_up_as_full(edit connection: Connection) {
 // Any byte breaks a silence, which `read_line_or` wouldn't show. And the wait has to be a read, or
 // the listener couldn't end it to make room for a worker.
 fn linger(edit connection: Connection, id: ShopperId) {
+  kept_until = shared_state.read(Shared, state => state.keeps_place_until(id))
   while protocol.is_partial_line(connection.buffered()) {
     connection.flush()  // A shopper isn't silent until it has had its replies.
     tasks.cancel_when(
-      () => connection.fill_buffer(),
-      () => offer_place_once_silent(id),
+      () => read_more(edit connection, id, kept_until),
+      () => offer_place_once_silent(id, kept_until),
     ) catch reason {
       if not has_lost_place(id) { fail reason }
     }
@@ -71,10 +70,36 @@ fn linger(edit connection: Connection, id: ShopperId) {
   }
 }
 
+// Waits for more input. From 5 s after `kept_until`, a full listener may end the wait.
+fn read_more(edit connection: Connection, id: ShopperId, kept_until: MonotonicTime) {
+  // The listener counts those 5 s from the start of the read, or of a line that has begun.
+  is_in_line = connection.buffered_size() > 0
+  spared_until = if is_in_line { kept_until + max_silence_when_full } else { kept_until }
+  spared_for = max(spared_until - Clock.monotonic(), 0s)
+  if spared_for > 0s {
+    connection.evict_when_full = :never
+    key = relay.place_taken.derive(Int(id))
+    if connection.wait_for_more_input_or(key, spared_for, () => false) is :input { return }
+  }
+
+  // Shoppers who linger after being turned away mustn't keep workers from dialing in.
+  connection.evict_when_full = :any_idle
+  set_timeouts(edit connection, silent_for: spared_for)
+  connection.fill_buffer()
+  set_timeouts(edit connection, silent_for: 0s)
+}
+
+// A read starts its timeout afresh, so take off any silence that came before it.
+fn set_timeouts(edit connection: Connection, silent_for: Duration) {
+  connection.idle_timeout = shopper_idle_timeout - silent_for
+  connection.read_timeout = max_pause_in_line - silent_for
+}
+
 // Returns when the place is taken, unless it's canceled first.
-fn offer_place_once_silent(id: ShopperId) {
-  if tasks.sleep(max_silence_when_full) is not :woke { return }
-  shared_state.change(Shared, (state, _) => state.offer_place(id))
+fn offer_place_once_silent(id: ShopperId, kept_until: MonotonicTime) {
+  silent_from = max(Clock.monotonic(), kept_until)
+  if tasks.sleep(silent_from + max_silence_when_full - Clock.monotonic()) is not :woke { return }
+  shared_state.change(Shared, (state, _) => state.offer_place(id, Clock.monotonic()))
   _ = relay.place_taken.derive(Int(id)).wait_until(forever, () => has_lost_place(id))
 }
 

@@ -8,9 +8,9 @@ pub type Visit {
   pub readonly rank: Rank,
   began_at: MonotonicTime,
   pub readonly max_hold: Duration,
-  pub readonly held_for: Duration = 0s,  // in the holds that have ended
-  pub readonly was_held: Bool = false,   // A hold may end in the instant that it begins.
-  paused_at: MonotonicTime? = none,      // A visit is paused from a failure to its retry.
+  pub readonly held_for: Duration = 0s,           // in the holds that have ended
+  pub readonly was_held: Bool = false,            // A hold may end in the instant that it begins.
+  pub readonly paused_at: MonotonicTime? = none,  // A visit is paused from a failure to its retry.
   paused_for: Duration = 0s,
   pub work: Work = Work {},
   steps_done: Size = 0,
