@@ -404,7 +404,12 @@ type Move = begin_visit | be_refused | blunder | hang_up | ask_and_hang_up | bad
 type Event = rush(RushSize) | shopper(Seat, Move) | pause
 type Events = List<Event> where it.size <= 24
 
-type Guest { name: Text, spoke_at: MonotonicTime, has_visit: Bool = false }
+type Guest {
+  name: Text,
+  spoke_at: MonotonicTime,
+  refused_at: MonotonicTime = MonotonicTime.distant_past(),
+  has_visit: Bool = false,
+}
 
 // The shoppers who have heard `welcome`, and are still connected.
 type Crowd { guests: List<Guest> = [], dialed: Int = 0 }
@@ -454,7 +459,13 @@ fn Crowd.make_move(edit self, seat: Seat, move: Move) {
       expect send(name, "begin browse\n").starts_with("begun ")
       @guests[seat].has_visit = true
     }
-    :be_refused => expect send(name, "begin buy\n") == "refused no_workers pay\n"
+    :be_refused => {
+      due_at = max(Clock.monotonic(), guest.refused_at + 1s)
+      reply = write_bytes(name, "begin buy\n", due_at + 100ms - Clock.monotonic())
+      expect reply.bytes() == "refused no_workers pay\n"
+      @guests[seat].spoke_at = due_at
+      @guests[seat].refused_at = due_at
+    }
     :blunder => expect send(name, "ask nobody\n").starts_with("error ")
     :hang_up => close(name)
     :ask_and_hang_up => {
