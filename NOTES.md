@@ -47,7 +47,8 @@ None.
 - Groups depend only on the name and the date and time, so restarts and other relays agree on them.
 - A connection has one visit at a time, and closing it is the way to abandon one. Closing just the
   sending side while a request waits, or is held, counts too. The reply is `refused left`, and so is
-  that to any visit that was sent ahead.
+  that to any visit that was sent ahead. This holds while at most 60,000 bytes that the shopper sent have
+  no reply yet. Beyond that, a worker may still get its jobs.
 - A refusal that's waiting out its second stands, and still waits, through a close, a shutdown or its
   service's return. Closing meanwhile abandons only the visits that were sent ahead.
 - A shopper is disconnected after 15 silent minutes.

@@ -86,6 +86,12 @@ a visit that failed.
 | `refused REASON SERVICE` | With `overloaded`, `no_workers` or `shutting_down`, no worker saw the request. With `timed_out`, `worker_lost` or `left`, one may have acted on it | ends |
 | `error WHAT` | `unknown_journey`, `visit_in_progress`, `no_visit` or `wrong_service` | is unchanged |
 
+**To abandon a visit,** and any that were sent ahead, close the connection, or just its sending side while
+a request waits. **This holds while at most 60,000 bytes that the shopper sent have no reply yet.** A close
+can't be seen behind enough unread input, so beyond that a worker may still get the shopper's jobs, and
+charge a card. Nothing is refused for being over the limit. A front end that waits for each reply is
+always within it.
+
 **A connection's visits are turned away at most once a second,** so that shoppers who come straight
 back don't crowd out the admitted. A `begin` is judged and counted when it's read. If it's refused
 `overloaded` or `no_workers` within 1 s of the last such reply to a `begin` on that connection, its reply
@@ -224,5 +230,6 @@ carries its shopper's name and text. src/relay.stet has the claims that hold acr
 - The built relay, with 7,000 shoppers who rush in and queue for one worker (test/crowd.stet).
 - The built relay, with 5,000 shoppers who are held until payment is back (test/held_crowd.stet).
 - The built relay, with workers who dial in behind shoppers who got no place (test/kept_places.stet).
+- The built relay, with a shopper who sends 60,000 bytes ahead and then closes (test/leaving.stet).
 - The built relay, full and with 32 MiB to 1 GiB of memory, whose shoppers send the longest lines ahead,
   and read late (test/small_machine.stet).
