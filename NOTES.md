@@ -51,7 +51,8 @@ None.
   no reply yet. Beyond that, a worker may still get its jobs.
 - A refusal that's waiting out its second stands, and still waits, through a close, a shutdown or its
   service's return. Closing meanwhile abandons only the visits that were sent ahead.
-- A shopper is disconnected after 15 silent minutes.
+- A shopper is disconnected after 15 silent minutes, or 60 silent seconds partway through a line. It
+  hears `bye idle`, and a visit that it had counts as `abandoned`.
 - When only the shoppers' places are full, it's the longest silent who makes room. A silence counts
   from the shopper's last byte, the relay's last reply or the end of a declined shopper's 2 minutes,
   whichever is latest.

@@ -309,6 +309,14 @@ test "a shopper may pause for 15 minutes between steps, and no longer" with scen
   })
 }
 
+test "a pause of 60 s partway through a line abandons a visit" with scenarios {
+  with_workers(() => {
+    _ = begin("ann", "buy")
+    expect_after(60s, "ann", "ask ca", "bye idle\n")
+    expect report().contains(" open=0 finished=0 turned_away=0 cut_short=0 failed=0 abandoned=1 ")
+  })
+}
+
 test "an idle worker stays connected, whether or not it has asked for a job" with scenarios {
   (before, after) = each(("ready\n", ""), ("", "ready\n"))
   with_workers(() => {
