@@ -78,3 +78,7 @@ I found one bug, by looking where the review above didn't. Two more things are f
 2. **Should NOTES.md give the limit on a pause in the middle of a line?** It says that a shopper is
    disconnected after 15 silent minutes. One who had a visit, and had sent half of an `ask`, heard
    `bye idle` after 60 s, and counted as `abandoned`.
+
+## Since then
+The ticket "Admitted shoppers lose out when the relay itself is crowded" had that bug fixed, and settled
+all five questions above. README.md and NOTES.md have the rules.
