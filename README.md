@@ -217,7 +217,7 @@ carries its shopper's name and text. src/relay.stet has the claims that hold acr
 - Rule 14, and when each reply comes, whatever shoppers send and whenever, on a simulated network
   (src/pacing.tests).
 - The protocol, tokens, options, timeouts and shutdown, on a simulated network (src/main.tests).
-- Rules 8 to 10 and 15, and that a restarted worker and the report get in, while shoppers dial together,
+- Rules 8 to 10, and that a restarted worker and the report get in, while shoppers dial together,
   speak, fall silent and leave in any order, on a simulated network (src/places.tests).
 - Simulated sales of six services at 1.1 and 2 times capacity (src/sale.tests). After the first
   10 s, purchases finish at over 80% of capacity, at most 6 are cut short for each 100 that finish,
