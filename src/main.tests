@@ -1,6 +1,7 @@
 // These tests run the real main on a simulated network and clock.
 import tasks
 import server/scenarios { checkpoint, close, move_clock, send_sigterm, wait, write_bytes }
+import ./holding { dial_worker, expect_report, get_under_way, take_step }
 import ./rank { group_at }
 
 pub const shopper_token = "the-shoppers-test-token"
@@ -540,5 +541,67 @@ test "a job in progress has 2 s to finish after SIGTERM" with scenarios {
     })
 
     expect receive("ann") == "{reply}bye shutting_down\n"
+  })
+}
+
+test "lines may end with CR LF, and the relay's never do" with scenarios {
+  with_arguments(["buy:9:pay"], () => {
+    rank = 9 * 128 + group_at("ann", Clock.now(), 1h)
+    expect send("pay", "worker {worker_token} pay\r\nready\r\n") == "welcome\n"
+    expect send("ann", "shopper {shopper_token} ann\r\n") == "welcome\n"
+    expect send("ann", "begin buy\r\nask pay card\r\n") == "begun {rank}\n"
+    expect receive("pay") == "job ann {rank} card\n"
+    expect send("pay", "done paid\r\n") == ""
+    expect receive("ann") == "finished paid\n"
+  })
+}
+
+test "a line that a close cuts short isn't acted on" with scenarios {
+  with_arguments(["buy:9:pay"], () => {
+    expect send("pay", "worker {worker_token} pay\nready\n") == "welcome\n"
+    _ = begin("ann", "buy")
+    _ = send("ann", "ask pay card 4")
+    close("ann")
+    expect receive("pay") == ""
+    expect_report(["buy abandoned=1 wasted_jobs=0"])
+
+    rank = begin("bo", "buy")
+    _ = send("bo", "ask pay\n")
+    expect receive("pay") == "job bo {rank}\n"
+    _ = send("pay", "done rec")
+    close("pay")
+    expect receive("bo") == "refused worker_lost pay\n"
+    expect_report(["buy finished=0 cut_short=1 wasted_jobs=1"])
+  })
+}
+
+test "a journey may need a service twice, and stops needing one that it's past" with scenarios {
+  with_arguments(["buy:9:cart,pay,cart"], () => {
+    for service in ["cart", "pay"] { dial_worker(service) }
+    _ = get_under_way("ann")
+    expect send("ann", "ask cart\n") == "error wrong_service\n"
+    expect take_step("ann", "pay") == "answer\n"
+    close("pay")
+    wait(100ms)
+    expect take_step("ann", "cart") == "finished\n"
+    expect_report(["buy finished=1 useful_jobs=3"])
+  })
+}
+
+test "two connections with one name have the same rank, and their own visits" with scenarios {
+  with_arguments(["buy:9:pay"], () => {
+    dial_worker("pay", is_ready: false)
+    rank = begin("ann", "buy")
+    expect send("twin", "shopper {shopper_token} ann\nbegin buy\n") == "welcome\nbegun {rank}\n"
+    _ = send("twin", "ask pay two\n")
+    _ = send("ann", "ask pay one\n")
+    expect send("pay", "ready\n") == "job ann {rank} two\n"
+    expect send("pay", "failed declined\nready\n") == "job ann {rank} one\n"
+    _ = send("pay", "done ok\n")
+
+    expect receive("ann") == "finished ok\n"
+    expect send("ann", "retry\n") == "error no_visit\n"
+    expect receive("twin") == "failed declined\n"
+    expect send("twin", "retry\n") == "begun {rank}\n"
   })
 }

@@ -193,6 +193,42 @@ test "a full relay makes room for a worker after the same 5 s" with scenarios {
   })
 }
 
+// Ann, who has no visit, sends `begin b` at a byte a second. The scene runs meanwhile, and is given
+// the time of her first byte.
+fn with_ann_dripping(options: [Text], scene: fn(MonotonicTime)) {
+  journeys: List<Text> = ["buy:9:pay"]
+  with_arguments(journeys + options, () => {
+    expect dial_worker("pay") == "welcome\n"
+    connect_shopper("ann")
+    began_at = Clock.monotonic()
+    _ = tasks.all(
+      () => for n, letter in "begin b".char_list() {
+        _ = tasks.sleep(began_at + 1s * n - Clock.monotonic())
+        expect send("ann", "{letter}") == ""
+      },
+      () => scene(began_at),
+    )
+  })
+}
+
+test "a shopper who spends 5 s on one line makes room when the whole relay is full" with scenarios {
+  with_ann_dripping(["--max-connections", "2", "--keep-places", "0"], began_at => {
+    wait_until(began_at + 3500ms)
+    expect dial_worker("spare") == "bye full\n"
+    wait_until(began_at + 6500ms)
+    expect dial_worker("spare") == "welcome\n"
+    expect receive("ann") == "bye full\n"
+  })
+}
+
+test "she keeps her place if only the shoppers' places are full" with scenarios {
+  with_ann_dripping(["--max-connections", "10", "--keep-places", "9"], began_at => {
+    wait_until(began_at + 7s)
+    expect dial_shopper("bo") == "bye full\n"
+    expect send("ann", "uy\n").starts_with("begun ")
+  })
+}
+
 test "a shopper isn't silent while it waits for its last answer" with scenarios {
   with_four_kept(() => {
     _ = fill_around_bo()
