@@ -46,8 +46,9 @@ pub fn wait_for_report(port: net.Port, part: Str) {
   }
 }
 
-// PROGRAM has the relay's path, and PORT a free port. `memory` is a limit such as "512M".
-pub fn start_relay(arguments: [Text], memory: Str? = none) -> (exec.Child, net.Port) {
+// Runs the relay, which PROGRAM names, on the free port in PORT. `memory` is a limit such as
+// "512M", and `log` is where its standard error goes.
+pub fn launch_relay(arguments: [Text], memory: Str?, log: exec.Stdio) -> (exec.Child, net.Port) {
   program = Env.get("PROGRAM") else panic("PROGRAM isn't set")
   port = settings.port("PORT") else panic("PORT isn't set")
   listen: List<Text> = ["--listen", "127.0.0.1:{port}"]
@@ -58,8 +59,14 @@ pub fn start_relay(arguments: [Text], memory: Str? = none) -> (exec.Child, net.P
     env.push(exec.Variable { name: "STET_MEMORY", value: limit })
   }
 
-  start = exec.Start { output: :pipe, error: :inherit, env }
+  start = exec.Start { output: :pipe, error: log, env }
   :started(server) = exec.start(command, start) else panic("the relay didn't start")
+  (server, port)
+}
+
+// Returns once the relay listens.
+pub fn start_relay(arguments: [Text], memory: Str? = none) -> (exec.Child, net.Port) {
+  (server, port) = launch_relay(arguments, memory, :inherit)
   confirm(Exec.stream(server, :output)?.next() is not none, "the relay listens")
   (server, port)
 }

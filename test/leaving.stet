@@ -64,7 +64,27 @@ fn leave_behind_a_refusal() {
   confirm(report.contains(" turned_away=2 ") and report.contains(" abandoned=2 "), "both count")
 }
 
+// Refusals for overload would come a second apart.
+fn leave_four_visits() {
+  (server, port) = start_relay(["--max-delay", "5s", "buy:9:pay"])
+  worker = net.connect("127.0.0.1", port)
+  _ = sign_in(worker, "worker", "pay")
+  socket = net.connect("127.0.0.1", port)
+  _ = sign_in(socket, "shopper", "ann")
+  socket.add("begin buy\nask pay\n{"begin buy\n".repeat(3)}".bytes)
+  confirm(socket.next() is some(reply) and reply.starts_with("begun "), "a visit begins")
+
+  left_at = Clock.monotonic()
+  Net.shutdown(socket)
+  confirm(read_to_end(socket) == "refused left pay\n".repeat(4), "each visit is refused")
+  confirm(Clock.monotonic() - left_at < 1s, "refusals for leaving don't wait")
+  report = read_report(port)
+  confirm(report.contains(" visits=4 ") and report.contains(" abandoned=4 "), "all are abandoned")
+  confirm(exec.stop(server, :term, 10s) is :exited(0), "the relay stops cleanly")
+}
+
 fn main() {
+  leave_four_visits()
   leave_two_purchases()
   leave_behind_a_refusal()
   for text_size in [0, max_line_size - "ask cart ".size] {
