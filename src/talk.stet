@@ -1,5 +1,5 @@
 // Handles one connection, whose first line says who has dialed in.
-part talk_shopper, talk_worker
+part talk_places, talk_shopper, talk_worker
 
 import net
 import shared_state
