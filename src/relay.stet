@@ -1,6 +1,13 @@
 // The state that all connections share. Nothing here waits or reads a clock, and each change runs
 // on a draft, so one that panics leaves the state as it was.
-part relay_claims, relay_holds, relay_shoppers, relay_ticks, relay_workers
+part relay_claims
+part relay_commands
+part relay_endings
+part relay_holds
+part relay_places
+part relay_queues
+part relay_ticks
+part relay_workers
 
 import shared_state { KeyQueue, SharedState, Table, Tx, Visitor }
 import tasks
