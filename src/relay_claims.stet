@@ -229,7 +229,7 @@ spec fn Relay.has_no_new_job(self, before: Relay) -> Bool {
 
 // Requests may have been held or refused, but none has been queued or started, and no cutoff has
 // moved.
-spec fn Relay.has_only_shed(self, before: Relay) -> Bool {
+spec fn Relay.has_only_held_or_refused(self, before: Relay) -> Bool {
   (every id: ShopperId { @is_on_course(before, id) })
     and @keeps_failed_visits(before)
     and @has_no_new_job(before)

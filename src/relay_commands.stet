@@ -47,7 +47,7 @@ pub fn Relay.take_reply(edit self, id: ShopperId) -> Reply? {
 pub fn Relay.give_up(edit self, edit tx: Tx, id: ShopperId) {
   @shoppers.at_to_edit(id).leave()
   if @shoppers.at(id).stage is :queued(_, _) | :held(_, _) | :running(_) {
-    @refuse(edit tx, id, :left)
+    @refuse_waiting(edit tx, id, @refusal_by_next_service(id, :left))
   }
 }
 
@@ -64,7 +64,7 @@ fn Relay.begin(edit self, id: ShopperId, journey_name: Str, group: Group, now: M
   @shoppers.at_to_edit(id).begin(visit)
   @tallies.at_to_edit(journey_name).begin_visit()
   match @refusal_of(id) {
-    some(refusal) => @turn_away(id, refusal)
+    some(refusal) => @end_with_refusal(id, refusal)
     none => @shoppers.at_to_edit(id).reply(:begun(visit.rank))
   }
 }
@@ -95,7 +95,7 @@ fn Relay.ask(
   if service != visit.next_service() { return @correct(id, :wrong_service) }
   match @refusal_of(id) {
     some(refusal) if @may_hold(id, refusal.reason) => @hold(id, payload, now, was_queued: false)
-    some(refusal) => @turn_away(id, refusal)
+    some(refusal) => @end_with_refusal(id, refusal)
     none => @admit(edit tx, id, payload, now)
   }
 }
@@ -104,15 +104,9 @@ fn Relay.ask(
 fn Relay.refusal_of(self, id: ShopperId) -> Refusal? {
   claim if result is none { @is_clear(id) }
 
+  if @shoppers.at(id).has_left { return @refusal_by_next_service(id, :left) }
+  if @stops_at is not none { return @refusal_by_next_service(id, :shutting_down) }
   visit = @shoppers.at(id).current_visit()
-  if @shoppers.at(id).has_left {
-    return Refusal { reason: :left, service: visit.next_service() }
-  }
-
-  if @stops_at is not none {
-    return Refusal { reason: :shutting_down, service: visit.next_service() }
-  }
-
   admission.first_refusal(@services, visit.route(), visit.rank)
 }
 

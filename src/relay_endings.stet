@@ -23,22 +23,20 @@ fn Relay.answer(edit self, edit tx: Tx, id: ShopperId, outcome: Outcome, now: Mo
   tx.wake_all(reply_added.derive(Int(id)))
 }
 
-// Refuses a request in the name of the service that it's waiting for.
-fn Relay.refuse(edit self, edit tx: Tx, id: ShopperId, reason: Reason) {
-  service = @shoppers.at(id).current_visit().next_service()
-  @withdraw(edit tx, id, Refusal { reason, service })
+fn Relay.refusal_by_next_service(self, id: ShopperId, reason: Reason) -> Refusal {
+  Refusal { reason, service: @shoppers.at(id).current_visit().next_service() }
 }
 
 // Refuses a request that's waiting. It's first taken from its queue, its hold or its worker, so
 // that it can't be answered later.
-fn Relay.withdraw(edit self, edit tx: Tx, id: ShopperId, refusal: Refusal) {
+fn Relay.refuse_waiting(edit self, edit tx: Tx, id: ShopperId, refusal: Refusal) {
   claim every name: Text {
     every ticket: Ticket {
       if @has_lost_ticket(old self, name, ticket) { ticket.shopper == (old @shoppers).at(id).id }
     }
   }
 
-  claim @has_only_shed(old self) and @has_only_moved(old self, id) and @has_reply(id)
+  claim @has_only_held_or_refused(old self) and @has_only_moved(old self, id) and @has_reply(id)
   claim if (old self).is_consistent() { @is_consistent() }
 
   service = @shoppers.at(id).current_visit().next_service()
@@ -49,11 +47,13 @@ fn Relay.withdraw(edit self, edit tx: Tx, id: ShopperId, refusal: Refusal) {
     :idle | :replied(_) => panic("only a request in progress is refused")
   }
 
-  @turn_away(id, refusal)
+  @end_with_refusal(id, refusal)
   tx.wake_all(reply_added.derive(Int(id)))
 }
 
-fn Relay.turn_away(edit self, id: ShopperId, refusal: Refusal) {
+// Ends the visit of a shopper whose request isn't waiting anywhere. The report counts it as
+// `abandoned` if the shopper left, and otherwise as `turned_away` or `cut_short`.
+fn Relay.end_with_refusal(edit self, id: ShopperId, refusal: Refusal) {
   rank = @shoppers.at(id).current_visit().rank
   if refusal.reason is :overloaded {
     @services.at_to_edit(refusal.service).gate.note_refusal(rank)

@@ -173,7 +173,7 @@ fn Relay.expire_hold(edit self, edit tx: Tx, id: ShopperId, now: MonotonicTime) 
   claim @has_only_ended_holds(old self) and not @is_held(id)
 
   match @refusal_of(id) {
-    some(refusal) => @withdraw(edit tx, id, refusal)
+    some(refusal) => @refuse_waiting(edit tx, id, refusal)
     none => _ = @requeue(id, now, is_arrival: true)
   }
 }

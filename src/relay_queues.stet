@@ -55,29 +55,41 @@ fn Relay.enqueue(edit self, id: ShopperId, payload: Str, now: MonotonicTime) -> 
 }
 
 // Takes a request out of its queue, and holds it if it may, or else refuses it.
-fn Relay.shed(edit self, edit tx: Tx, id: ShopperId, refusal: Refusal, now: MonotonicTime) {
+fn Relay.hold_or_refuse_queued(
+  edit self,
+  edit tx: Tx,
+  id: ShopperId,
+  refusal: Refusal,
+  now: MonotonicTime,
+) {
   claim every name: Text {
     every ticket: Ticket {
       if @has_lost_ticket(old self, name, ticket) { ticket.shopper == (old @shoppers).at(id).id }
     }
   }
 
-  claim @has_only_shed(old self)
+  claim @has_only_held_or_refused(old self)
   claim if (old self).is_consistent() { @is_consistent() }
 
-  if not @may_hold(id, refusal.reason) { return @withdraw(edit tx, id, refusal) }
+  if not @may_hold(id, refusal.reason) { return @refuse_waiting(edit tx, id, refusal) }
   (ticket, payload) = @shoppers.at_to_edit(id).leave_queue()
   @services.at_to_edit(@shoppers.at(id).current_visit().next_service()).backlog.remove(ticket)
   prove if (old self).is_consistent() { @is_consistent() }  // This shortens the search.
   @hold(id, payload, now, was_queued: true)
 }
 
-fn Relay.shed_backlog(edit self, edit tx: Tx, service: Str, reason: Reason, now: MonotonicTime) {
-  @shed_below(edit tx, service, max_rank + 1, reason, now)
+fn Relay.hold_or_refuse_all(
+  edit self,
+  edit tx: Tx,
+  service: Str,
+  reason: Reason,
+  now: MonotonicTime,
+) {
+  @hold_or_refuse_below(edit tx, service, max_rank + 1, reason, now)
 }
 
-// Sheds each request in the service's queue whose rank is below `cutoff`.
-fn Relay.shed_below(
+// Takes each request whose rank is below `cutoff` out of the service's queue.
+fn Relay.hold_or_refuse_below(
   edit self,
   edit tx: Tx,
   service: Str,
@@ -95,7 +107,7 @@ fn Relay.shed_below(
     if @has_ticket(service, ticket) { ticket.rank >= cutoff }
   }
 
-  claim @has_only_shed(old self)
+  claim @has_only_held_or_refused(old self)
   claim if (old self).is_consistent() { @is_consistent() }
 
   ranks = @services.at(service).backlog.ranks()
@@ -104,14 +116,14 @@ fn Relay.shed_below(
       if @has_ticket(service, ticket) { ticket.rank >= cutoff or ranks[at..].has(ticket.rank) }
     }
 
-    invariant @has_only_shed(old self)
+    invariant @has_only_held_or_refused(old self)
     invariant if (old self).is_consistent() { @is_consistent() }
 
-    if rank < cutoff { @shed_rank(edit tx, service, rank, reason, now) }
+    if rank < cutoff { @hold_or_refuse_rank(edit tx, service, rank, reason, now) }
   }
 }
 
-fn Relay.shed_rank(
+fn Relay.hold_or_refuse_rank(
   edit self,
   edit tx: Tx,
   service: Str,
@@ -129,7 +141,7 @@ fn Relay.shed_rank(
     if @has_ticket(service, ticket) { ticket.rank != rank }
   }
 
-  claim @has_only_shed(old self)
+  claim @has_only_held_or_refused(old self)
   claim if (old self).is_consistent() { @is_consistent() }
 
   while @services.at(service).backlog.first_of(rank) is some(ticket) {
@@ -139,9 +151,9 @@ fn Relay.shed_rank(
       }
     }
 
-    invariant @has_only_shed(old self)
+    invariant @has_only_held_or_refused(old self)
     invariant if (old self).is_consistent() { @is_consistent() }
 
-    @shed(edit tx, ticket.shopper, Refusal { reason, service }, now)
+    @hold_or_refuse_queued(edit tx, ticket.shopper, Refusal { reason, service }, now)
   }
 }

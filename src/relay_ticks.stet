@@ -31,7 +31,7 @@ fn Relay.check_delays(edit self, edit tx: Tx, now: MonotonicTime) {
   for id in @workers.keys() {
     job = @workers.at(id).job else continue
     if job.shopper is some(shopper) and now >= @deadline_of(job) {
-      @refuse(edit tx, shopper, :timed_out)
+      @refuse_waiting(edit tx, shopper, @refusal_by_next_service(shopper, :timed_out))
     }
   }
 
@@ -68,7 +68,7 @@ fn Relay.adjust_cutoff(edit self, edit tx: Tx, name: Str, now: MonotonicTime) {
   }
 
   prove if (old self).is_consistent() { @is_consistent() }
-  @shed_below(edit tx, name, @services.at(name).gate.cutoff, :overloaded, now)
+  @hold_or_refuse_below(edit tx, name, @services.at(name).gate.cutoff, :overloaded, now)
 }
 
 fn Relay.deadline_of(self, job: Job) -> MonotonicTime {
@@ -80,15 +80,15 @@ pub fn Relay.shut_down(edit self, edit tx: Tx, now: MonotonicTime) {
   if @stops_at is not none { return }
   @stops_at = now + shutdown_grace
   for name in @services.keys() {
-    invariant @has_only_shed(old self)
+    invariant @has_only_held_or_refused(old self)
     invariant if (old self).is_consistent() { @is_consistent() }
 
-    @shed_backlog(edit tx, name, :shutting_down, now)
+    @hold_or_refuse_all(edit tx, name, :shutting_down, now)
   }
 
   for id in @held_shoppers() {
-    invariant @has_only_shed(old self)
+    invariant @has_only_held_or_refused(old self)
 
-    @refuse(edit tx, id, :shutting_down)
+    @refuse_waiting(edit tx, id, @refusal_by_next_service(id, :shutting_down))
   }
 }

@@ -31,7 +31,7 @@ fn Relay.set_presence(edit self, id: WorkerId, presence: Presence) {
     identical(@workers.get(other)?.job, (old @workers).get(other)?.job)
   }
 
-  claim @has_only_shed(old self)
+  claim @has_only_held_or_refused(old self)
   claim if (old self).is_consistent() { @is_consistent() }
 
   edit worker = @workers.at_to_edit(id)
@@ -42,12 +42,14 @@ fn Relay.set_presence(edit self, id: WorkerId, presence: Presence) {
 }
 
 fn Relay.mark_absent(edit self, edit tx: Tx, id: WorkerId, now: MonotonicTime) {
-  claim @has_only_shed(old self)
+  claim @has_only_held_or_refused(old self)
   claim if (old self).is_consistent() { @is_consistent() }
 
   @set_presence(id, :absent)
   service = copy @workers.at(id).service
-  if @services.at(service).worker_count == 0 { @shed_backlog(edit tx, service, :no_workers, now) }
+  if @services.at(service).worker_count == 0 {
+    @hold_or_refuse_all(edit tx, service, :no_workers, now)
+  }
 }
 
 pub fn Relay.remove_worker(edit self, edit tx: Tx, id: WorkerId, now: MonotonicTime) {
@@ -58,7 +60,9 @@ pub fn Relay.remove_worker(edit self, edit tx: Tx, id: WorkerId, now: MonotonicT
     @count_time(job, now)
 
     // The job may have been done, so giving it to another worker could charge a card twice.
-    if job.shopper is some(shopper) { @refuse(edit tx, shopper, :worker_lost) }
+    if job.shopper is some(shopper) {
+      @refuse_waiting(edit tx, shopper, @refusal_by_next_service(shopper, :worker_lost))
+    }
   }
 
   prove if (old self).is_consistent() { @is_consistent() }
@@ -86,7 +90,7 @@ pub fn Relay.remove_worker(edit self, edit tx: Tx, id: WorkerId, now: MonotonicT
   }
 
   prove if (old self).is_consistent() { @is_consistent() }
-  prove @has_only_shed(old self)
+  prove @has_only_held_or_refused(old self)
 }
 
 pub fn Relay.mark_ready(edit self, edit tx: Tx, id: WorkerId, now: MonotonicTime) {
@@ -103,7 +107,7 @@ pub fn Relay.mark_ready(edit self, edit tx: Tx, id: WorkerId, now: MonotonicTime
 
 fn Relay.join_ready(edit self, id: WorkerId) {
   proved require @workers.get(id) is some(worker) and worker.job is none
-  claim @has_only_shed(old self)
+  claim @has_only_held_or_refused(old self)
   claim if (old self).is_consistent() { @is_consistent() }
 
   @set_presence(id, :ready)
@@ -210,10 +214,10 @@ fn Relay.dispatch(edit self, edit tx: Tx, service: Str, now: MonotonicTime) {
 
   // A later service may have shut a visit out while its request was queued.
   while @services.at(service).next_pair() is some((id, ticket)) and @next_held(service) is none {
-    invariant @has_only_shed(old self)
+    invariant @has_only_held_or_refused(old self)
 
     refusal = @refusal_of(ticket.shopper) else return @start_job(edit tx, service, id, ticket, now)
-    @shed(edit tx, ticket.shopper, refusal, now)
+    @hold_or_refuse_queued(edit tx, ticket.shopper, refusal, now)
   }
 }
 
