@@ -1,50 +1,8 @@
 // These tests run the real main with --max-hold, on a simulated network and clock.
 import server/scenarios { checkpoint, close, send_sigterm, wait, write_bytes }
-import ./main {
-  begin, connect_shopper, expect_after, receive, report, send, shopper_token, with_arguments,
-  with_relay, worker_token,
-}
-
-pub fn dial_worker(service: Str, is_ready: Bool = true) {
-  greeting = "worker {worker_token} {service}\n"
-  expect send(service, if is_ready { "{greeting}ready\n" } else { greeting }) == "welcome\n"
-}
-
-// Each service has a worker, on a connection with its name. All but `unready` have said `ready`.
-pub fn with_shop(options: Str = "--max-hold 5s", unready: Str = "", scene: fn()) {
-  arguments = "{options} buy:9:cart,stock,payment look:1:cart,stock"
-  with_arguments(arguments.words().map(word => "{word}"), () => {
-    for service in ["cart", "stock", "payment"] { dial_worker(service, service != unready) }
-    scene()
-  })
-}
-
-// Has the service's worker, who is ready, do the shopper's next step. Returns the reply.
-pub fn take_step(name: Str, service: Str) -> Text {
-  expect send(name, "ask {service}\n") == ""
-  expect receive(service).starts_with("job {name} ")
-  _ = send(service, "done\nready\n")
-  receive(name)
-}
-
-// Connects a shopper, takes it through the cart and returns its rank.
-pub fn get_under_way(name: Str, journey: Str = "buy") -> Int {
-  rank = begin(name, journey)
-  expect take_step(name, "cart") == "answer\n"
-  rank
-}
-
-// Each item is a journey or a service, and then fields that its line has, as in "buy open=1".
-pub fn expect_report(expected: [Str]) {
-  lines = report().lines().map(line => line.words().map(word => "{word}"))
-  for item in expected {
-    words = item.words().list()
-    line = lines.first_where(line => line.size > 1 and line[1] == words[0])
-      else panic("the report has a line for {words[0]}")
-    for word in words[1..] {
-      expect line.first_where(field => field.cut('=').0 == word.cut('=').0) == word
-    }
-  }
+import ./scenes {
+  begin, connect_shopper, dial_worker, expect_after, expect_report, get_under_way, receive, report,
+  send, shopper_token, take_step, with_relay, with_shop, worker_token,
 }
 
 test "a visit that's under way is held for --max-hold, and then refused" with scenarios {

@@ -1,65 +1,17 @@
 // These tests run the real main on a simulated network and clock.
 import tasks
 import server/scenarios { checkpoint, close, move_clock, send_sigterm, wait, write_bytes }
-import ./holding { dial_worker, expect_report, get_under_way, take_step }
 import ./rank { group_at }
-
-pub const shopper_token = "the-shoppers-test-token"
-pub const worker_token = "the-workers-test-token"
-const report_token = "the-reports-test-token"
-const tokens = "TOKENS=shopper:{shopper_token},worker:{worker_token},report:{report_token}"
-
-pub fn with_arguments(arguments: [Text], scene: fn()) {
-  settings: List<Str> = [tokens, "--listen", "127.0.0.1:8090"]
-  scenarios.run(main, settings: settings + arguments.map(argument => argument[..]), scene)
-}
-
-pub fn with_relay(options: [Text] = [], scene: fn()) {
-  journeys: List<Text> = ["buy:9:cart,pay", "browse:1:cart"]
-  with_arguments(journeys + options, scene)
+import ./scenes {
+  begin, connect_shopper, dial_worker, expect_after, expect_report, get_under_way, receive, report,
+  report_token, send, shopper_token, take_step, with_arguments, with_relay, with_workers,
+  worker_token,
 }
 
 // Has a test run with the option left out, and then with each of the other values.
-fn each_setting(option: Str, usual: Duration, others: [Duration]) -> (List<Text>, Duration) {
+fn each_setting(option: Str, usual: Duration, others: [Duration]) -> (Text, Duration) {
   value = each([usual] + others)
-  (if value == usual { [] } else { [option, "{value}"] }, value)
-}
-
-// Sends text on the named connection, which stays open, and returns what arrives promptly.
-pub fn send(connection: Str, text: Str) -> Text {
-  write_bytes(connection, text, 100ms).bytes().utf8_lossy()
-}
-
-pub fn connect_shopper(name: Str) {
-  expect send(name, "shopper {shopper_token} {name}\n") == "welcome\n"
-}
-
-pub fn receive(connection: Str) -> Text { send(connection, "") }
-
-pub fn report() -> Text { send("owner", "report {report_token}\n") }
-
-// Sends a command, whose reply has to come within a tenth of a second of `delay`.
-pub fn expect_after(delay: Duration, connection: Str, command: Str, reply: Str) {
-  expect write_bytes(connection, command, delay - 100ms).bytes() == ""
-  expect write_bytes(connection, "", 200ms).bytes().utf8_lossy() == reply
-}
-
-// Connects one worker for each service, on a connection with the service's name.
-pub fn with_workers(options: [Text] = [], scene: fn()) {
-  with_relay(options, () => {
-    for name in ["cart", "pay"] {
-      expect send(name, "worker {worker_token} {name}\n") == "welcome\n"
-    }
-
-    scene()
-  })
-}
-
-// Connects a shopper, begins a visit and returns its rank.
-pub fn begin(name: Str, journey: Str) -> Int {
-  connect_shopper(name)
-  send(name, "begin {journey}\n").trim().trim_prefix("begun ").to_int()
-    else panic("the visit didn't begin")
+  (if value == usual { "" } else { "{option} {value}" }, value)
 }
 
 test "a purchase goes through its services in order" with scenarios {
@@ -285,7 +237,7 @@ test "a visit is ranked by its journey's importance and its shopper's group" wit
 }
 
 test "when it's full, a shopper with no visit makes room for a worker" with scenarios {
-  with_relay(options: ["--max-connections", "3"], () => {
+  with_relay("--max-connections 3", () => {
     _ = send("cart", "worker {worker_token} cart\n")
     _ = begin("ann", "browse")
     connect_shopper("bo")
@@ -341,7 +293,7 @@ fn start_browsing(is_worker_first: Bool) {
 
 test "a worker may use all of a long --job-timeout" with scenarios {
   is_worker_first = each(true, false)
-  with_workers(["--job-timeout", "20m"], () => {
+  with_workers("--job-timeout 20m", () => {
     start_browsing(is_worker_first)
     wait(19m)
     expect send("cart", "done at last\n") == ""
@@ -374,7 +326,7 @@ test "a purchase is refused at once while payment's only worker hangs" with scen
 }
 
 test "a silent worker counts for the longer of --job-timeout and --max-delay" with scenarios {
-  with_workers([each("--job-timeout", "--max-delay"), "30s"], () => {
+  with_workers("{each("--job-timeout", "--max-delay")} 30s", () => {
     wait(29s)
     expect report().contains("service cart cutoff=0 workers=1 ")
     wait(1s)
@@ -545,7 +497,7 @@ test "a job in progress has 2 s to finish after SIGTERM" with scenarios {
 }
 
 test "lines may end with CR LF, and the relay's never do" with scenarios {
-  with_arguments(["buy:9:pay"], () => {
+  with_arguments("buy:9:pay", () => {
     rank = 9 * 128 + group_at("ann", Clock.now(), 1h)
     expect send("pay", "worker {worker_token} pay\r\nready\r\n") == "welcome\n"
     expect send("ann", "shopper {shopper_token} ann\r\n") == "welcome\n"
@@ -557,7 +509,7 @@ test "lines may end with CR LF, and the relay's never do" with scenarios {
 }
 
 test "a line that a close cuts short isn't acted on" with scenarios {
-  with_arguments(["buy:9:pay"], () => {
+  with_arguments("buy:9:pay", () => {
     expect send("pay", "worker {worker_token} pay\nready\n") == "welcome\n"
     _ = begin("ann", "buy")
     _ = send("ann", "ask pay card 4")
@@ -576,7 +528,7 @@ test "a line that a close cuts short isn't acted on" with scenarios {
 }
 
 test "a journey may need a service twice, and stops needing one that it's past" with scenarios {
-  with_arguments(["buy:9:cart,pay,cart"], () => {
+  with_arguments("buy:9:cart,pay,cart", () => {
     for service in ["cart", "pay"] { dial_worker(service) }
     _ = get_under_way("ann")
     expect send("ann", "ask cart\n") == "error wrong_service\n"
@@ -589,7 +541,7 @@ test "a journey may need a service twice, and stops needing one that it's past" 
 }
 
 test "two connections with one name have the same rank, and their own visits" with scenarios {
-  with_arguments(["buy:9:pay"], () => {
+  with_arguments("buy:9:pay", () => {
     dial_worker("pay", is_ready: false)
     rank = begin("ann", "buy")
     expect send("twin", "shopper {shopper_token} ann\nbegin buy\n") == "welcome\nbegun {rank}\n"

@@ -4,15 +4,16 @@ import net
 import tasks
 import server/listener
 import server/scenarios { checkpoint, close, send_sigterm, wait, write_bytes }
-import ./holding { dial_worker, expect_report }
-import ./main { begin, connect_shopper, receive, send, shopper_token, with_arguments, worker_token }
+import ./scenes {
+  begin, connect_shopper, dial_worker, expect_report, receive, send, shopper_token, wait_until,
+  with_arguments, worker_token,
+}
 
 const no_pay = "refused no_workers pay\n"
 
 // The cart has a ready worker, and pay has none.
-fn without_pay(options: [Text] = [], scene: fn()) {
-  journeys: List<Text> = ["buy:9:pay", "look:1:cart"]
-  with_arguments(journeys + options, () => {
+fn without_pay(options: Str = "", scene: fn()) {
+  with_arguments("{options} buy:9:pay look:1:cart", () => {
     dial_worker("cart")
     scene()
   })
@@ -100,12 +101,12 @@ test "a visit that was sent behind a refusal isn't worked on once its shopper ha
 test "a shopper isn't silent while its refusals wait" with scenarios {
   limit = each(3, 2)  // With 2, the whole relay is full.
   half_a_line = each("", "begin b")
-  without_pay(["--max-connections", "{limit}", "--keep-places", "{limit - 1}"], () => {
+  without_pay("--max-connections {limit} --keep-places {limit - 1}", () => {
     connect_shopper("ann")
     sent_at = Clock.monotonic()
     _ = send("ann", "begin buy\n".repeat(8) + half_a_line)
     for delay in [6500ms, 11800ms] {
-      wait(sent_at + delay - Clock.monotonic())
+      wait_until(sent_at + delay)
       expect send("bo", "shopper {shopper_token} bo\n") == "bye full\n"
     }
 
@@ -196,8 +197,7 @@ fn play(turns: [Turn]) {
 
 test "whatever two shoppers send, only a repeated refusal waits" (first: Turns, second: Turns)
     with scenarios {
-  options: List<Text> = ["wrap:5:gift", "--window", "1h", "--job-timeout", "1h"]
-  without_pay(options, () => {
+  without_pay("--window 1h --job-timeout 1h wrap:5:gift", () => {
     // The cutoff for gifts rises past the name Ann, which both connections use, and stays there.
     dial_worker("gift", is_ready: false)
     _ = begin("ann", "wrap")

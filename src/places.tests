@@ -1,9 +1,9 @@
 // These tests fill the real main with callers, on a simulated network and clock.
 import tasks
 import server/scenarios { checkpoint, close, send_sigterm, wait, write_bytes }
-import ./main {
-  begin, connect_shopper, receive, report, send, shopper_token, with_arguments, with_relay,
-  with_workers, worker_token,
+import ./scenes {
+  begin, connect_shopper, receive, report, send, shopper_token, wait_until, with_arguments,
+  with_relay, with_workers, worker_token,
 }
 
 fn dial_shopper(name: Str) -> Text { send(name, "shopper {shopper_token} {name}\n") }
@@ -11,7 +11,7 @@ fn dial_shopper(name: Str) -> Text { send(name, "shopper {shopper_token} {name}\
 fn dial_worker(name: Str) -> Text { send(name, "worker {worker_token} pay\nready\n") }
 
 test "a restarted worker and the report get in while shoppers keep retrying" with scenarios {
-  with_workers(["--max-connections", "20"], () => {
+  with_workers("--max-connections 20", () => {
     for n in 0..18 { connect_shopper("shopper-{n}") }
     close("pay")
     wait(100ms)
@@ -27,7 +27,7 @@ test "a restarted worker and the report get in while shoppers keep retrying" wit
 
 // Shoppers have 16 of the 20 places, and each service has a ready worker.
 fn with_four_kept(scene: fn()) {
-  with_workers(["--max-connections", "20", "--keep-places", "4"], () => {
+  with_workers("--max-connections 20 --keep-places 4", () => {
     for name in ["cart", "pay"] { _ = send(name, "ready\n") }
     scene()
   })
@@ -97,9 +97,7 @@ test "workers may use any free place" with scenarios {
 
 test "shoppers have the limit less --keep-places, or less a tenth" with scenarios {
   (option, places) = each(("", 23), ("--keep-places 0", 25), ("--keep-places 24", 1))
-  with_relay("--max-connections 25 {option}".words().map(word => "{word}"), () => {
-    _ = fill_places("shopper", places)
-  })
+  with_relay("--max-connections 25 {option}", () => { _ = fill_places("shopper", places) })
 }
 
 test "--keep-places has to be a whole number that leaves a shopper a place" with scenarios {
@@ -183,7 +181,7 @@ test "a silence lasts 5 s from the last byte, even partway through a line" with 
 }
 
 test "a full relay makes room for a worker after the same 5 s" with scenarios {
-  with_workers(["--max-connections", "3"], () => {
+  with_workers("--max-connections 3", () => {
     connect_shopper("bo")
     wait(4700ms)
     expect dial_worker("spare") == "bye full\n"
@@ -195,9 +193,8 @@ test "a full relay makes room for a worker after the same 5 s" with scenarios {
 
 // Ann, who has no visit, sends `begin b` at a byte a second. The scene runs meanwhile, and is given
 // the time of her first byte.
-fn with_ann_dripping(options: [Text], scene: fn(MonotonicTime)) {
-  journeys: List<Text> = ["buy:9:pay"]
-  with_arguments(journeys + options, () => {
+fn with_ann_dripping(options: Str, scene: fn(MonotonicTime)) {
+  with_arguments("{options} buy:9:pay", () => {
     expect dial_worker("pay") == "welcome\n"
     connect_shopper("ann")
     began_at = Clock.monotonic()
@@ -212,7 +209,7 @@ fn with_ann_dripping(options: [Text], scene: fn(MonotonicTime)) {
 }
 
 test "a shopper who spends 5 s on one line makes room when the whole relay is full" with scenarios {
-  with_ann_dripping(["--max-connections", "2", "--keep-places", "0"], began_at => {
+  with_ann_dripping("--max-connections 2 --keep-places 0", began_at => {
     wait_until(began_at + 3500ms)
     expect dial_worker("spare") == "bye full\n"
     wait_until(began_at + 6500ms)
@@ -222,7 +219,7 @@ test "a shopper who spends 5 s on one line makes room when the whole relay is fu
 }
 
 test "she keeps her place if only the shoppers' places are full" with scenarios {
-  with_ann_dripping(["--max-connections", "10", "--keep-places", "9"], began_at => {
+  with_ann_dripping("--max-connections 10 --keep-places 9", began_at => {
     wait_until(began_at + 7s)
     expect dial_shopper("bo") == "bye full\n"
     expect send("ann", "uy\n").starts_with("begun ")
@@ -245,14 +242,11 @@ test "a shopper isn't silent while it waits for its last answer" with scenarios 
 // Ann has been declined, and has the only shopper's place. With a limit of 2, she and pay's worker
 // also fill the whole relay. The scene is given her rank, and when she heard `failed`.
 fn with_ann_declined(limit: Int, scene: fn(Int, MonotonicTime)) {
-  with_arguments(
-    ["--max-connections", "{limit}", "--keep-places", "{limit - 1}", "buy:9:pay"],
-    () => {
-      expect dial_worker("pay") == "welcome\n"
-      rank = begin("ann", "buy")
-      scene(rank, decline("ann"))
-    },
-  )
+  with_arguments("--max-connections {limit} --keep-places {limit - 1} buy:9:pay", () => {
+    expect dial_worker("pay") == "welcome\n"
+    rank = begin("ann", "buy")
+    scene(rank, decline("ann"))
+  })
 }
 
 fn decline(name: Str) -> MonotonicTime {
@@ -263,8 +257,6 @@ fn decline(name: Str) -> MonotonicTime {
   expect receive(name) == "failed declined\n"
   failed_at
 }
-
-fn wait_until(time: MonotonicTime) { wait(time - Clock.monotonic()) }
 
 // Bo gets no place until `time`, and then takes Ann's.
 fn expect_ann_to_make_room_at(time: MonotonicTime, farewell: Str = "bye idle\n") {
@@ -297,7 +289,7 @@ test "a declined shopper counts as failed while she keeps her place" with scenar
 }
 
 test "a declined shopper doesn't make room for a worker either" with scenarios {
-  with_arguments(["--max-connections", "2", "--keep-places", "0", "buy:9:pay"], () => {
+  with_arguments("--max-connections 2 --keep-places 0 buy:9:pay", () => {
     _ = dial_worker("pay")
     rank = begin("ann", "buy")
     wait_until(decline("ann") + 6s)
@@ -378,7 +370,7 @@ test "a declined shopper's 60 s start again with each byte" with scenarios {
 }
 
 test "one who fell silent during a declined shopper's 2 minutes makes room first" with scenarios {
-  with_arguments(["--max-connections", "10", "--keep-places", "8", "buy:9:pay"], () => {
+  with_arguments("--max-connections 10 --keep-places 8 buy:9:pay", () => {
     _ = dial_worker("pay")
     _ = begin("ann", "buy")
     wait_until(decline("ann") + 119s)
@@ -402,7 +394,7 @@ test "a shutdown doesn't wait for a declined shopper" with scenarios {
 
 test "only one goes for a newcomer, whichever places are full" with scenarios {
   (kept, places) = each((0, 18), (2, 18), (3, 17), (4, 16))
-  with_workers(["--max-connections", "20", "--keep-places", "{kept}"], () => {
+  with_workers("--max-connections 20 --keep-places {kept}", () => {
     names = fill_places("shopper", places)
     wait(10s)
     for name in ["cy", "di"] { connect_shopper(name) }
@@ -516,7 +508,7 @@ fn Crowd.make_move(edit self, seat: Seat, move: Move) {
 }
 
 test "whatever shoppers do, they have their places and no others" (events: Events) with scenarios {
-  with_workers(["--max-connections", "20", "--job-timeout", "1h"], () => {
+  with_workers("--max-connections 20 --job-timeout 1h", () => {
     var crowd = Crowd {}
     crowd.rush(shopper_places)
     for event in events {
@@ -597,7 +589,7 @@ test "whatever a shopper does, it makes room just when it should" (deeds: Deeds,
     with scenarios {
   limit = if is_full { 2 } else { 10 }
   options = "--max-connections {limit} --keep-places {limit - 1} buy:9:pay wrap:9:gift"
-  with_arguments(options.words().map(word => "{word}"), () => {
+  with_arguments(options, () => {
     _ = dial_worker("pay")
     var holder = Holder { name: "first", spoke_at: Clock.monotonic() }
     connect_shopper(holder.name)

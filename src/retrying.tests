@@ -1,8 +1,10 @@
 // These tests have shoppers say `retry` to the real main, on a simulated network and clock.
 import tasks
 import server/scenarios { close, move_clock, wait, write_bytes }
-import ./holding { dial_worker, expect_report, get_under_way, take_step, with_shop }
-import ./main { begin, connect_shopper, expect_after, receive, report, send, shopper_token }
+import ./scenes {
+  begin, connect_shopper, dial_worker, expect_after, expect_report, get_under_way, receive, report,
+  send, shopper_token, take_step, with_shop,
+}
 
 // Has the service's worker, who is ready, say no to the shopper's next step.
 fn fail_step(name: Str, service: Str) {

@@ -1,0 +1,96 @@
+// What the scenes share. A scene runs the real main on a simulated network and clock, and knows
+// each connection by a name, which is usually its shopper's or its worker's service.
+import server/scenarios { wait, write_bytes }
+import ./main
+
+pub const shopper_token = "the-shoppers-test-token"
+pub const worker_token = "the-workers-test-token"
+pub const report_token = "the-reports-test-token"
+const tokens = "TOKENS=shopper:{shopper_token},worker:{worker_token},report:{report_token}"
+
+// Arguments and options are written as on a command line, here and below.
+pub fn with_arguments(arguments: Str, scene: fn()) {
+  settings: List<Str> = [tokens, "--listen", "127.0.0.1:8090"]
+  scenarios.run(main.main, settings: settings + arguments.words().list(), scene)
+}
+
+pub fn with_relay(options: Str = "", scene: fn()) {
+  with_arguments("{options} buy:9:cart,pay browse:1:cart", scene)
+}
+
+// As `with_relay`, and each service has a worker, who isn't ready.
+pub fn with_workers(options: Str = "", scene: fn()) {
+  with_relay(options, () => {
+    for service in ["cart", "pay"] { dial_worker(service, is_ready: false) }
+    scene()
+  })
+}
+
+// A purchase has three steps. Each service has a worker, and all but `unready` have said `ready`.
+pub fn with_shop(options: Str = "--max-hold 5s", unready: Str = "", scene: fn()) {
+  with_arguments("{options} buy:9:cart,stock,payment look:1:cart,stock", () => {
+    for service in ["cart", "stock", "payment"] { dial_worker(service, service != unready) }
+    scene()
+  })
+}
+
+// Sends text on the named connection, which stays open, and returns what arrives promptly.
+pub fn send(connection: Str, text: Str) -> Text {
+  write_bytes(connection, text, 100ms).bytes().utf8_lossy()
+}
+
+pub fn receive(connection: Str) -> Text { send(connection, "") }
+
+// Sends a command, whose reply has to come within a tenth of a second of `delay`.
+pub fn expect_after(delay: Duration, connection: Str, command: Str, reply: Str) {
+  expect write_bytes(connection, command, delay - 100ms).bytes() == ""
+  expect write_bytes(connection, "", 200ms).bytes().utf8_lossy() == reply
+}
+
+pub fn wait_until(time: MonotonicTime) { wait(time - Clock.monotonic()) }
+
+pub fn connect_shopper(name: Str) {
+  expect send(name, "shopper {shopper_token} {name}\n") == "welcome\n"
+}
+
+pub fn dial_worker(service: Str, is_ready: Bool = true) {
+  greeting = "worker {worker_token} {service}\n"
+  expect send(service, if is_ready { "{greeting}ready\n" } else { greeting }) == "welcome\n"
+}
+
+// Connects a shopper, begins a visit and returns its rank.
+pub fn begin(name: Str, journey: Str) -> Int {
+  connect_shopper(name)
+  send(name, "begin {journey}\n").trim().trim_prefix("begun ").to_int()
+    else panic("the visit didn't begin")
+}
+
+// Has the service's worker, who is ready, do the shopper's next step. Returns the reply.
+pub fn take_step(name: Str, service: Str) -> Text {
+  expect send(name, "ask {service}\n") == ""
+  expect receive(service).starts_with("job {name} ")
+  _ = send(service, "done\nready\n")
+  receive(name)
+}
+
+// Connects a shopper, takes it through the cart and returns its rank.
+pub fn get_under_way(name: Str, journey: Str = "buy") -> Int {
+  rank = begin(name, journey)
+  expect take_step(name, "cart") == "answer\n"
+  rank
+}
+
+pub fn report() -> Text { send("owner", "report {report_token}\n") }
+
+// Each item is a journey or a service, and then fields that its line has, as in "buy open=1".
+pub fn expect_report(expected: [Str]) {
+  lines = report().lines().map(line => line.words().map(word => "{word}"))
+  for item in expected {
+    words = item.words().list()
+    line = lines.first_where(line => line.size > 1 and line[1] == words[0])
+      else panic("the report has a line for {words[0]}")
+    for word in words[1..] {
+      expect line.first_where(field => field.cut('=').0 == word.cut('=').0) == word
+    }
+  }
+}
