@@ -1,16 +1,15 @@
 // These tests run the real main with --max-hold, on a simulated network and clock.
 import server/scenarios { checkpoint, close, send_sigterm, wait, write_bytes }
 import ./scenes {
-  begin, connect_shopper, dial_worker, expect_after, expect_report, get_under_way, receive, report,
-  send, shopper_token, take_step, with_relay, with_shop, worker_token,
+  begin, connect_shopper, connect_worker, dial_shopper, dial_worker, expect_after, expect_report,
+  get_under_way, hang_up, receive, report, send, take_step, with_relay, with_shop,
 }
 
 test "a visit that's under way is held for --max-hold, and then refused" with scenarios {
   max_hold = each(500ms, 5s, 20m)
   with_shop("--max-hold {max_hold}", () => {
     _ = get_under_way("ann")
-    close("payment")
-    wait(100ms)
+    hang_up("payment")
     expect_after(max_hold, "ann", "ask stock socks\n", "refused no_workers payment\n")
     expect receive("stock") == ""
     expect_report(["buy cut_short=1 wasted_jobs=1"])
@@ -21,13 +20,11 @@ test "a held request counts for the first service that would refuse it" with sce
   with_shop(() => {
     _ = get_under_way("ann")
     _ = get_under_way("eve", "look")
-    close("payment")
-    wait(100ms)
+    hang_up("payment")
     _ = send("ann", "ask stock\n")
     expect_report(["buy held=1", "look held=0", "stock blocking=0", "payment blocking=1"])
 
-    close("stock")
-    wait(100ms)
+    hang_up("stock")
     _ = send("eve", "ask stock\n")
     expect_report(["buy held=1", "look held=1", "stock blocking=2", "payment blocking=0"])
   })
@@ -37,10 +34,9 @@ test "a visit that was held and finishes counts as saved" with scenarios {
   (outcome, counts) = each(("done", "finished=1 saved=1"), ("failed", "failed=1 saved=0"))
   with_shop("--max-hold 1s", () => {
     _ = get_under_way("eve", "look")
-    close("stock")
-    wait(100ms)
+    hang_up("stock")
     _ = send("eve", "ask stock\n")
-    dial_worker("stock", is_ready: false)
+    connect_worker("stock", is_ready: false)
     wait(1s)
     expect send("stock", "ready\n").starts_with("job eve ")
     _ = send("stock", "{outcome}\n")
@@ -51,8 +47,7 @@ test "a visit that was held and finishes counts as saved" with scenarios {
 test "nothing is held by default, or with --max-hold 0s" with scenarios {
   with_shop(each("", "--max-hold 0s"), () => {
     _ = get_under_way("ann")
-    close("payment")
-    wait(100ms)
+    hang_up("payment")
     expect send("ann", "ask stock\n") == "refused no_workers payment\n"
   })
 }
@@ -70,8 +65,7 @@ test "a held purchase goes on once a restarted worker is back" with scenarios {
     rank = get_under_way("ann")
     _ = begin("cy", "buy")
     connect_shopper("di")
-    close("payment")
-    wait(100ms)
+    hang_up("payment")
     expect send("ann", "ask stock socks\n") == "" and receive("stock") == ""
     expect send("cy", "ask cart\n") == "refused no_workers payment\n"
     expect send("di", "begin buy\n") == "refused no_workers payment\n"
@@ -82,7 +76,7 @@ test "a held purchase goes on once a restarted worker is back" with scenarios {
     ])
 
     wait(2s)
-    dial_worker("payment")
+    connect_worker("payment")
     expect receive("stock") == "job ann {rank} socks\n"
     _ = send("stock", "done\n")
     expect receive("ann") == "answer\n"
@@ -94,23 +88,20 @@ test "a held purchase goes on once a restarted worker is back" with scenarios {
 test "a visit's holds add up, and the next visit has the whole time" with scenarios {
   with_shop(() => {
     _ = get_under_way("ann")
-    close("payment")
-    wait(100ms)
+    hang_up("payment")
     expect write_bytes("ann", "ask stock\n", 2s).bytes() == ""
-    dial_worker("payment")
+    connect_worker("payment")
     _ = send("stock", "done\nready\n")
     expect receive("ann") == "answer\n"
-    close("payment")
-    wait(100ms)
+    hang_up("payment")
     expect_after(3s, "ann", "ask payment\n", "refused no_workers payment\n")
     expect_report(["buy cut_short=1 wasted_jobs=2 saved=0"])
 
-    dial_worker("payment")
+    connect_worker("payment")
     _ = receive("stock")
     expect send("ann", "begin buy\n").starts_with("begun ")
     expect take_step("ann", "cart") == "answer\n"
-    close("payment")
-    wait(100ms)
+    hang_up("payment")
     expect_after(5s, "ann", "ask stock\n", "refused no_workers payment\n")
   })
 }
@@ -135,12 +126,11 @@ test "a queued request is held if a service loses its workers before its turn" w
   with_shop(unready: "stock", () => {
     _ = get_under_way("ann")
     _ = send("ann", "ask stock\n")
-    close(lost)
-    wait(100ms)
+    hang_up(lost)
     if lost == "payment" { expect send("stock", "ready\n") == "" }
     expect_report(["buy held=1", "stock waiting=0", "{lost} blocking=1"])
 
-    _ = send("spare", "worker {worker_token} {lost}\nready\n")
+    _ = dial_worker(lost, connection: "spare")
     expect_report(["buy held=0", "stock waiting=0"])
     _ = send(if lost == "stock" { "spare" } else { "stock" }, "done socks\n")
     expect receive("ann") == "answer socks\n"
@@ -153,10 +143,9 @@ test "held requests go by rank, after a queued one unless it's less important" w
     (ann, bo, fay) = (ranked[0].1, ranked[1].1, ranked[2].1)
     expect ranked[0].0 < ranked[1].0 < ranked[2].0
     _ = get_under_way("eve", "look")
-    close("payment")
-    wait(100ms)
+    hang_up("payment")
     for name in [bo, ann] { expect send(name, "ask stock\n") == "" }
-    dial_worker("payment")
+    connect_worker("payment")
     for name in ["eve", fay] { expect send(name, "ask stock\n") == "" }
     expect_report(["buy held=2", "stock waiting=2"])
 
@@ -188,11 +177,10 @@ test "a hung worker's next line clears requests that are held at another service
 test "a request whose time runs out while it's clear is queued, and not held again" with scenarios {
   with_shop("--max-hold 5s --max-delay 1m", unready: "stock", () => {
     _ = get_under_way("ann")
-    close("payment")
-    wait(100ms)
+    hang_up("payment")
     expect send("ann", "ask stock\n") == ""
     wait(900ms)
-    dial_worker("payment")
+    connect_worker("payment")
     expect_report(["buy held=1"])
     for service in ["cart", "stock", "payment"] {
       expect_report(["{service} waiting=0 blocking=0"])
@@ -202,8 +190,7 @@ test "a request whose time runs out while it's clear is queued, and not held aga
     expect_report(["buy held=0"])
     delay = report().cut_text(" waiting=1 delay_ms=").1?.words().first()?.to_int()
     expect delay is some(ms) and 950 <= ms <= 1050
-    close("payment")
-    wait(100ms)
+    hang_up("payment")
     expect send("stock", "ready\n") == ""
     expect receive("ann") == "refused no_workers payment\n"
   })
@@ -219,8 +206,7 @@ test "a hold ends when its shopper leaves, or the relay shuts down" with scenari
     expect receive("di") == "refused worker_lost payment\n"
 
     for name in ["ann", "cy"] { expect send(name, "ask stock\n") == "" }
-    close("ann")
-    wait(100ms)
+    hang_up("ann")
     expect_report(["buy open=1 abandoned=1 cut_short=1 held=1"])
     since = checkpoint()
     send_sigterm()
@@ -232,13 +218,12 @@ test "a hold ends when its shopper leaves, or the relay shuts down" with scenari
 test "a held shopper makes room for nobody" with scenarios {
   with_shop("--max-hold 1m --max-connections 4 --keep-places 3", () => {
     _ = get_under_way("ann")
-    close("payment")
-    wait(100ms)
+    hang_up("payment")
     _ = send("ann", "ask stock\n")
     wait(10s)
-    expect send("bo", "shopper {shopper_token} bo\n") == "bye full\n"
-    expect send("spare", "worker {worker_token} cart\n") == "welcome\n"
-    expect send("late", "worker {worker_token} payment\n") == "bye full\n"
+    expect dial_shopper("bo") == "bye full\n"
+    connect_worker("cart", connection: "spare", is_ready: false)
+    expect dial_worker("payment", connection: "late", is_ready: false) == "bye full\n"
     expect receive("ann") == ""
   })
 }

@@ -3,9 +3,9 @@ import tasks
 import server/scenarios { checkpoint, close, move_clock, send_sigterm, wait, write_bytes }
 import ./rank { group_at }
 import ./scenes {
-  begin, connect_shopper, dial_worker, expect_after, expect_report, get_under_way, receive, report,
-  report_token, send, shopper_token, take_step, with_arguments, with_relay, with_workers,
-  worker_token,
+  begin, connect_shopper, connect_worker, dial_shopper, dial_worker, expect_after, expect_report,
+  get_under_way, hang_up, receive, report, report_token, send, shopper_token, take_step,
+  with_arguments, with_relay, with_workers, worker_token,
 }
 
 // Has a test run with the option left out, and then with each of the other values.
@@ -30,12 +30,10 @@ test "a purchase goes through its services in order" with scenarios {
   })
 }
 
-// Takes a shopper who has begun to buy through the cart.
+// Takes a shopper who has begun to buy through the cart, whose worker is ready for just that job.
 fn fill_cart(name: Str) {
   _ = send("cart", "ready\n")
-  _ = send(name, "ask cart socks\n")
-  _ = send("cart", "done\n")
-  expect receive(name) == "answer\n"
+  expect take_step(name, "cart", is_ready_after: false) == "answer\n"
 }
 
 test "an overloaded later step turns away lower ranks early, until it recovers" with scenarios {
@@ -141,7 +139,7 @@ test "a lost worker's job is refused, and not given to another" with scenarios {
     _ = begin("ann", "buy")
     _ = send("ann", "ask cart hat\n")
     _ = send("cart", "ready\n")
-    expect send("spare", "worker {worker_token} cart\nready\n") == "welcome\n"
+    connect_worker("cart", connection: "spare")
     if each(true, false) {
       close("cart")
     } else {
@@ -175,7 +173,10 @@ test "a visit that a shopper sent ahead isn't worked on once it has left" with s
 
 test "shoppers and workers that act at once each get their own line" with scenarios {
   with_relay(() => {
-    for i in 0..3 { _ = send("worker-{i}", "worker {worker_token} cart\n") }
+    for i in 0..3 {
+      connect_worker("cart", connection: "worker-{i}", is_ready: false)
+    }
+
     for i in 0..3 { _ = begin("shopper-{i}", "browse") }
 
     simulate(only: [], () => {
@@ -193,7 +194,7 @@ test "shoppers and workers that act at once each get their own line" with scenar
 test "a worker needs a worker's token and a known service" with scenarios {
   with_relay(() => {
     expect send("eve", "worker {shopper_token} pay\n") == "bye denied\n"
-    expect send("typo", "worker {worker_token} pya\n") == "bye unknown_service\n"
+    expect dial_worker("pya", connection: "typo", is_ready: false) == "bye unknown_service\n"
   })
 }
 
@@ -238,14 +239,14 @@ test "a visit is ranked by its journey's importance and its shopper's group" wit
 
 test "when it's full, a shopper with no visit makes room for a worker" with scenarios {
   with_relay("--max-connections 3", () => {
-    _ = send("cart", "worker {worker_token} cart\n")
+    connect_worker("cart", is_ready: false)
     _ = begin("ann", "browse")
     connect_shopper("bo")
     wait(10s)
 
-    expect send("pay", "worker {worker_token} pay\n") == "welcome\n"
+    connect_worker("pay", is_ready: false)
     expect receive("bo") == "bye idle\n"
-    expect send("cy", "shopper {shopper_token} cy\n") == "bye full\n"
+    expect dial_shopper("cy") == "bye full\n"
     expect receive("ann") == ""
   })
 }
@@ -364,7 +365,7 @@ test "nothing that a worker sends between `ready` and its job costs a shopper" w
   early = each("done stale\n", "failed\n", "ready\n", "done sta", "\n")
   is_worker_first = each(true, false)
   with_workers(() => {
-    _ = send("spare", "worker {worker_token} cart\n")
+    connect_worker("cart", connection: "spare", is_ready: false)
     rank = begin("ann", "browse")
     if not is_worker_first { _ = send("ann", "ask cart\n") }
     expect send("cart", "ready\n{early}") == "bye bad_line\n"
@@ -449,7 +450,9 @@ test "a slow job is refused once, and its late answer goes to nobody" with scena
     _ = send("cart", "ready\n")
     _ = send("ann", "ask cart first\n")
     wait(9s)
-    _ = send("spare", "worker {worker_token} cart\n")  // so that the cart still has a worker
+
+    // The cart would otherwise have no worker once the first has hung.
+    connect_worker("cart", connection: "spare", is_ready: false)
     expect receive("ann") == ""
     wait(1s)
     expect send("ann", "begin browse\n") == "refused timed_out cart\nbegun {rank}\n"
@@ -466,7 +469,7 @@ test "a shutdown answers or refuses every request in progress" with scenarios {
     for name in ["ann", "bo", "cy"] { _ = begin(name, "browse") }
 
     _ = send("cart", "ready\n")
-    _ = send("stuck", "worker {worker_token} cart\nready\n")
+    connect_worker("cart", connection: "stuck")
     for name in ["ann", "bo", "cy"] { _ = send(name, "ask cart\n") }
 
     since = checkpoint()
@@ -510,7 +513,7 @@ test "lines may end with CR LF, and the relay's never do" with scenarios {
 
 test "a line that a close cuts short isn't acted on" with scenarios {
   with_arguments("buy:9:pay", () => {
-    expect send("pay", "worker {worker_token} pay\nready\n") == "welcome\n"
+    connect_worker("pay")
     _ = begin("ann", "buy")
     _ = send("ann", "ask pay card 4")
     close("ann")
@@ -529,12 +532,11 @@ test "a line that a close cuts short isn't acted on" with scenarios {
 
 test "a journey may need a service twice, and stops needing one that it's past" with scenarios {
   with_arguments("buy:9:cart,pay,cart", () => {
-    for service in ["cart", "pay"] { dial_worker(service) }
+    for service in ["cart", "pay"] { connect_worker(service) }
     _ = get_under_way("ann")
     expect send("ann", "ask cart\n") == "error wrong_service\n"
     expect take_step("ann", "pay") == "answer\n"
-    close("pay")
-    wait(100ms)
+    hang_up("pay")
     expect take_step("ann", "cart") == "finished\n"
     expect_report(["buy finished=1 useful_jobs=3"])
   })
@@ -542,7 +544,7 @@ test "a journey may need a service twice, and stops needing one that it's past" 
 
 test "two connections with one name have the same rank, and their own visits" with scenarios {
   with_arguments("buy:9:pay", () => {
-    dial_worker("pay", is_ready: false)
+    connect_worker("pay", is_ready: false)
     rank = begin("ann", "buy")
     expect send("twin", "shopper {shopper_token} ann\nbegin buy\n") == "welcome\nbegun {rank}\n"
     _ = send("twin", "ask pay two\n")

@@ -5,8 +5,8 @@ import tasks
 import server/listener
 import server/scenarios { checkpoint, close, send_sigterm, wait, write_bytes }
 import ./scenes {
-  begin, connect_shopper, dial_worker, expect_report, receive, send, shopper_token, wait_until,
-  with_arguments, worker_token,
+  begin, connect_shopper, connect_worker, dial_shopper, expect_report, hang_up, receive, send,
+  shopper_token, wait_until, with_arguments, worker_token,
 }
 
 const no_pay = "refused no_workers pay\n"
@@ -14,7 +14,7 @@ const no_pay = "refused no_workers pay\n"
 // The cart has a ready worker, and pay has none.
 fn without_pay(options: Str = "", scene: fn()) {
   with_arguments("{options} buy:9:pay look:1:cart", () => {
-    dial_worker("cart")
+    connect_worker("cart")
     scene()
   })
 }
@@ -60,7 +60,7 @@ test "refusals of visits that were sent together come a second apart" with scena
 test "a refusal that waits stands, even if its service is back" with scenarios {
   without_pay(() => {
     refused_at = come_straight_back()
-    dial_worker("pay")
+    connect_worker("pay")
     expect_at(refused_at + 1s, "ann", no_pay)
     expect send("ann", "begin buy\n").starts_with("begun ")
   })
@@ -107,7 +107,7 @@ test "a shopper isn't silent while its refusals wait" with scenarios {
     _ = send("ann", "begin buy\n".repeat(8) + half_a_line)
     for delay in [6500ms, 11800ms] {
       wait_until(sent_at + delay)
-      expect send("bo", "shopper {shopper_token} bo\n") == "bye full\n"
+      expect dial_shopper("bo") == "bye full\n"
     }
 
     expect receive("ann") == no_pay.repeat(7)
@@ -123,8 +123,7 @@ test "the refusal of an ask doesn't wait, and doesn't hold up a begin's" with sc
     is_ask_first = each(true, false)
     if not is_ask_first { expect send("ann", "begin buy\n") == no_pay }
     expect send("ann", "begin look\n").starts_with("begun ")
-    close("cart")
-    wait(100ms)
+    hang_up("cart")
     expect send("ann", "ask cart\n") == "refused no_workers cart\n"
     if is_ask_first { expect send("ann", "begin buy\n") == no_pay }
   })
@@ -199,13 +198,12 @@ test "whatever two shoppers send, only a repeated refusal waits" (first: Turns, 
     with scenarios {
   without_pay("--window 1h --job-timeout 1h wrap:5:gift", () => {
     // The cutoff for gifts rises past the name Ann, which both connections use, and stays there.
-    dial_worker("gift", is_ready: false)
+    connect_worker("gift", is_ready: false)
     _ = begin("ann", "wrap")
     expect write_bytes("ann", "ask gift\n", 2s).bytes() == "refused overloaded gift\n"
 
     cart = sign_in("worker {worker_token} cart")
-    close("cart")
-    wait(100ms)
+    hang_up("cart")
     tasks.cancel_when(
       () => _ = tasks.all(() => play(first), () => play(second)),
       () => work(cart) catch _ { expect tasks.is_canceled() },

@@ -2,26 +2,21 @@
 import tasks
 import server/scenarios { checkpoint, close, send_sigterm, wait, write_bytes }
 import ./scenes {
-  begin, connect_shopper, receive, report, send, shopper_token, wait_until, with_arguments,
-  with_relay, with_workers, worker_token,
+  begin, connect_shopper, connect_worker, dial_shopper, dial_worker, fail_step, hang_up, receive,
+  report, send, shopper_token, start_step, wait_until, with_arguments, with_relay, with_workers,
 }
-
-fn dial_shopper(name: Str) -> Text { send(name, "shopper {shopper_token} {name}\n") }
-
-fn dial_worker(name: Str) -> Text { send(name, "worker {worker_token} pay\nready\n") }
 
 test "a restarted worker and the report get in while shoppers keep retrying" with scenarios {
   with_workers("--max-connections 20", () => {
     for n in 0..18 { connect_shopper("shopper-{n}") }
-    close("pay")
-    wait(100ms)
+    hang_up("pay")
     _ = dial_shopper("nineteenth")
     for n in 0..18 {
       expect send("shopper-{n}", "begin buy\n") == "refused no_workers pay\n"
     }
 
     expect report().contains("service pay cutoff=0 workers=0 ")
-    expect dial_worker("pay") == "welcome\n"
+    connect_worker("pay")
   })
 }
 
@@ -55,8 +50,7 @@ test "a shopper who gets no place counts as no visit" with scenarios {
 test "purchases go on once a restarted worker is back" with scenarios {
   with_four_kept(() => {
     names = fill_places("shopper", 16)
-    close("pay")
-    wait(100ms)
+    hang_up("pay")
     for _ in 0..12 {
       expect dial_shopper("late") == "bye full\n"
       replies = tasks.map(names, name => send(name, "begin buy\n"))
@@ -65,7 +59,7 @@ test "purchases go on once a restarted worker is back" with scenarios {
       wait(900ms)
     }
 
-    expect dial_worker("pay") == "welcome\n"
+    connect_worker("pay")
     expect send(names[0], "begin buy\nask cart\nask pay\n").starts_with("begun ")
     for worker in ["cart", "pay"] { _ = send(worker, "done\n") }
     expect receive(names[0]) == "answer\nfinished\n"
@@ -90,7 +84,7 @@ test "a shopper's place is free again however its connection ends" with scenario
 
 test "workers may use any free place" with scenarios {
   with_four_kept(() => {
-    for name in numbered("worker", 8) { expect dial_worker(name) == "welcome\n" }
+    for name in numbered("worker", 8) { connect_worker("pay", connection: name) }
     _ = fill_places("shopper", 10)
   })
 }
@@ -131,7 +125,7 @@ test "a restarted worker gets in while 100 shoppers a second are turned away" wi
         _ = tasks.sleep(2s)
         close("pay")
         _ = tasks.sleep(1s)
-        expect dial_worker("pay") == "welcome\n"
+        connect_worker("pay")
       },
     )
 
@@ -184,9 +178,9 @@ test "a full relay makes room for a worker after the same 5 s" with scenarios {
   with_workers("--max-connections 3", () => {
     connect_shopper("bo")
     wait(4700ms)
-    expect dial_worker("spare") == "bye full\n"
+    expect dial_worker("pay", connection: "spare") == "bye full\n"
     wait(200ms)
-    expect dial_worker("spare") == "welcome\n"
+    connect_worker("pay", connection: "spare")
     expect receive("bo") == "bye idle\n"
   })
 }
@@ -195,7 +189,7 @@ test "a full relay makes room for a worker after the same 5 s" with scenarios {
 // the time of her first byte.
 fn with_ann_dripping(options: Str, scene: fn(MonotonicTime)) {
   with_arguments("{options} buy:9:pay", () => {
-    expect dial_worker("pay") == "welcome\n"
+    connect_worker("pay")
     connect_shopper("ann")
     began_at = Clock.monotonic()
     _ = tasks.all(
@@ -211,9 +205,9 @@ fn with_ann_dripping(options: Str, scene: fn(MonotonicTime)) {
 test "a shopper who spends 5 s on one line makes room when the whole relay is full" with scenarios {
   with_ann_dripping("--max-connections 2 --keep-places 0", began_at => {
     wait_until(began_at + 3500ms)
-    expect dial_worker("spare") == "bye full\n"
+    expect dial_worker("pay", connection: "spare") == "bye full\n"
     wait_until(began_at + 6500ms)
-    expect dial_worker("spare") == "welcome\n"
+    connect_worker("pay", connection: "spare")
     expect receive("ann") == "bye full\n"
   })
 }
@@ -243,19 +237,10 @@ test "a shopper isn't silent while it waits for its last answer" with scenarios 
 // also fill the whole relay. The scene is given her rank, and when she heard `failed`.
 fn with_ann_declined(limit: Int, scene: fn(Int, MonotonicTime)) {
   with_arguments("--max-connections {limit} --keep-places {limit - 1} buy:9:pay", () => {
-    expect dial_worker("pay") == "welcome\n"
+    connect_worker("pay")
     rank = begin("ann", "buy")
-    scene(rank, decline("ann"))
+    scene(rank, fail_step("ann", "pay"))
   })
-}
-
-fn decline(name: Str) -> MonotonicTime {
-  _ = send(name, "ask pay\n")
-  expect receive("pay").starts_with("job {name} ")
-  failed_at = Clock.monotonic()
-  _ = send("pay", "failed declined\nready\n")
-  expect receive(name) == "failed declined\n"
-  failed_at
 }
 
 // Bo gets no place until `time`, and then takes Ann's.
@@ -290,10 +275,10 @@ test "a declined shopper counts as failed while she keeps her place" with scenar
 
 test "a declined shopper doesn't make room for a worker either" with scenarios {
   with_arguments("--max-connections 2 --keep-places 0 buy:9:pay", () => {
-    _ = dial_worker("pay")
+    connect_worker("pay")
     rank = begin("ann", "buy")
-    wait_until(decline("ann") + 6s)
-    expect dial_worker("spare") == "bye full\n"
+    wait_until(fail_step("ann", "pay") + 6s)
+    expect dial_worker("pay", connection: "spare") == "bye full\n"
     expect send("ann", "retry\n") == "begun {rank}\n"
   })
 }
@@ -329,7 +314,7 @@ test "each failure gives another 2 minutes" with scenarios {
   with_ann_declined(each(10, 2), (rank, _) => {
     wait(pause)
     expect send("ann", "retry\n") == "begun {rank}\n"
-    expect_ann_to_make_room_at(decline("ann") + 125s)
+    expect_ann_to_make_room_at(fail_step("ann", "pay") + 125s)
   })
 }
 
@@ -339,7 +324,7 @@ test "a declined shopper makes room as usual once she can't retry" with scenario
     wait(10s)
     refused_at = Clock.monotonic()
     expect send("ann", "begin buy\n") == "refused no_workers pay\n"
-    expect dial_worker("pay") == "welcome\n"
+    connect_worker("pay")
     expect_ann_to_make_room_at(refused_at + 5s)
   })
 }
@@ -371,9 +356,9 @@ test "a declined shopper's 60 s start again with each byte" with scenarios {
 
 test "one who fell silent during a declined shopper's 2 minutes makes room first" with scenarios {
   with_arguments("--max-connections 10 --keep-places 8 buy:9:pay", () => {
-    _ = dial_worker("pay")
+    connect_worker("pay")
     _ = begin("ann", "buy")
-    wait_until(decline("ann") + 119s)
+    wait_until(fail_step("ann", "pay") + 119s)
     connect_shopper("bo")
     wait(10s)
     for (newcomer, silent) in [("cy", "bo"), ("di", "ann")] {
@@ -512,8 +497,7 @@ test "whatever shoppers do, they have their places and no others" (events: Event
     var crowd = Crowd {}
     crowd.rush(shopper_places)
     for event in events {
-      close("pay")
-      wait(100ms)
+      hang_up("pay")
       match event {
         :rush(count) => crowd.rush(count)
         :shopper(seat, move) => crowd.make_move(seat, move)
@@ -521,11 +505,11 @@ test "whatever shoppers do, they have their places and no others" (events: Event
       }
 
       expect report().ends_with("end\n")
-      expect dial_worker("pay") == "welcome\n"
+      connect_worker("pay")
     }
 
-    for guest in replace(edit crowd.guests, []) { close(guest.name) }
-    wait(100ms)
+    guests = replace(edit crowd.guests, [])
+    tasks.each_index(guests.size, n => hang_up(guests[n].name))
     crowd.rush(shopper_places)
   })
 }
@@ -557,13 +541,12 @@ fn Holder.act(edit self, deed: Deed) {
   @spoke_at = Clock.monotonic()
   match deed {
     :be_declined => {
-      @spoke_at = decline(@name)
+      @spoke_at = fail_step(@name, "pay")
       @has_visit = false
       @declined_at = @spoke_at
     }
     :pay => {
-      _ = send(@name, "ask pay\n")
-      expect receive("pay").starts_with("job ")
+      start_step(@name, "pay")
       @spoke_at = Clock.monotonic()
       _ = send("pay", "done\nready\n")
       expect receive(@name) == "finished\n"
@@ -590,7 +573,7 @@ test "whatever a shopper does, it makes room just when it should" (deeds: Deeds,
   limit = if is_full { 2 } else { 10 }
   options = "--max-connections {limit} --keep-places {limit - 1} buy:9:pay wrap:9:gift"
   with_arguments(options, () => {
-    _ = dial_worker("pay")
+    connect_worker("pay")
     var holder = Holder { name: "first", spoke_at: Clock.monotonic() }
     connect_shopper(holder.name)
     for n, (deed, seconds) in deeds {

@@ -2,29 +2,16 @@
 import tasks
 import server/scenarios { close, move_clock, wait, write_bytes }
 import ./scenes {
-  begin, connect_shopper, dial_worker, expect_after, expect_report, get_under_way, receive, report,
-  send, shopper_token, take_step, with_shop,
-}
-
-// Has the service's worker, who is ready, say no to the shopper's next step.
-fn fail_step(name: Str, service: Str) {
-  expect send(name, "ask {service} card one\n") == ""
-  expect receive(service).starts_with("job {name} ")
-  _ = send(service, "failed declined\nready\n")
-  expect receive(name) == "failed declined\n"
+  begin, connect_shopper, connect_worker, expect_after, expect_report, fail_step, get_under_way,
+  hang_up, receive, report, send, shopper_token, take_step, with_shop,
 }
 
 // Connects a shopper whose purchase fails at payment, and returns its rank.
 fn get_declined(name: Str) -> Int {
   rank = get_under_way(name)
   expect take_step(name, "stock") == "answer\n"
-  fail_step(name, "payment")
+  _ = fail_step(name, "payment")
   rank
-}
-
-fn lose_worker(service: Str) {
-  close(service)
-  wait(100ms)
 }
 
 fn expect_no_jobs() {
@@ -53,11 +40,11 @@ test "a declined shopper pays with another card, and repeats no step" with scena
 test "the first step may be retried, as often as it fails" with scenarios {
   with_shop("", () => {
     rank = begin("bo", "look")
-    fail_step("bo", "cart")
+    _ = fail_step("bo", "cart")
     expect send("bo", "retry\n") == "begun {rank}\n"
     expect send("bo", "ask stock\n") == "error wrong_service\n"
     expect send("bo", "retry\n") == "error visit_in_progress\n"
-    fail_step("bo", "cart")
+    _ = fail_step("bo", "cart")
     expect_report(["look visits=1 open=0 failed=1 wasted_jobs=2"])
 
     expect send("bo", "retry\n") == "begun {rank}\n"
@@ -93,7 +80,7 @@ test "a step that a worker may have done can't be retried, even if it once faile
     rank = get_under_way("ann")
     expect take_step("ann", "stock") == "answer\n"
     if has_failed {
-      fail_step("ann", "payment")
+      _ = fail_step("ann", "payment")
       expect send("ann", "retry\n") == "begun {rank}\n"
     }
 
@@ -119,7 +106,7 @@ test "another visit ends the chance to retry, whether it's admitted or refused" 
       expect take_step("ann", "cart") == "answer\n"
       expect take_step("ann", "stock") == "finished\n"
     } else {
-      lose_worker("cart")
+      hang_up("cart")
       expect send("ann", "begin look\n") == "refused no_workers cart\n"
     }
 
@@ -139,7 +126,7 @@ test "retry with anything after it is a bad line" with scenarios {
 test "a retry isn't refused when payment is down, but its request is" with scenarios {
   with_shop("", () => {
     rank = get_declined("ann")
-    lose_worker("payment")
+    hang_up("payment")
     expect send("ann", "retry\n") == "begun {rank}\n"
     expect send("ann", "ask payment\n") == "refused no_workers payment\n"
     expect send("ann", "retry\n") == "error no_visit\n"
@@ -151,14 +138,14 @@ test "a retried request is held until payment is back, even at the first step" w
   is_first = each(true, false)
   with_shop("--max-hold 5s", () => {
     rank = if is_first { begin("ann", "buy") } else { get_declined("ann") }
-    if is_first { fail_step("ann", "cart") }
+    if is_first { _ = fail_step("ann", "cart") }
     route: List<Text> = if is_first { ["cart", "stock", "payment"] } else { ["payment"] }
-    lose_worker("payment")
+    hang_up("payment")
     expect send("ann", "retry\n") == "begun {rank}\n"
     expect write_bytes("ann", "ask {route[0]} again\n", 1s).bytes() == ""
     expect_report(["buy open=1 held=1"])
 
-    dial_worker("payment", is_ready: false)
+    connect_worker("payment", is_ready: false)
     jobs = send("payment", "ready\n") + receive("cart")
     expect jobs == "job ann {rank} again\n"
     _ = send(route[0], "done\n")
@@ -174,8 +161,7 @@ test "a declined shopper who says no more counts as failed, even once it leaves"
     _ = get_declined("ann")
     expect_report(["buy visits=1 open=0 failed=1 useful_jobs=0 wasted_jobs=3"])
     before = report()
-    close("ann")
-    wait(100ms)
+    hang_up("ann")
     expect report() == before
   })
 }
@@ -184,8 +170,7 @@ test "a shopper who leaves after a retry has abandoned its visit" with scenarios
   with_shop("", () => {
     _ = get_declined("ann")
     _ = send("ann", "retry\n")
-    close("ann")
-    wait(100ms)
+    hang_up("ann")
     expect_report(["buy visits=1 open=0 failed=0 abandoned=1 wasted_jobs=3"])
   })
 }
@@ -196,7 +181,7 @@ test "shoppers who retry at once each go on from their own step" with scenarios 
     ranks = List.filled_by(3, n => begin("shopper-{n}", "buy"))
     for n, service in services {
       for done in services[..n] { expect take_step("shopper-{n}", done) == "answer\n" }
-      fail_step("shopper-{n}", service)
+      _ = fail_step("shopper-{n}", service)
     }
 
     simulate(only: [], () => {
@@ -223,13 +208,13 @@ test "a retried visit keeps its rank through a rotation" with scenarios {
 test "a retry gives a visit no more time to be held" with scenarios {
   with_shop("--max-hold 5s", () => {
     rank = get_under_way("ann")
-    lose_worker("payment")
+    hang_up("payment")
     expect write_bytes("ann", "ask stock\n", 2s).bytes() == ""
-    dial_worker("payment")
+    connect_worker("payment")
     _ = send("stock", "failed\nready\n")
     expect receive("ann") == "failed\n"
 
-    lose_worker("payment")
+    hang_up("payment")
     wait(1m)
     expect send("ann", "retry\n") == "begun {rank}\n"
     expect_after(3s, "ann", "ask stock\n", "refused no_workers payment\n")

@@ -1,6 +1,6 @@
 // What the scenes share. A scene runs the real main on a simulated network and clock, and knows
 // each connection by a name, which is usually its shopper's or its worker's service.
-import server/scenarios { wait, write_bytes }
+import server/scenarios { close, wait, write_bytes }
 import ./main
 
 pub const shopper_token = "the-shoppers-test-token"
@@ -21,7 +21,7 @@ pub fn with_relay(options: Str = "", scene: fn()) {
 // As `with_relay`, and each service has a worker, who isn't ready.
 pub fn with_workers(options: Str = "", scene: fn()) {
   with_relay(options, () => {
-    for service in ["cart", "pay"] { dial_worker(service, is_ready: false) }
+    for service in ["cart", "pay"] { connect_worker(service, is_ready: false) }
     scene()
   })
 }
@@ -29,7 +29,10 @@ pub fn with_workers(options: Str = "", scene: fn()) {
 // A purchase has three steps. Each service has a worker, and all but `unready` have said `ready`.
 pub fn with_shop(options: Str = "--max-hold 5s", unready: Str = "", scene: fn()) {
   with_arguments("{options} buy:9:cart,stock,payment look:1:cart,stock", () => {
-    for service in ["cart", "stock", "payment"] { dial_worker(service, service != unready) }
+    for service in ["cart", "stock", "payment"] {
+      connect_worker(service, is_ready: service != unready)
+    }
+
     scene()
   })
 }
@@ -49,13 +52,26 @@ pub fn expect_after(delay: Duration, connection: Str, command: Str, reply: Str) 
 
 pub fn wait_until(time: MonotonicTime) { wait(time - Clock.monotonic()) }
 
-pub fn connect_shopper(name: Str) {
-  expect send(name, "shopper {shopper_token} {name}\n") == "welcome\n"
+// Signs in, and returns the relay's reply.
+pub fn dial_shopper(name: Str) -> Text { send(name, "shopper {shopper_token} {name}\n") }
+
+// Signs in, and returns the relay's reply. A service's second worker has to name its `connection`.
+pub fn dial_worker(service: Str, connection: Str? = none, is_ready: Bool = true) -> Text {
+  greeting = "worker {worker_token} {service}\n"
+  send(connection else service, if is_ready { "{greeting}ready\n" } else { greeting })
 }
 
-pub fn dial_worker(service: Str, is_ready: Bool = true) {
-  greeting = "worker {worker_token} {service}\n"
-  expect send(service, if is_ready { "{greeting}ready\n" } else { greeting }) == "welcome\n"
+pub fn connect_shopper(name: Str) { expect dial_shopper(name) == "welcome\n" }
+
+pub fn connect_worker(service: Str, connection: Str? = none, is_ready: Bool = true) {
+  expect dial_worker(service, connection, is_ready) == "welcome\n"
+}
+
+// Closes the connection, and gives the close time to cross the network. After a plain `close`, what
+// the scene does next could reach the relay first.
+pub fn hang_up(connection: Str) {
+  close(connection)
+  wait(100ms)
 }
 
 // Connects a shopper, begins a visit and returns its rank.
@@ -65,12 +81,26 @@ pub fn begin(name: Str, journey: Str) -> Int {
     else panic("the visit didn't begin")
 }
 
-// Has the service's worker, who is ready, do the shopper's next step. Returns the reply.
-pub fn take_step(name: Str, service: Str) -> Text {
-  expect send(name, "ask {service}\n") == ""
+// Has the service's worker, who is ready, get the shopper's next step as its job.
+pub fn start_step(name: Str, service: Str, text: Str = "socks") {
+  expect send(name, "ask {service} {text}\n") == ""
   expect receive(service).starts_with("job {name} ")
-  _ = send(service, "done\nready\n")
+}
+
+// Has that worker do the step, and returns the shopper's reply.
+pub fn take_step(name: Str, service: Str, is_ready_after: Bool = true) -> Text {
+  start_step(name, service)
+  _ = send(service, if is_ready_after { "done\nready\n" } else { "done\n" })
   receive(name)
+}
+
+// Has that worker say no to the step, and returns the time at which it did.
+pub fn fail_step(name: Str, service: Str) -> MonotonicTime {
+  start_step(name, service, "card one")
+  failed_at = Clock.monotonic()
+  _ = send(service, "failed declined\nready\n")
+  expect receive(name) == "failed declined\n"
+  failed_at
 }
 
 // Connects a shopper, takes it through the cart and returns its rank.
