@@ -1,5 +1,6 @@
 // These tests run the real main with --max-hold, on a simulated network and clock.
 import server/scenarios { checkpoint, close, send_sigterm, wait, write_bytes }
+import ./helpers { counts_in }
 import ./scenes {
   begin, connect_shopper, connect_worker, dial_shopper, dial_worker, expect_after, expect_report,
   get_under_way, hang_up, receive, report, send, take_step, with_relay, with_shop,
@@ -188,8 +189,8 @@ test "a request whose time runs out while it's clear is queued, and not held aga
 
     wait(4900ms)
     expect_report(["buy held=0"])
-    delay = report().cut_text(" waiting=1 delay_ms=").1?.words().first()?.to_int()
-    expect delay is some(ms) and 950 <= ms <= 1050
+    counts = counts_in(report())
+    expect counts["stock waiting"] == 1 and 950 <= counts["stock delay_ms"] <= 1050
     hang_up("payment")
     expect send("stock", "ready\n") == ""
     expect receive("ann") == "refused no_workers payment\n"

@@ -259,7 +259,7 @@ test "a shopper may pause for 15 minutes between steps, and no longer" with scen
     expect receive("ann") == ""
     wait(20s)
     expect receive("ann") == "bye idle\n"
-    expect report().contains(" open=0 finished=0 turned_away=0 cut_short=0 failed=0 abandoned=1 ")
+    expect_report(["buy open=0 finished=0 turned_away=0 cut_short=0 failed=0 abandoned=1"])
   })
 }
 
@@ -267,7 +267,7 @@ test "a pause of 60 s partway through a line abandons a visit" with scenarios {
   with_workers(() => {
     _ = begin("ann", "buy")
     expect_after(60s, "ann", "ask ca", "bye idle\n")
-    expect report().contains(" open=0 finished=0 turned_away=0 cut_short=0 failed=0 abandoned=1 ")
+    expect_report(["buy open=0 finished=0 turned_away=0 cut_short=0 failed=0 abandoned=1"])
   })
 }
 
@@ -308,7 +308,7 @@ test "a worker that times out stays connected, however late it is" with scenario
     start_browsing(is_worker_first)
     wait(1h)
     expect send("cart", "done at last\nready\n") == ""
-    expect report().contains("service cart cutoff=0 workers=1 idle=1 ")
+    expect_report(["cart cutoff=0 workers=1 idle=1"])
   })
 }
 
@@ -329,9 +329,9 @@ test "a purchase is refused at once while payment's only worker hangs" with scen
 test "a silent worker counts for the longer of --job-timeout and --max-delay" with scenarios {
   with_workers("{each("--job-timeout", "--max-delay")} 30s", () => {
     wait(29s)
-    expect report().contains("service cart cutoff=0 workers=1 ")
+    expect_report(["cart cutoff=0 workers=1"])
     wait(1s)
-    expect report().contains("service cart cutoff=0 workers=0 ")
+    expect_report(["cart cutoff=0 workers=0"])
   })
 }
 
@@ -348,7 +348,7 @@ test "a worker that speaks out of turn is dropped" with scenarios {
   lines = each("done\n", "ready\ndone\n", "ready\nready\n")
   with_workers(() => {
     expect send("cart", lines) == "bye bad_line\n"
-    expect report().contains("service cart cutoff=0 workers=0 idle=0 ")
+    expect_report(["cart cutoff=0 workers=0 idle=0"])
   })
 }
 

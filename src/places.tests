@@ -2,8 +2,9 @@
 import tasks
 import server/scenarios { checkpoint, close, send_sigterm, wait, write_bytes }
 import ./scenes {
-  begin, connect_shopper, connect_worker, dial_shopper, dial_worker, fail_step, hang_up, receive,
-  report, send, shopper_token, start_step, wait_until, with_arguments, with_relay, with_workers,
+  begin, connect_shopper, connect_worker, dial_shopper, dial_worker, expect_report, fail_step,
+  hang_up, receive, report, send, shopper_token, start_step, wait_until, with_arguments, with_relay,
+  with_workers,
 }
 
 test "a restarted worker and the report get in while shoppers keep retrying" with scenarios {
@@ -15,7 +16,7 @@ test "a restarted worker and the report get in while shoppers keep retrying" wit
       expect send("shopper-{n}", "begin buy\n") == "refused no_workers pay\n"
     }
 
-    expect report().contains("service pay cutoff=0 workers=0 ")
+    expect_report(["pay cutoff=0 workers=0"])
     connect_worker("pay")
   })
 }
@@ -43,7 +44,7 @@ test "a shopper who gets no place counts as no visit" with scenarios {
   with_four_kept(() => {
     _ = fill_places("shopper", 16)
     expect send("eve", "shopper guess eve\n") == "bye denied\n"
-    expect report().contains("journey buy visits=0 ")
+    expect_report(["buy visits=0"])
   })
 }
 
@@ -55,7 +56,7 @@ test "purchases go on once a restarted worker is back" with scenarios {
       expect dial_shopper("late") == "bye full\n"
       replies = tasks.map(names, name => send(name, "begin buy\n"))
       expect replies.all(reply => reply == "refused no_workers pay\n")
-      expect report().contains("service pay cutoff=0 workers=0 ")
+      expect_report(["pay cutoff=0 workers=0"])
       wait(900ms)
     }
 
@@ -130,7 +131,7 @@ test "a restarted worker gets in while 100 shoppers a second are turned away" wi
     )
 
     expect replies.all(reply => reply == "bye full\n")
-    expect report().contains("journey buy visits=16 open=16 ")
+    expect_report(["buy visits=16 open=16"])
   })
 }
 
@@ -155,7 +156,7 @@ test "a silent shopper makes room for a new one, unless it has a visit" with sce
     expect receive("bo") == "bye idle\n"
     expect dial_shopper("di") == "bye full\n"
     for name in buyers { expect receive(name) == "" }
-    expect report().contains("journey buy visits=15 open=15 ")
+    expect_report(["buy visits=15 open=15"])
   })
 }
 
@@ -269,7 +270,7 @@ test "a declined shopper keeps her place while she looks for a card" with scenar
 test "a declined shopper counts as failed while she keeps her place" with scenarios {
   with_ann_declined(10, (_, _) => {
     wait(1m)
-    expect report().contains(" open=0 finished=0 turned_away=0 cut_short=0 failed=1 abandoned=0 ")
+    expect_report(["buy open=0 finished=0 turned_away=0 cut_short=0 failed=1 abandoned=0"])
   })
 }
 

@@ -3,6 +3,7 @@
 import random
 import shared_state { Tx }
 import ./gate { Tuning }
+import ./helpers { counts_in }
 import ./ids { ShopperId, WorkerId }
 import ./journey { Journey }
 import ./protocol { Mistake, Order, Outcome, Reason, Refusal, Reply, ShopperCommand }
@@ -220,7 +221,7 @@ fn World.act(edit self, action: Action) {
     }
   }
 
-  @read_report()
+  @reported = counts_in(@relay.report(@now))
   @deliver()
   @check_queues()
   @check_holds()
@@ -511,18 +512,6 @@ fn World.check_jobs(self) {
   for seen in @shoppers {
     if seen.request is some(request) and request.place is :worker {
       expect @jobs_for(request) is [job] and not @is_late(job) and not seen.has_left
-    }
-  }
-}
-
-fn World.read_report(edit self) {
-  report = @relay.report(@now)
-  for line in report.lines() {
-    words = line.words().list()
-    for word in words {
-      if word.cut('=') is (field, some(value)) {
-        @reported["{words[1]} {field}"] = value.to_int() else panic("a field is a number")
-      }
     }
   }
 }

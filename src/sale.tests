@@ -4,6 +4,7 @@
 import random
 import shared_state { Tx }
 import ./gate { Tuning }
+import ./helpers { counts_in }
 import ./ids { ShopperId, WorkerId }
 import ./journey { Journey }
 import ./relay { Relay, tick_interval }
@@ -136,19 +137,7 @@ fn Sale.deliver(edit self) {
   }
 }
 
-fn Sale.counts(self) -> Map<Text, Int> {
-  var counts = Map<Text, Int>()
-  for line in @relay.report(@now()).lines() {
-    words = line.words().list()
-    for word in words {
-      if word.cut('=') is (field, some(value)) {
-        counts["{words[1]} {field}"] = value.to_int() else panic("a field is a number")
-      }
-    }
-  }
-
-  counts
-}
+fn Sale.counts(self) -> Map<Text, Int> { counts_in(@relay.report(@now())) }
 
 // Returns how much each field of the report grew, by names such as "checkout finished".
 fn Sale.run(edit self, time: Duration, crowd: Crowd) -> Map<Text, Int> {

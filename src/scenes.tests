@@ -1,6 +1,7 @@
 // What the scenes share. A scene runs the real main on a simulated network and clock, and knows
 // each connection by a name, which is usually its shopper's or its worker's service.
 import server/scenarios { close, wait, write_bytes }
+import ./helpers { counts_in }
 import ./main
 
 pub const shopper_token = "the-shoppers-test-token"
@@ -114,13 +115,13 @@ pub fn report() -> Text { send("owner", "report {report_token}\n") }
 
 // Each item is a journey or a service, and then fields that its line has, as in "buy open=1".
 pub fn expect_report(expected: [Str]) {
-  lines = report().lines().map(line => line.words().map(word => "{word}"))
+  counts = counts_in(report())
   for item in expected {
     words = item.words().list()
-    line = lines.first_where(line => line.size > 1 and line[1] == words[0])
-      else panic("the report has a line for {words[0]}")
     for word in words[1..] {
-      expect line.first_where(field => field.cut('=').0 == word.cut('=').0) == word
+      (field, value) = word.cut('=')
+      name = "{words[0]} {field}"
+      expect (name, counts[name]) == (name, value?.to_int())
     }
   }
 }
