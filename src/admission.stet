@@ -1,4 +1,6 @@
-// The one decision on whether a visit may go on. It's made as the visit begins, and at each step.
+// The one decision on whether a visit may go on. It's made as the visit begins, as it asks for each
+// step, and when a queued request's turn comes. It also says whether a held request is clear, what
+// becomes of it when its time runs out, and which service the report shows as blocking it.
 import shared_state { Table }
 import ./protocol { Refusal }
 import ./rank { Rank }

@@ -1,11 +1,14 @@
-// The requests that are waiting for one service's workers. The highest rank is served first, and
-// equal ranks in order of arrival, so under overload it's the lowest ranks whose delays grow.
+// Requests that wait their turn, either in one service's queue, or held on one route (holds.stet).
+// The highest rank is served first, and equal ranks in order of arrival, so under overload it's the
+// lowest ranks whose delays grow.
 import shared_state { KeyQueue, Table, Visitor }
 import ./ids { ShopperId }
 import ./rank { Rank }
 
 // A request's place in line. A shopper has one request at a time, so its id names the request.
-pub data Ticket { shopper: ShopperId, rank: Rank, queued_at: MonotonicTime }
+// It gets a new ticket each time that it's queued or held, so `waiting_since` covers just that
+// wait.
+pub data Ticket { shopper: ShopperId, rank: Rank, waiting_since: MonotonicTime }
 
 // A KeyQueue doesn't claim that its size counts its keys, so `members` shows it.
 type Line {

@@ -6,7 +6,7 @@ test "a backlog agrees with a plain list in order of arrival" (steps: List<Step>
   for number, step in steps {
     match step {
       :add(rank) => {
-        ticket = Ticket { shopper: ShopperId(number), rank, queued_at: Clock.monotonic() }
+        ticket = Ticket { shopper: ShopperId(number), rank, waiting_since: Clock.monotonic() }
         backlog.add(ticket)
         model.push(ticket)
       }

@@ -50,15 +50,15 @@ pub fn Gate.note_arrival(edit self, lead: Duration) {
 pub fn Gate.adjust(edit self, sample: Sample, now: MonotonicTime, tuning: Tuning) {
   // No request that has waited too long is left waiting.
   claim every ticket in sample.waiting {
-    if now - ticket.queued_at > tuning.max_delay { ticket.rank < @cutoff }
+    if now - ticket.waiting_since > tuning.max_delay { ticket.rank < @cutoff }
   }
 
   // Nobody is newly shut out unless a request of at least their rank has waited too long.
   claim @cutoff <= old @cutoff or any ticket in sample.waiting {
-    now - ticket.queued_at > tuning.max_delay and ticket.rank + 1 == @cutoff
+    now - ticket.waiting_since > tuning.max_delay and ticket.rank + 1 == @cutoff
   }
 
-  overdue = sample.waiting.filter(ticket => now - ticket.queued_at > tuning.max_delay)
+  overdue = sample.waiting.filter(ticket => now - ticket.waiting_since > tuning.max_delay)
   if overdue.max_by(ticket => ticket.rank) is some(best) {
     @cutoff = max(@cutoff, best.rank + 1)
     @window = Window { opened_at: now }
@@ -72,7 +72,7 @@ pub fn Gate.adjust(edit self, sample: Sample, now: MonotonicTime, tuning: Tuning
 }
 
 pub fn Sample.longest_delay(self, now: MonotonicTime) -> Duration {
-  @waiting.map(ticket => now - ticket.queued_at).max() else 0s
+  @waiting.map(ticket => now - ticket.waiting_since).max() else 0s
 }
 
 fn Window.add(edit self, sample: Sample, now: MonotonicTime) {

@@ -9,7 +9,7 @@ fn Gate.see(edit self, time: Duration, delays: [(Rank, Duration)] = [], idle_wor
   waiting = delays.map(((rank, delay)) => Ticket {
     shopper: ShopperId(0),
     rank,
-    queued_at: at(time - delay),
+    waiting_since: at(time - delay),
   })
 
   @adjust(Sample { waiting, workers: 10, idle_workers }, at(time), tuning)

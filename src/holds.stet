@@ -4,7 +4,7 @@
 import shared_state { Table, Visitor }
 import ./backlog { Backlog, Ticket }
 
-// No backlog is empty. A ticket's `queued_at` is when its hold began.
+// No backlog is empty.
 pub type Holds { routes: Table<List<Text>, Backlog> = Table() }
 
 pub spec fn Holds.has(self, route: [Text], ticket: Ticket) -> Bool {

@@ -27,7 +27,7 @@ spec fn Relay.is_held_too_long(self, id: ShopperId, now: MonotonicTime) -> Bool 
   @shoppers.get(id) is some(shopper)
     and shopper.stage is :held(hold, _)
     and shopper.visit is some(visit)
-    and visit.held_for + (now - hold.ticket.queued_at) >= visit.max_hold
+    and visit.held_for + (now - hold.ticket.waiting_since) >= visit.max_hold
 }
 
 spec fn Relay.has_started(self, id: ShopperId) -> Bool {

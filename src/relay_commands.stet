@@ -94,7 +94,8 @@ fn Relay.ask(
   visit = copy @shoppers.at(id).visit else return @correct(id, :no_visit)
   if service != visit.next_service() { return @correct(id, :wrong_service) }
   match @refusal_of(id) {
-    some(refusal) if @may_hold(id, refusal.reason) => @hold(id, payload, now, was_queued: false)
+    some(refusal) if @may_hold(id, refusal.reason) =>
+      @hold(id, payload, now, is_arrival_counted: false)
     some(refusal) => @end_with_refusal(id, refusal)
     none => @admit(edit tx, id, payload, now)
   }

@@ -15,7 +15,7 @@ fn Relay.answer(edit self, edit tx: Tx, id: ShopperId, outcome: Outcome, now: Mo
     :done(payload) if is_last => @end_visit(id, :finished, :finished(payload))
     :done(payload) => @shoppers.at_to_edit(id).advance(:answer(payload))
     :failed(payload) => {
-      @shoppers.at_to_edit(id).pause_visit(now)
+      @shoppers.at_to_edit(id).note_failure(now)
       @end_visit(id, :failed, :failed(payload))
     }
   }

@@ -5,14 +5,20 @@ fn Relay.may_hold(self, id: ShopperId, reason: Reason) -> Bool {
   reason is :overloaded | :no_workers and @shoppers.at(id).current_visit().may_be_held()
 }
 
-fn Relay.hold(edit self, id: ShopperId, payload: Str, now: MonotonicTime, was_queued: Bool) {
+fn Relay.hold(
+  edit self,
+  id: ShopperId,
+  payload: Str,
+  now: MonotonicTime,
+  is_arrival_counted: Bool,
+) {
   claim @has_only_moved(old self, id) and @keeps_rank(old self, id)
   claim @shoppers.get(id) is some(shopper) and shopper.stage is :held(_, held) and held == payload
   claim @shoppers.get(id)?.id == (old @shoppers).get(id)?.id
   claim if (old self).is_consistent() { @is_consistent() }
 
   number = @next_id()
-  ticket = @shoppers.at_to_edit(id).hold(payload, now, number, was_queued)
+  ticket = @shoppers.at_to_edit(id).hold(payload, now, number, is_arrival_counted)
   @holds.add(@shoppers.at(id).current_visit().route(), ticket)
 }
 
@@ -85,13 +91,12 @@ fn Relay.start_held(
   claim @has_only_ended_holds(old self)
   claim @has_only_moved(old self, id) and @has_started(id)
 
-  was_queued = @shoppers.at(id).current_hold().was_queued
-  ticket = @requeue(id, now, not was_queued)
+  ticket = @requeue(id, now, @shoppers.at(id).current_hold().is_arrival_counted)
   @start_job(edit tx, service, worker, ticket, now)
 }
 
-// Moves a held request to its queue. `is_arrival` says whether its service should count its coming.
-fn Relay.requeue(edit self, id: ShopperId, now: MonotonicTime, is_arrival: Bool) -> Ticket {
+// Moves a held request to its queue.
+fn Relay.requeue(edit self, id: ShopperId, now: MonotonicTime, is_arrival_counted: Bool) -> Ticket {
   proved require @is_clear(id)
   claim @has_only_moved(old self, id) and @is_clear(id)
   claim (old @shoppers).get(id) is some(was)
@@ -109,7 +114,7 @@ fn Relay.requeue(edit self, id: ShopperId, now: MonotonicTime, is_arrival: Bool)
   claim if (old self).is_consistent() { @is_consistent() }
 
   payload = @end_hold(id, now)
-  if is_arrival { @note_arrival(id, now) }
+  if not is_arrival_counted { @note_arrival(id, now) }
   @enqueue(id, payload, now)
 }
 
@@ -174,6 +179,6 @@ fn Relay.expire_hold(edit self, edit tx: Tx, id: ShopperId, now: MonotonicTime) 
 
   match @refusal_of(id) {
     some(refusal) => @refuse_waiting(edit tx, id, refusal)
-    none => _ = @requeue(id, now, is_arrival: true)
+    none => _ = @requeue(id, now, is_arrival_counted: false)  // It arrives afresh.
   }
 }

@@ -75,7 +75,7 @@ fn Relay.hold_or_refuse_queued(
   (ticket, payload) = @shoppers.at_to_edit(id).leave_queue()
   @services.at_to_edit(@shoppers.at(id).current_visit().next_service()).backlog.remove(ticket)
   prove if (old self).is_consistent() { @is_consistent() }  // This shortens the search.
-  @hold(id, payload, now, was_queued: true)
+  @hold(id, payload, now, is_arrival_counted: true)
 }
 
 fn Relay.hold_or_refuse_all(

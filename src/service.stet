@@ -38,7 +38,7 @@ pub fn Service.sample(self) -> Sample {
   Sample { waiting: @backlog.tickets(), workers: @worker_count, idle_workers: @ready.size() }
 }
 
-// The caller has to refuse the waiting requests that are now below the cutoff.
+// The caller has to hold or refuse the queued requests that are now below the cutoff.
 pub fn Service.adjust_cutoff(edit self, now: MonotonicTime, tuning: Tuning) {
   @gate.adjust(@sample(), now, tuning)
 }

@@ -12,7 +12,7 @@ const retry_grace = 2m
 pub data Hold {
   ticket: Ticket,
   number: Int,  // This gives the order in which holds began, since many may begin in one instant.
-  was_queued: Bool,  // If so, its service has already counted its arrival.
+  is_arrival_counted: Bool,  // Its service has counted it already if it was held from the queue.
 }
 
 pub type Stage =
@@ -81,7 +81,7 @@ pub fn Shopper.current_visit(self) -> Visit { @visit else panic("the shopper has
 // Until this time, which may have passed, the shopper makes room for nobody.
 pub fn Shopper.keeps_place_until(self) -> MonotonicTime {
   if @visit is not none { return MonotonicTime.distant_future() }
-  failed_at = @failed_visit?.paused_at else return MonotonicTime.distant_past()
+  failed_at = @failed_visit?.failed_at else return MonotonicTime.distant_past()
   failed_at + retry_grace
 }
 
@@ -97,12 +97,12 @@ pub fn Shopper.retry(edit self, now: MonotonicTime) {
   require @visit is none
 
   var visit = @failed_visit.take() else panic("the shopper's last visit failed")
-  visit.end_pause(now)
+  visit.retry(now)
   @visit = visit
 }
 
 fn Shopper.new_ticket(self, now: MonotonicTime) -> Ticket {
-  Ticket { shopper: @id, rank: @current_visit().rank, queued_at: now }
+  Ticket { shopper: @id, rank: @current_visit().rank, waiting_since: now }
 }
 
 pub fn Shopper.queue(edit self, payload: Str, now: MonotonicTime) -> Ticket {
@@ -124,12 +124,12 @@ pub fn Shopper.hold(
   payload: Str,
   now: MonotonicTime,
   number: Int,
-  was_queued: Bool,
+  is_arrival_counted: Bool,
 ) -> Ticket {
   require @stage is :idle and @current_visit().may_be_held()
 
   ticket = @new_ticket(now)
-  @stage = :held(Hold { ticket, number, was_queued }, payload)
+  @stage = :held(Hold { ticket, number, is_arrival_counted }, payload)
   ticket
 }
 
@@ -141,7 +141,7 @@ pub fn Shopper.current_hold(self) -> Hold {
 pub fn Shopper.is_held_too_long(self, now: MonotonicTime) -> Bool {
   @stage is :held(hold, _)
     and @visit is some(visit)
-    and visit.held_for + (now - hold.ticket.queued_at) >= visit.max_hold
+    and visit.held_for + (now - hold.ticket.waiting_since) >= visit.max_hold
 }
 
 // Counts the hold against the visit's time, and returns the request's payload.
@@ -149,11 +149,11 @@ pub fn Shopper.end_hold(edit self, now: MonotonicTime) -> Text {
   claim (old @stage) is :held(hold, _)
     and (old @visit) is some(was)
     and @visit is some(visit)
-    and visit.held_for == was.held_for + (now - hold.ticket.queued_at)
+    and visit.held_for == was.held_for + (now - hold.ticket.waiting_since)
 
   :held(hold, payload) = replace(edit @stage, :idle) else panic("the shopper is held")
   edit visit = @visit else panic("the shopper has a visit")
-  visit.count_hold(now - hold.ticket.queued_at)
+  visit.count_hold(now - hold.ticket.waiting_since)
   payload
 }
 
@@ -186,9 +186,9 @@ pub fn Shopper.advance(edit self, take reply: Reply) {
   visit.advance()
 }
 
-pub fn Shopper.pause_visit(edit self, now: MonotonicTime) {
+pub fn Shopper.note_failure(edit self, now: MonotonicTime) {
   edit visit = @visit else panic("the shopper has a visit")
-  visit.pause(now)
+  visit.note_failure(now)
 }
 
 // Gives the visit its last reply, and returns it. One that failed is kept, for a retry.

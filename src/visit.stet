@@ -10,8 +10,8 @@ pub type Visit {
   pub readonly max_hold: Duration,
   pub readonly held_for: Duration = 0s,           // in the holds that have ended
   pub readonly was_held: Bool = false,            // A hold may end in the instant that it begins.
-  pub readonly paused_at: MonotonicTime? = none,  // A visit is paused from a failure to its retry.
-  paused_for: Duration = 0s,
+  pub readonly failed_at: MonotonicTime? = none,  // until the visit is retried
+  paused_for: Duration = 0s,                      // from each failure to its retry
   pub work: Work = Work {},
   steps_done: Size = 0,
 } where steps_done < journey.steps.size
@@ -60,10 +60,10 @@ pub fn Visit.lead(self, now: MonotonicTime) -> Duration {
   now - @began_at - @held_for - @paused_for
 }
 
-pub fn Visit.pause(edit self, now: MonotonicTime) { @paused_at = now }
+pub fn Visit.note_failure(edit self, now: MonotonicTime) { @failed_at = now }
 
-pub fn Visit.end_pause(edit self, now: MonotonicTime) {
-  since = @paused_at.take() else panic("the visit is paused")
+pub fn Visit.retry(edit self, now: MonotonicTime) {
+  since = @failed_at.take() else panic("only a visit that failed is retried")
   @paused_for += now - since
 }
 
