@@ -13,46 +13,22 @@ pub fn confirm(holds: Bool, what: Str) {
   if not holds { panic("expected that {what}") }
 }
 
-pub fn exchange(edit connection: Connection, line: Str) -> Text {
-  connection.send("{line}\n")
-  connection.read_line(2 * max_line_size).utf8_lossy()
-}
-
-pub fn sign_in(socket: net.Conn, role: Str, name: Str) -> Connection {
-  var connection = listener.wrap_outgoing(socket.id(), 60s)
-  confirm(
-    exchange(edit connection, "{role} {token(role)} {name}") == "welcome",
-    "a {role} is welcome",
-  )
-  connection
-}
-
-pub fn read_to_end(socket: net.Conn) -> Text {
+pub fn read_to_end(stream: net.Conn) -> Text {
   var text = ""
-  while socket.next() is some(bytes) { text.add(bytes.utf8_lossy()) }
+  while stream.next() is some(bytes) { text.add(bytes.utf8_lossy()) }
 
   text
 }
 
-pub fn read_report(port: net.Port) -> Text {
-  socket = net.connect("127.0.0.1", port)
-  socket.add("report {token("report")}\n".bytes)
-  read_to_end(socket)
-}
+pub data Relay { process: exec.Child, port: net.Port }
 
-pub fn wait_for_report(port: net.Port, part: Str) {
-  while not read_report(port).contains(part) {
-    confirm(tasks.sleep(10ms) is :woke, "the report shows {part}")
-  }
-}
-
-// Runs the relay, which PROGRAM names, on the free port in PORT. `memory` is a limit such as
-// "512M", and `log` is where its standard error goes.
-pub fn launch_relay(arguments: [Text], memory: Str?, log: exec.Stdio) -> (exec.Child, net.Port) {
+// Runs the relay, which PROGRAM names, on the free port in PORT. `arguments` are as on a command
+// line, `memory` is a limit such as "512M", and `log` is where its standard error goes.
+pub fn launch_relay(arguments: Str, memory: Str?, log: exec.Stdio) -> Relay {
   program = Env.get("PROGRAM") else panic("PROGRAM isn't set")
   port = settings.port("PORT") else panic("PORT isn't set")
-  listen: List<Text> = ["--listen", "127.0.0.1:{port}"]
-  command = exec.any_program(program, listen + arguments)
+  words = "--listen 127.0.0.1:{port} {arguments}".words().map(word => "{word}")
+  command = exec.any_program(program, words)
   tokens = ["shopper", "worker", "report"].map(role => "{role}:{token(role)}").join(",")
   var env: List<exec.Variable> = [exec.Variable { name: "TOKENS", value: tokens }]
   if memory is some(limit) {
@@ -60,13 +36,111 @@ pub fn launch_relay(arguments: [Text], memory: Str?, log: exec.Stdio) -> (exec.C
   }
 
   start = exec.Start { output: :pipe, error: log, env }
-  :started(server) = exec.start(command, start) else panic("the relay didn't start")
-  (server, port)
+  :started(process) = exec.start(command, start) else panic("the relay didn't start")
+  Relay { process, port }
 }
 
 // Returns once the relay listens.
-pub fn start_relay(arguments: [Text], memory: Str? = none) -> (exec.Child, net.Port) {
-  (server, port) = launch_relay(arguments, memory, :inherit)
-  confirm(Exec.stream(server, :output)?.next() is not none, "the relay listens")
-  (server, port)
+pub fn start_relay(arguments: Str, memory: Str? = none) -> Relay {
+  relay = launch_relay(arguments, memory, :inherit)
+  confirm(Exec.stream(relay.process, :output)?.next() is not none, "the relay listens")
+  relay
+}
+
+pub fn Relay.stop(self) {
+  confirm(exec.stop(@process, :term, 10s) is :exited(0), "the relay stops cleanly")
+}
+
+// One connection to the relay, which closes when this is dropped. `reader` buffers its input.
+pub data Caller { socket: net.Conn, reader: Connection }
+
+fn Relay.connect(self) -> Caller {
+  socket = net.connect("127.0.0.1", @port)
+  reader = listener.wrap_outgoing(socket.id(), 60s)
+  Caller { socket, reader }
+}
+
+// Greets the relay, and returns its reply along with the caller.
+pub fn Relay.dial(self, role: Str, name: Str) -> (Caller, Text) {
+  var caller = @connect()
+  reply = caller.exchange("{role} {token(role)} {name}")
+  (caller, reply)
+}
+
+// A worker's name is its service. It isn't ready until it says so.
+pub fn Relay.sign_in(self, role: Str, name: Str) -> Caller {
+  (caller, reply) = @dial(role, name)
+  confirm(reply == "welcome", "a {role} is welcome")
+  caller
+}
+
+pub fn Relay.report(self) -> Text {
+  caller = @connect()
+  caller.send("report {token("report")}\n")
+  caller.read_to_end()
+}
+
+pub fn Relay.wait_for_report(self, part: Str) {
+  while not @report().contains(part) {
+    confirm(tasks.sleep(10ms) is :woke, "the report shows {part}")
+  }
+}
+
+pub fn Caller.send(self, text: Str) { @socket.add(text.bytes) }
+
+pub fn Caller.read_line(edit self) -> Text { @reader.read_line(2 * max_line_size).utf8_lossy() }
+
+pub fn Caller.read_to_end(self) -> Text { @reader.buffered().utf8_lossy() + read_to_end(@socket) }
+
+// Sends one line, and returns the next that arrives.
+pub fn Caller.exchange(edit self, line: Str) -> Text {
+  @send("{line}\n")
+  @read_line()
+}
+
+pub fn Caller.begin(edit self, journey: Str) {
+  confirm(@exchange("begin {journey}").starts_with("begun "), "a visit begins")
+}
+
+pub fn Caller.close_sending_side(self) { Net.shutdown(@socket) }
+
+// Runs `scene` while each service has `count` workers, who answer each job with its text. Those of
+// `slow_service` take 100 ms over it.
+pub fn Relay.with_workers<T, E>(
+  self,
+  services: [Text],
+  count: Size = 1,
+  slow_service: Str = "",
+  scene: fn() -> T fails E,
+) -> T {
+  tasks.cancel_when(
+    () => {
+      for service in services {
+        @wait_for_report("service {service} cutoff=0 workers={count} ")
+      }
+
+      scene()
+    },
+    () => tasks.each_index(services.size * count, n => {
+      service = services[n % services.size]
+      @work(service, is_slow: service == slow_service) catch _ {
+        confirm(tasks.is_canceled(), "a worker stays connected")
+      }
+    }),
+  )
+}
+
+fn Relay.work(self, service: Str, is_slow: Bool) {
+  var worker = @sign_in("worker", service)
+  loop {
+    job = worker.exchange("ready")
+    outcome = match job.words().list() {
+      ["job", _, _] => "done\n"
+      ["job", _, _, text] => "done {text}\n"
+      else => panic("expected a job")
+    }
+
+    if is_slow { _ = tasks.sleep(100ms) }
+    worker.send(outcome)
+  }
 }

@@ -1,10 +1,7 @@
 // Queues thousands of requests at the built relay, and checks that whatever their worker does next,
 // each gets the right reply. A scene with so many would be too slow.
-import exec
-import net
 import tasks
-import server/listener { Connection }
-import ./client { confirm, exchange, max_line_size, sign_in, start_relay, wait_for_report }
+import ./client { Caller, Relay, confirm, max_line_size, start_relay }
 
 const crowd_size = 7000
 
@@ -17,51 +14,50 @@ table Turn       | finished: Int | lost: Int {
   serve_everyone | crowd_size    | 0
 }
 
-fn take_turn(edit worker: Connection, turn: Turn) {
+fn take_turn(edit worker: Caller, turn: Turn) {
   match turn {
     :nothing => {}
-    :take_a_job => _ = exchange(edit worker, "ready")
-    :send_bad_line => _ = exchange(edit worker, "dance")
-    :send_long_line => _ = exchange(edit worker, "x".repeat(max_line_size + 1))
+    :take_a_job => _ = worker.exchange("ready")
+    :send_bad_line => _ = worker.exchange("dance")
+    :send_long_line => _ = worker.exchange("x".repeat(max_line_size + 1))
     :serve_everyone => for _ in 0..crowd_size {
-      _ = exchange(edit worker, "ready")
+      _ = worker.exchange("ready")
       worker.send("done\n")
     }
   }
 }
 
 // This takes a fraction of a second, unless the listener makes newcomers wait in line.
-fn sign_in_crowd(port: net.Port) -> List<net.Conn> {
+fn sign_in_crowd(relay: Relay) -> List<Caller> {
   began_at = Clock.monotonic()
-  sockets = tasks.map_index(crowd_size, max_tasks: 500, n => {
-    socket = net.connect("127.0.0.1", port)
-    _ = sign_in(socket, "shopper", "shopper-{n}")
-    socket
-  })
-
+  shoppers =
+    tasks.map_index(crowd_size, max_tasks: 500, n => relay.sign_in("shopper", "shopper-{n}"))
   took = Clock.monotonic() - began_at
   Console.print("signing in took {took}")
   confirm(took < 4s, "a rush is let in promptly")
-  sockets
+  shoppers
 }
 
-fn ask_for_cart(socket: net.Conn) -> Text {
-  var connection = listener.wrap_outgoing(socket.id(), 60s)
-  confirm(exchange(edit connection, "begin browse").starts_with("begun "), "a visit begins")
-  exchange(edit connection, "ask cart")
+// Has every shopper ask at once, when the cart has its worker. Returns their replies.
+fn ask_for_cart(relay: Relay, edit shoppers: List<Caller>) -> List<Text> {
+  relay.wait_for_report(" workers=1 ")
+  tasks.each(edit shoppers, (_, shopper) => {
+    shopper.begin("browse")
+    shopper.send("ask cart\n")
+  })
+
+  var replies = List<Text>()
+  for edit shopper in shoppers { replies.push(shopper.read_line()) }
+  replies
 }
 
-fn play(port: net.Port, shoppers: [net.Conn], turn: Turn) {
-  (_, replies) = tasks.all(
+fn play(relay: Relay, edit shoppers: List<Caller>, turn: Turn) {
+  (replies, _) = tasks.all(
+    () => ask_for_cart(relay, edit shoppers),
     () => {
-      socket = net.connect("127.0.0.1", port)
-      var worker = sign_in(socket, "worker", "cart")
-      wait_for_report(port, " waiting={crowd_size} ")
+      var worker = relay.sign_in("worker", "cart")
+      relay.wait_for_report(" waiting={crowd_size} ")
       take_turn(edit worker, turn)
-    },
-    () => {
-      wait_for_report(port, " workers=1 ")
-      tasks.map(shoppers, socket => ask_for_cart(socket))
     },
   )
 
@@ -72,12 +68,12 @@ fn play(port: net.Port, shoppers: [net.Conn], turn: Turn) {
     counts == [turn.finished, turn.lost, crowd_size - turn.finished - turn.lost],
     "every reply is right after {turn.name}",
   )
-  wait_for_report(port, " workers=0 idle=0 waiting=0 ")
+  relay.wait_for_report(" workers=0 idle=0 waiting=0 ")
 }
 
 fn main() {
-  (server, port) = start_relay(["--max-delay", "30s", "browse:1:cart"])
-  shoppers = sign_in_crowd(port)
-  for turn in Turn.all { play(port, shoppers, turn) }
-  confirm(exec.stop(server, :term, 10s) is :exited(0), "the relay stops cleanly")
+  relay = start_relay("--max-delay 30s browse:1:cart")
+  var shoppers = sign_in_crowd(relay)
+  for turn in Turn.all { play(relay, edit shoppers, turn) }
+  relay.stop()
 }

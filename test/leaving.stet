@@ -1,11 +1,7 @@
 // Has a shopper send ahead to the built relay and then close, and checks that no worker gets her
 // jobs. How much unread input can hide a close depends on real TCP.
-import exec
-import net
 import tasks
-import ./client {
-  confirm, max_line_size, read_report, read_to_end, sign_in, start_relay, wait_for_report,
-}
+import ./client { confirm, max_line_size, start_relay }
 
 // README.md's promise holds while this many bytes have no reply.
 const max_unanswered = 60_000
@@ -25,26 +21,23 @@ fn purchases_to_the_limit(text_size: Size) -> Text {
 // Ann sends the lines, reads her first reply, and closes her sending side. Half a second later the
 // cart's worker is ready. Returns the rest of her replies, and the report.
 fn leave_after(lines: Str) -> (Text, Text) {
-  (server, port) = start_relay(["--max-delay", "5s", "buy:9:cart,pay", "wrap:1:gift"])
-  workers = [net.connect("127.0.0.1", port), net.connect("127.0.0.1", port)]
-  _ = sign_in(workers[0], "worker", "cart")
-  _ = sign_in(workers[1], "worker", "pay")
-  workers[1].add("ready\n".bytes)
+  relay = start_relay("--max-delay 5s buy:9:cart,pay wrap:1:gift")
+  (cart, pay) = (relay.sign_in("worker", "cart"), relay.sign_in("worker", "pay"))
+  pay.send("ready\n")
 
-  socket = net.connect("127.0.0.1", port)
-  _ = sign_in(socket, "shopper", "ann")
-  socket.add(lines.bytes)
-  confirm(socket.next() is not none, "Ann hears her first reply")
-  Net.shutdown(socket)
+  var ann = relay.sign_in("shopper", "ann")
+  ann.send(lines)
+  _ = ann.read_line()
+  ann.close_sending_side()
   _ = tasks.sleep(500ms)
-  workers[0].add("ready\n".bytes)
-  replies = read_to_end(socket)
+  cart.send("ready\n")
+  replies = ann.read_to_end()
 
-  wait_for_report(port, "service cart cutoff=0 workers=1 idle=1 ")
-  report = read_report(port)
-  confirm(exec.stop(server, :term, 10s) is :exited(0), "the relay stops cleanly")
-  for n in 0..2 {
-    confirm(read_to_end(workers[n]) == "bye shutting_down\n", "no worker has a job")
+  relay.wait_for_report("service cart cutoff=0 workers=1 idle=1 ")
+  report = relay.report()
+  relay.stop()
+  for heard in [cart.read_to_end(), pay.read_to_end()] {
+    confirm(heard == "bye shutting_down\n", "no worker has a job")
   }
 
   (replies, report)
@@ -66,21 +59,19 @@ fn leave_behind_a_refusal() {
 
 // Refusals for overload would come a second apart.
 fn leave_four_visits() {
-  (server, port) = start_relay(["--max-delay", "5s", "buy:9:pay"])
-  worker = net.connect("127.0.0.1", port)
-  _ = sign_in(worker, "worker", "pay")
-  socket = net.connect("127.0.0.1", port)
-  _ = sign_in(socket, "shopper", "ann")
-  socket.add("begin buy\nask pay\n{"begin buy\n".repeat(3)}".bytes)
-  confirm(socket.next() is some(reply) and reply.starts_with("begun "), "a visit begins")
+  relay = start_relay("--max-delay 5s buy:9:pay")
+  _worker = relay.sign_in("worker", "pay")
+  var ann = relay.sign_in("shopper", "ann")
+  ann.send("begin buy\nask pay\n{"begin buy\n".repeat(3)}")
+  confirm(ann.read_line().starts_with("begun "), "a visit begins")
 
   left_at = Clock.monotonic()
-  Net.shutdown(socket)
-  confirm(read_to_end(socket) == "refused left pay\n".repeat(4), "each visit is refused")
+  ann.close_sending_side()
+  confirm(ann.read_to_end() == "refused left pay\n".repeat(4), "each visit is refused")
   confirm(Clock.monotonic() - left_at < 1s, "refusals for leaving don't wait")
-  report = read_report(port)
+  report = relay.report()
   confirm(report.contains(" visits=4 ") and report.contains(" abandoned=4 "), "all are abandoned")
-  confirm(exec.stop(server, :term, 10s) is :exited(0), "the relay stops cleanly")
+  relay.stop()
 }
 
 fn main() {

@@ -1,12 +1,9 @@
 // Fills the built relay when it has little memory, and checks that everyone who got in is served.
 // A scene has no memory limit.
-import exec
 import net
 import tasks
 import server/listener { Connection }
-import ./client {
-  confirm, exchange, max_line_size, read_report, sign_in, start_relay, token, wait_for_report,
-}
+import ./client { Caller, Relay, confirm, max_line_size, start_relay, token }
 
 const services: List<Text> = ["a", "b", "c", "d", "e", "f"]
 const longest_name = max_line_size - "shopper {token("shopper")} ".size
@@ -21,57 +18,23 @@ data Habits {
   is_slow: Bool = false,      // It stops partway through a line, and reads its replies late.
 }
 
-fn start_shop(options: Str, memory: Str) -> (exec.Child, net.Port) {
+fn start_shop(options: Str, memory: Str) -> Relay {
   Console.print("{memory} {options}")
-  start_relay("{options} buy:9:{services.join(",")}".words().map(word => "{word}"), memory)
-}
-
-// Answers each job with its text, until it's canceled.
-fn work(port: net.Port, service: Str) {
-  socket = net.connect("127.0.0.1", port)
-  var connection = sign_in(socket, "worker", service)
-  loop {
-    job = exchange(edit connection, "ready")
-    connection.send("done {job.split(' ').get(3) else ""}\n")
-  }
-}
-
-fn with_workers<T, E>(port: net.Port, names: [Text], scene: fn() -> T fails E) -> T {
-  tasks.cancel_when(
-    () => {
-      for name in names { wait_for_report(port, "service {name} cutoff=0 workers=1 ") }
-      scene()
-    },
-    () => tasks.each_index(names.size, n => {
-      work(port, names[n]) catch _ { confirm(tasks.is_canceled(), "a worker stays connected") }
-    }),
-  )
-}
-
-// The worker isn't ready, and is there for as long as the socket is kept.
-fn dial_worker(port: net.Port, service: Str) -> net.Conn {
-  socket = net.connect("127.0.0.1", port)
-  _ = sign_in(socket, "worker", service)
-  socket
+  start_relay("{options} buy:9:{services.join(",")}", memory)
 }
 
 // Signs shoppers in until one gets no place. Each begins to buy, and may take its first step.
-fn fill_relay(port: net.Port, is_under_way: Bool, name_size: Size = 0) -> List<net.Conn> {
-  var shoppers = List<net.Conn>()
+fn fill_relay(relay: Relay, is_under_way: Bool, name_size: Size = 0) -> List<Caller> {
+  var shoppers = List<Caller>()
   loop {
-    socket = net.connect("127.0.0.1", port)
-    var connection = listener.wrap_outgoing(socket.id(), 60s)
-    name = "{shoppers.size}".pad_end(name_size, 'n')
-    if exchange(edit connection, "shopper {token("shopper")} {name}") == "bye full" {
-      return shoppers
-    }
-
-    confirm(exchange(edit connection, "begin buy").starts_with("begun "), "a visit begins")
+    var (shopper, reply) = relay.dial("shopper", "{shoppers.size}".pad_end(name_size, 'n'))
+    if reply == "bye full" { return shoppers }
+    shopper.begin("buy")
     if is_under_way {
-      confirm(exchange(edit connection, "ask a") == "answer", "a step is done")
+      confirm(shopper.exchange("ask a") == "answer", "a step is done")
     }
 
-    shoppers.push(socket)
+    shoppers.push(shopper)
   }
 }
 
@@ -106,10 +69,9 @@ fn Habits.speak(self, socket: net.Conn, lines: [u8]) {
   socket.add(lines[pause_at..])
 }
 
-fn Habits.listen(self, socket: net.Conn) {
+fn Habits.listen(self, edit connection: Connection) {
   if @is_slow { _ = tasks.sleep(700ms) }
   text = "x".repeat(@text_size)
-  var connection = listener.wrap_outgoing(socket.id(), 60s)
   hear(edit connection, "answer {text}")
   for _ in 0..@mistakes { hear(edit connection, "error visit_in_progress") }
   hear_answers(edit connection, 4, text)
@@ -121,50 +83,54 @@ fn Habits.listen(self, socket: net.Conn) {
 
 // Has a full relay hold every shopper for `stall`, and then serve them. Returns how many got in.
 fn hold_everyone(options: Str, memory: Str, stall: Duration, habits: Habits) -> Size {
-  (server, port) = start_shop(options, memory)
-  count = with_workers(port, services[..5], () => {
-    last_worker = dial_worker(port, "f")
-    shoppers = fill_relay(port, is_under_way: true, habits.name_size)
-    Net.shutdown(last_worker)
-    wait_for_report(port, "service f cutoff=0 workers=0 ")
+  relay = start_shop(options, memory)
+  count = relay.with_workers(services[..5], () => {
+    last_worker = relay.sign_in("worker", "f")
+    var shoppers = fill_relay(relay, is_under_way: true, habits.name_size)
+    last_worker.close_sending_side()
+    relay.wait_for_report("service f cutoff=0 workers=0 ")
 
     lines = habits.lines()
-    finished = shoppers.size * (1 + habits.extra_purchases)
+    crowd_size = shoppers.size
+    finished = crowd_size * (1 + habits.extra_purchases)
     _ = tasks.all(
-      () => tasks.each_index(shoppers.size, n => habits.speak(shoppers[n], lines)),
-      () => tasks.each_index(shoppers.size, n => habits.listen(shoppers[n])),
+      () => tasks.each(edit shoppers, (_, shopper) => {
+        _ = tasks.all(
+          () => habits.listen(edit shopper.reader),
+          () => habits.speak(shopper.socket, lines),
+        )
+      }),
       () => {
-        wait_for_report(port, " held={shoppers.size} ")
+        relay.wait_for_report(" held={crowd_size} ")
         _ = tasks.sleep(stall)
-        with_workers(port, ["f"], () => wait_for_report(port, " visits={finished} open=0 "))
+        relay.with_workers(["f"], () => relay.wait_for_report(" visits={finished} open=0 "))
       },
     )
 
     counts = " finished={finished} turned_away=0 cut_short=0 failed=0 abandoned=0 "
-    confirm(read_report(port).contains(counts), "the report has every purchase as finished")
-    shoppers.size
+    confirm(relay.report().contains(counts), "the report has every purchase as finished")
+    crowd_size
   })
 
-  confirm(exec.stop(server, :term, 10s) is :exited(0), "the relay stops cleanly")
+  relay.stop()
   count
 }
 
 fn report_on_a_full_queue() {
-  (server, port) = start_shop("--max-delay 1m --job-timeout 1m", "1G")
-  with_workers(port, services[1..], () => {
-    first_worker = dial_worker(port, "a")
-    shoppers = fill_relay(port, is_under_way: false)
+  relay = start_shop("--max-delay 1m --job-timeout 1m", "1G")
+  relay.with_workers(services[1..], () => {
+    _first_worker = relay.sign_in("worker", "a")  // It's never ready.
+    shoppers = fill_relay(relay, is_under_way: false)
     lines = asks(services, "x".repeat(longest_text))
-    for socket in shoppers { socket.add(lines.bytes) }
+    for shopper in shoppers { shopper.send(lines) }
     _ = tasks.sleep(3s)
 
-    report = read_report(port)
+    report = relay.report()
     confirm(report.ends_with("\nend\n"), "the report comes whole")
     confirm(report.contains(" visits={shoppers.size} open={shoppers.size} "), "every visit is open")
-    _ = first_worker  // Its connection stays open until here.
   })
 
-  confirm(exec.stop(server, :term, 10s) is :exited(0), "the relay stops cleanly")
+  relay.stop()
 }
 
 fn try_every_mix_of_habits() {
