@@ -226,10 +226,10 @@ carries its shopper's name and text. src/relay.stet has the claims that hold acr
   With `--max-hold 10s`, at least 95% as many purchases finish as without it.
 - Simulated sales at half capacity, in which payment stalls for 1.5 s or restarts for 2 s. With
   `--max-hold 10s`, at most a tenth as many visits are cut short (src/sale.tests).
-- The built relay, with 600 shoppers who send the longest lines, and with a half close (test/run.stet).
+- The built relay, with 600 shoppers who send the longest lines (test/run.stet).
 - The built relay, with 7,000 shoppers who rush in and queue for one worker (test/crowd.stet).
 - The built relay, with 5,000 shoppers who are held until payment is back (test/held_crowd.stet).
 - The built relay, with workers who dial in behind shoppers who got no place (test/kept_places.stet).
-- The built relay, with a shopper who sends 60,000 bytes ahead and then closes (test/leaving.stet).
+- The built relay, with half closes, and a shopper who first sends 60,000 bytes ahead (test/leaving.stet).
 - The built relay, full and with 32 MiB to 1 GiB of memory, whose shoppers send the longest lines ahead,
   and read late (test/small_machine.stet).

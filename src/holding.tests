@@ -197,7 +197,7 @@ test "a request whose time runs out while it's clear is queued, and not held aga
   })
 }
 
-// A scene can't close just one side of a connection, so test/held_crowd.stet tries that.
+// A scene can't close just one side of a connection, so test/leaving.stet tries that.
 test "a hold ends when its shopper leaves, or the relay shuts down" with scenarios {
   with_shop(() => {
     for name in ["ann", "cy", "di"] { _ = get_under_way(name) }

@@ -27,16 +27,7 @@ fn get_under_way(relay: Relay, name: Str, journey: Str) -> Caller {
 // could wait in the cart's queue until its cutoff rose.
 fn gather_crowd(relay: Relay) -> List<Caller> {
   _payment = relay.sign_in("worker", "payment")
-  tasks.map_index(crowd_size + 1, max_tasks: 1, n => get_under_way(relay, "shopper-{n}", "buy"))
-}
-
-// A scene can't close just one side of a connection, so this is tried here.
-fn give_up(relay: Relay, shopper: Caller) {
-  shopper.send("ask stock socks\n")
-  relay.wait_for_report(" held=1 ")
-  shopper.close_sending_side()
-  confirm(shopper.read_to_end() == "refused left stock\n", "a half close gets one refusal")
-  confirm(relay.report().contains(" abandoned=1 "), "giving up abandons a held visit")
+  tasks.map_index(crowd_size, max_tasks: 1, n => get_under_way(relay, "shopper-{n}", "buy"))
 }
 
 fn confirm_prompt(relay: Relay) {
@@ -53,7 +44,6 @@ fn confirm_prompt(relay: Relay) {
 fn hold_crowd(relay: Relay) {
   var shoppers = gather_crowd(relay)
   relay.wait_for_report("service payment cutoff=0 workers=0 ")
-  give_up(relay, shoppers.remove(crowd_size))
 
   // Payment's new worker stays connected until this returns.
   (_, (_payment, since)) = tasks.all(

@@ -1,10 +1,57 @@
-// Has a shopper send ahead to the built relay and then close, and checks that no worker gets her
-// jobs. How much unread input can hide a close depends on real TCP.
+// Has shoppers give up on the built relay by closing their sending side. A scene can't close just
+// one side of a connection, and how much unread input can hide a close depends on real TCP.
 import tasks
-import ./client { confirm, max_line_size, start_relay }
+import ./client { Caller, Relay, confirm, max_line_size, start_relay }
 
 // README.md's promise holds while this many bytes have no reply.
 const max_unanswered = 60_000
+
+fn give_up(shopper: Caller, service: Str) {
+  shopper.close_sending_side()
+  confirm(shopper.read_to_end() == "refused left {service}\n", "a half close gets one refusal")
+}
+
+fn ask_for_cart(relay: Relay) -> Caller {
+  var ann = relay.sign_in("shopper", "ann")
+  ann.begin("buy")
+  ann.send("ask cart socks\n")
+  ann
+}
+
+fn leave_a_queue_and_a_job() {
+  relay = start_relay("buy:9:cart")
+  var cart = relay.sign_in("worker", "cart")
+  give_up(ask_for_cart(relay), "cart")
+
+  ann = ask_for_cart(relay)
+  confirm(cart.exchange("ready").starts_with("job ann "), "work starts")
+  give_up(ann, "cart")
+  confirm(
+    relay.report().contains(" abandoned=2 useful_jobs=0 useful_ms=0 wasted_jobs=1 "),
+    "giving up abandons a visit",
+  )
+  relay.stop()
+}
+
+// Ann is held at the stock, since pay has lost its worker.
+fn leave_a_hold() {
+  relay = start_relay("--max-hold 1m buy:9:cart,stock,pay")
+  relay.with_workers(["cart", "stock"], () => {
+    pay = relay.sign_in("worker", "pay")
+    var ann = ask_for_cart(relay)
+    confirm(ann.read_line() == "answer socks", "a step is done")
+    pay.close_sending_side()
+    relay.wait_for_report("service pay cutoff=0 workers=0 ")
+
+    ann.send("ask stock socks\n")
+    relay.wait_for_report(" held=1 ")
+    give_up(ann, "stock")
+    report = relay.report()
+    confirm(report.contains(" abandoned=1 ") and report.contains(" held=0 "), "the hold is over")
+  })
+
+  relay.stop()
+}
 
 fn purchase(text_size: Size) -> Text {
   text = "x".repeat(text_size)
@@ -75,6 +122,8 @@ fn leave_four_visits() {
 }
 
 fn main() {
+  leave_a_queue_and_a_job()
+  leave_a_hold()
   leave_four_visits()
   leave_two_purchases()
   leave_behind_a_refusal()

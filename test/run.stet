@@ -40,31 +40,10 @@ fn hold_sale(relay: Relay) {
   confirm(report.contains(" useful_jobs={finished * services.size} "), "it counts their work")
 }
 
-// A scene can't close just one side of a connection, so this is tried here.
-fn give_up(relay: Relay, is_started: Bool) {
-  var worker = relay.sign_in("worker", "returns")
-  var shopper = relay.sign_in("shopper", "ann")
-  shopper.begin("refund")
-  shopper.send("ask returns socks\n")
-  if is_started {
-    confirm(worker.exchange("ready").starts_with("job ann "), "work starts")
-  }
-
-  shopper.close_sending_side()
-  confirm(shopper.read_to_end() == "refused left returns\n", "a half close gets one refusal")
-}
-
 fn main() {
-  relay = start_relay("checkout:9:{services.join(",")} refund:1:returns")
+  relay = start_relay("checkout:9:{services.join(",")}")
 
   // Payment is too slow for the crowd.
   relay.with_workers(services, workers_per_service, slow_service: "payment", () => hold_sale(relay))
-
-  for is_started in [false, true] { give_up(relay, is_started) }
-  confirm(
-    relay.report().contains(" abandoned=2 useful_jobs=0 useful_ms=0 wasted_jobs=1 "),
-    "giving up abandons a visit",
-  )
-
   relay.stop()
 }
