@@ -1,8 +1,7 @@
+import ./helpers { at }
 import ./ids { ShopperId }
 
 const tuning = Tuning { max_delay: 200ms, window: 1s }
-
-fn at(time: Duration) -> MonotonicTime { MonotonicTime.distant_past() + 1h + time }
 
 // Shows the gate ten workers, and a ticket for each rank and delay.
 fn Gate.see(edit self, time: Duration, delays: [(Rank, Duration)] = [], idle_workers: Size = 0) {

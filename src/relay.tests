@@ -1,5 +1,5 @@
 // These tests call the relay directly, and tell it the time.
-fn at(time: Duration) -> MonotonicTime { MonotonicTime.distant_past() + 1h + time }
+import ./helpers { at }
 
 fn new_relay() -> Relay {
   Relay(
@@ -11,6 +11,16 @@ fn new_relay() -> Relay {
     1s,
     max_shoppers: 3,
   )
+}
+
+fn Relay.dial(edit self, edit tx: Tx, service: Str, now: MonotonicTime) -> WorkerId {
+  @add_worker(edit tx, service, now) else panic("the service is known")
+}
+
+fn Relay.dial_ready(edit self, edit tx: Tx, service: Str, now: MonotonicTime) -> WorkerId {
+  worker = @dial(edit tx, service, now)
+  @mark_ready(edit tx, worker, now)
+  worker
 }
 
 fn Relay.sign_in(edit self, edit tx: Tx) -> ShopperId {
@@ -26,10 +36,18 @@ fn Relay.ask_for_cart(edit self, edit tx: Tx, journey: Str, now: MonotonicTime) 
   shopper
 }
 
+// Takes a new shopper of rank 128 through the cart, at time 0.
+fn Relay.fill_cart(edit self, edit tx: Tx, journey: Str) -> ShopperId {
+  cart = @dial_ready(edit tx, "cart", at(0s))
+  shopper = @ask_for_cart(edit tx, journey, at(0s))
+  @finish_job(edit tx, cart, :done(""), at(0s))
+  expect @take_reply(shopper) == :answer("")
+  shopper
+}
+
 // Has a new worker start on a new shopper's only step, at time 0.
 fn Relay.start_browsing(edit self, edit tx: Tx) -> (ShopperId, WorkerId) {
-  worker = @add_worker(edit tx, "cart", at(0s)) else panic("cart is a service")
-  @mark_ready(edit tx, worker, at(0s))
+  worker = @dial_ready(edit tx, "cart", at(0s))
   (@ask_for_cart(edit tx, "browse", at(0s)), worker)
 }
 
@@ -63,7 +81,7 @@ test "a shopper who gives up gets one reply, whichever comes first" {
 
 test "no visit begins during a shutdown" {
   var relay = new_relay(), tx = Tx.for_test()
-  _ = relay.add_worker(edit tx, "cart", at(0s))
+  _ = relay.dial(edit tx, "cart", at(0s))
   shopper = relay.sign_in(edit tx)
   relay.shut_down(edit tx, at(0s))
   relay.submit(edit tx, shopper, :begin("browse"), 0, at(0s))
@@ -72,9 +90,8 @@ test "no visit begins during a shutdown" {
 
 test "a visit that a shutdown refuses didn't finish, and its work was wasted" {
   var relay = new_relay(), tx = Tx.for_test()
-  worker = relay.add_worker(edit tx, "cart", at(0s)) else panic("cart is a service")
-  _ = relay.add_worker(edit tx, "pay", at(0s))
-  relay.mark_ready(edit tx, worker, at(0s))
+  worker = relay.dial_ready(edit tx, "cart", at(0s))
+  _ = relay.dial(edit tx, "pay", at(0s))
   partway = relay.ask_for_cart(edit tx, "buy", at(0s))
   relay.finish_job(edit tx, worker, :done(""), at(7ms))
   expect relay.take_reply(partway) == :answer("")
@@ -94,12 +111,8 @@ test "a visit that a shutdown refuses didn't finish, and its work was wasted" {
 
 test "a service's line has its queue, and the longest delay in milliseconds" {
   var relay = new_relay(), tx = Tx.for_test()
-  for service in ["cart", "pay"] { _ = relay.add_worker(edit tx, service, at(0s)) }
-  relay.mark_ready(
-    edit tx,
-    relay.add_worker(edit tx, "pay", at(0s)) else panic("pay is a service"),
-    at(0s),
-  )
+  for service in ["cart", "pay"] { _ = relay.dial(edit tx, service, at(0s)) }
+  _ = relay.dial_ready(edit tx, "pay", at(0s))
   _ = relay.ask_for_cart(edit tx, "browse", at(0s))
   _ = relay.ask_for_cart(edit tx, "buy", at(30ms))
   _ = relay.ask_for_cart(edit tx, "buy", at(50ms))
@@ -126,51 +139,52 @@ test "a new shopper takes a free place, or else the one that has been on offer f
   expect relay.add_shopper(edit tx, "bo") is none
 }
 
-// A busy service's window lasts as long as visits take to reach it, so a fall shows that time.
-test "a visit's way to a service counts once, and without the time for which it was held" {
-  (was_queued, window) = each((false, 2s), (true, 300ms))
+// A busy service's window lasts as long as visits take to reach it. So the next two tests measure a
+// purchase's way to pay by when pay's cutoff falls, after a tip has raised it.
+fn tipping_relay(max_hold: Duration) -> Relay {
   journeys = [
     Journey { name: "buy", importance: 1, steps: ["cart", "pay"] },
     Journey { name: "tip", importance: 0, steps: ["pay"] },
   ]
-  var relay = Relay(journeys, Tuning { max_delay: 100ms, window: 300ms }, 1m, 2, max_hold: 1m)
-  var tx = Tx.for_test()
-  cart = relay.add_worker(edit tx, "cart", at(0s)) else panic("cart is a service")
-  lost = relay.add_worker(edit tx, "pay", at(0s)) else panic("pay is a service")
-  relay.mark_ready(edit tx, cart, at(0s))
-  buyer = relay.ask_for_cart(edit tx, "buy", at(0s))
-  relay.finish_job(edit tx, cart, :done(""), at(0s))
-  expect relay.take_reply(buyer) == :answer("")
+  Relay(journeys, Tuning { max_delay: 100ms, window: 300ms }, 1h, 2, max_hold)
+}
+
+// A tip waits too long, which raises the cutoff and opens a window at `time`.
+fn Relay.open_window(edit self, edit tx: Tx, time: Duration) {
+  tipper = @sign_in(edit tx)
+  @submit(edit tx, tipper, :begin("tip"), 0, at(time - 1s))
+  _ = @take_reply(tipper)
+  @submit(edit tx, tipper, :ask("pay", ""), 0, at(time - 1s))
+  @tick(edit tx, at(time))
+}
+
+fn Relay.expect_cutoff_to_fall(edit self, edit tx: Tx, time: Duration) {
+  for (now, cutoff) in [(time - 1ms, 1), (time, 0)] {
+    @tick(edit tx, at(now))
+    expect @services.at("pay").gate.cutoff == cutoff
+  }
+}
+
+test "a visit's way to a service counts once, and without the time for which it was held" {
+  (was_queued, window) = each((false, 2s), (true, 300ms))
+  var relay = tipping_relay(max_hold: 1m), tx = Tx.for_test()
+  lost = relay.dial(edit tx, "pay", at(0s))
+  buyer = relay.fill_cart(edit tx, "buy")
 
   if not was_queued { relay.remove_worker(edit tx, lost, at(2s)) }
   relay.submit(edit tx, buyer, :ask("pay", ""), 0, at(2s))
   relay.remove_worker(edit tx, lost, at(2s))
 
-  // A tip waits too long, which raises the cutoff and opens a window at 10 s.
-  pay = relay.add_worker(edit tx, "pay", at(9s)) else panic("pay is a service")
-  tipper = relay.sign_in(edit tx)
-  relay.submit(edit tx, tipper, :begin("tip"), 0, at(9s))
-  _ = relay.take_reply(tipper)
-  relay.submit(edit tx, tipper, :ask("pay", ""), 0, at(9s))
-  relay.tick(edit tx, at(10s))
+  pay = relay.dial(edit tx, "pay", at(9s))
+  relay.open_window(edit tx, 10s)
   relay.mark_ready(edit tx, pay, at(10s))
   expect relay.has_order(pay)
-
-  for (time, cutoff) in [(window - 1ms, 1), (window, 0)] {
-    relay.tick(edit tx, at(10s + time))
-    expect relay.services.at("pay").gate.cutoff == cutoff
-  }
+  relay.expect_cutoff_to_fall(edit tx, 10s + window)
 }
 
 test "a visit's way to a service doesn't count the time from a failure to its retry" {
-  journeys = [
-    Journey { name: "buy", importance: 1, steps: ["cart", "pay"] },
-    Journey { name: "tip", importance: 0, steps: ["pay"] },
-  ]
-  var relay = Relay(journeys, Tuning { max_delay: 100ms, window: 300ms }, 1h, 2)
-  var tx = Tx.for_test()
-  (cart, pay) = (relay.dial(edit tx, "cart", at(0s)), relay.dial(edit tx, "pay", at(0s)))
-  relay.mark_ready(edit tx, cart, at(0s))
+  var relay = tipping_relay(max_hold: 0s), tx = Tx.for_test()
+  (cart, pay) = (relay.dial_ready(edit tx, "cart", at(0s)), relay.dial(edit tx, "pay", at(0s)))
   buyer = relay.ask_for_cart(edit tx, "buy", at(0s))
 
   // The cart takes 1 s over each of three tries, which begin a minute apart.
@@ -186,19 +200,10 @@ test "a visit's way to a service doesn't count the time from a failure to its re
   relay.finish_job(edit tx, cart, :done(""), at(121s))
   expect relay.take_reply(buyer) == :answer("")
 
-  // A tip waits too long, which raises the cutoff and opens a window.
-  tipper = relay.sign_in(edit tx)
-  relay.submit(edit tx, tipper, :begin("tip"), 0, at(121s))
-  _ = relay.take_reply(tipper)
-  relay.submit(edit tx, tipper, :ask("pay", ""), 0, at(121s))
-  relay.tick(edit tx, at(122s))
+  relay.open_window(edit tx, 122s)
   relay.mark_ready(edit tx, pay, at(122s))
   relay.submit(edit tx, buyer, :ask("pay", ""), 0, at(122s))
-
-  for (time, cutoff) in [(4s - 1ms, 1), (4s, 0)] {
-    relay.tick(edit tx, at(122s + time))
-    expect relay.services.at("pay").gate.cutoff == cutoff
-  }
+  relay.expect_cutoff_to_fall(edit tx, 122s + 4s)
 }
 
 // Both journeys start with the cart and then pay, and are equally important.
@@ -208,20 +213,6 @@ fn holding_relay() -> Relay {
     Journey { name: "gift", importance: 1, steps: ["cart", "pay", "wrap"] },
   ]
   Relay(journeys, Tuning { max_delay: 1s, window: 1s }, 10s, 4, max_hold: 5s)
-}
-
-fn Relay.dial(edit self, edit tx: Tx, service: Str, now: MonotonicTime) -> WorkerId {
-  @add_worker(edit tx, service, now) else panic("the service is known")
-}
-
-// Takes a new shopper of rank 128 through the cart, at time 0.
-fn Relay.fill_cart(edit self, edit tx: Tx, journey: Str) -> ShopperId {
-  cart = @dial(edit tx, "cart", at(0s))
-  @mark_ready(edit tx, cart, at(0s))
-  shopper = @ask_for_cart(edit tx, journey, at(0s))
-  @finish_job(edit tx, cart, :done(""), at(0s))
-  expect @take_reply(shopper) == :answer("")
-  shopper
 }
 
 test "equal ranks that are held in one instant keep their order, however their holds end" {
@@ -265,8 +256,7 @@ test "a hung worker's next line starts the requests that it clears, without wait
   }
 
   relay.tick(edit tx, at(10s))
-  spare = relay.dial(edit tx, "pay", at(10s))
-  relay.mark_ready(edit tx, spare, at(10s))
+  spare = relay.dial_ready(edit tx, "pay", at(10s))
   for id in shoppers[1..] { relay.submit(edit tx, id, :ask("pay", ""), 0, at(10s)) }
   expect not relay.has_order(pay) and not relay.has_order(spare)
 

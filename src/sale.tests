@@ -4,7 +4,7 @@
 import random
 import shared_state { Tx }
 import ./gate { Tuning }
-import ./helpers { counts_in }
+import ./helpers { at, counts_in }
 import ./ids { ShopperId, WorkerId }
 import ./journey { Journey }
 import ./relay { Relay, tick_interval }
@@ -57,7 +57,7 @@ fn Sale.new(
   sale
 }
 
-fn Sale.now(self) -> MonotonicTime { MonotonicTime.distant_past() + 1h + Duration.from_ms(@ms) }
+fn Sale.now(self) -> MonotonicTime { at(Duration.from_ms(@ms)) }
 
 fn Sale.dial(edit self, service: Str) {
   worker = @relay.add_worker(edit @tx, service, @now()) else panic("the service is known")
