@@ -48,7 +48,6 @@ None.
   When the whole relay is full, 5 s spent on one line count as silence too, and that shopper hears
   `bye full`. For making room alone, nothing counts before the end of a declined shopper's 2 minutes.
 - A command that crosses `bye idle` isn't acted on, and counts as no visit.
-- After a half close, the waiting request and each visit that was sent ahead hear `refused left`.
 - A refusal that's waiting out its second stands, and still waits, through a close, a shutdown or its
   service's return. Closing meanwhile abandons only the visits that were sent ahead.
 

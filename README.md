@@ -1,36 +1,80 @@
 # Turning Away Whole Visits
 
-A TCP relay between shoppers and the workers of a shop's services. Under overload it refuses the
-same shoppers at every service, as early as it can, so that those it admits finish.
+This is a TCP relay that stands between a shop's shoppers and the workers who run its services, such as
+the cart and payment. Its job is to keep purchases finishing when the shop has more shoppers than it can serve.
 
-- Each visit has a **rank**: 128 × its importance (0 to 9) + its shopper's group (0 to 127). The
-  group comes from the shopper's name, and rotates every hour.
-- Each service has a **cutoff**, the lowest rank that it admits, and serves high ranks first. When a
-  request has queued for too long, the cutoff rises just past it. It falls while the workers keep up.
-- A visit is refused as soon as it asks for anything while below the cutoff of **any service that it
-  still needs**. Usually that's before its first step. A queued request is checked again when its turn
-  comes.
-- With `--max-hold`, a visit that's partway through is **held** for a while instead, so that a short
-  stall or a restart doesn't cut it short.
+If six services each drop a tenth of their requests at random, nearly half of all purchases fail partway,
+and the work that was done for them is wasted. The relay instead refuses the same shoppers at every service,
+usually before their first step, so that those it lets in can finish. A report counts the finished
+purchases and the wasted work.
 
 ## Run it
-Each operand is a *journey*: a kind of visit, its importance, and the services that it needs in order.
-Outside a demo, make each token from 16 random bytes. There's no TLS, so use a private network.
+A *visit* is one shopper's way through the shop, and a *journey* is a kind of visit. Give the relay each
+journey's name, its importance from 0 to 9, and the services that it needs in order. Here a checkout
+matters more than a gift, and both need the cart and then payment. The two long times are only there so that you
+can take this example slowly.
 
     stet build
     export TOKENS=shopper:demo-shopper-token,worker:demo-worker-token,report:demo-report-token
-    tmp/main --listen 127.0.0.1:9000 checkout:9:cart,payment browse:1:cart
+    tmp/main --listen 127.0.0.1:9000 --window 1h --job-timeout 1h \
+      checkout:9:cart,payment gift:5:cart,payment
 
-Then play a worker and a shopper from bash, and read the report:
+In a second terminal, play two workers and three shoppers from bash. The comments show what each hears.
 
-    exec 3<>/dev/tcp/127.0.0.1/9000 4<>/dev/tcp/127.0.0.1/9000 5<>/dev/tcp/127.0.0.1/9000
-    printf 'worker demo-worker-token cart\nready\n' >&3;         head -1 <&3
-    echo 'shopper demo-shopper-token ann' >&4;                   head -1 <&4
-    echo 'begin browse' >&4;                                     head -1 <&4
-    echo 'ask cart what is in it?' >&4;                          head -1 <&3
-    echo 'done two socks' >&3;                                   head -1 <&4
-    echo 'report demo-report-token' >&5;                         cat <&5
+    relay=/dev/tcp/127.0.0.1/9000
+    exec 3<>$relay 4<>$relay 5<>$relay 6<>$relay 7<>$relay
+    cart=3 payment=4 ann=5 bo=6 cy=7
+    say() { echo "$2" >&$1; }
+    hear() { read -r line <&$1; echo "$line"; }
+    say $cart 'worker demo-worker-token cart';       hear $cart     # welcome
+    say $payment 'worker demo-worker-token payment'; hear $payment  # welcome
+    say $ann 'shopper demo-shopper-token ann';       hear $ann      # welcome
+    say $bo 'shopper demo-shopper-token bo';         hear $bo       # welcome
+    say $cy 'shopper demo-shopper-token cy';         hear $cy       # welcome
 
+Ann makes a purchase of two steps. The number in place of `RANK` changes every hour.
+
+    say $cart ready; say $payment ready
+    say $ann 'begin checkout';                       hear $ann      # begun RANK
+    say $ann 'ask cart two socks';                   hear $cart     # job ann RANK two socks
+    say $cart 'done added';                          hear $ann      # answer added
+    say $ann 'ask payment card 42';                  hear $payment  # job ann RANK card 42
+    say $payment 'done receipt 7';                   hear $ann      # finished receipt 7
+
+Now payment falls behind, since its worker doesn't say `ready` again. Bo waits a second for it, and is refused.
+That tells the relay that payment is overloaded.
+
+    say $cart ready
+    say $bo 'begin checkout';                        hear $bo       # begun RANK
+    say $bo 'ask cart a hat';                        hear $cart     # job bo RANK a hat
+    say $cart 'done added';                          hear $bo       # answer added
+    say $bo 'ask payment card 43';                   hear $bo       # refused overloaded payment
+
+Cy's gift matters less than Bo's checkout, so Cy is turned away early, before the cart does any work.
+
+    say $cy 'begin gift';                            hear $cy       # refused overloaded payment
+    exec 8<>$relay; say 8 'report demo-report-token'; cat <&8
+
+The report has `finished=1`, `cut_short=1` and `wasted_jobs=1` for checkouts, and `turned_away=1` and
+`wasted_jobs=0` for gifts. Ctrl-C stops the relay.
+
+Outside a demo, make each token from 16 random bytes. There's no TLS, so use a private network. The relay
+exits with 2 for a bad option, and with 1 for any other failure, such as a port that's taken.
+
+## How it chooses
+- Each visit has a **rank**, which says who comes first. A more important journey always ranks higher.
+  Within a journey, the shopper's *group* decides. It comes from the shopper's name and changes every hour,
+  so that nobody is always last. The rank is 128 times the importance, plus a group from 0 to 127.
+- Each service has a **cutoff**, the lowest rank that it admits, and serves high ranks first. When a
+  request has queued for too long, the cutoff rises just past it. It falls while the workers keep up.
+- A visit is refused as soon as it asks for anything while **any service that it still needs** has no
+  workers, or a cutoff above its rank. A queued request is checked again when its turn comes.
+- With `--max-hold`, a visit that's partway through is **held** for a while instead, so that a short
+  stall or a restart doesn't cut it short.
+
+NOTES.md has the rules that must always hold, and the finer points.
+
+## Options
 | Option | Default | Meaning |
 |-|-|-|
 | `--max-delay` | 1s | The queue delay at which a cutoff rises. Make it many times a job's length |
@@ -71,11 +115,12 @@ wait for a reply.** Holding adds no capacity, so lasting overload still cuts vis
 ## Protocol
 Lines are UTF-8, with no byte below a space. The relay reads lines of up to 16 KiB, and writes lines
 of up to 32 KiB, since a job has both a name and a request. `TEXT` is optional, and is relayed as it
-is. When the relay ends a connection, it says `bye REASON`.
+is. A caller may end its lines with LF or CR LF, and the relay ends its own with LF. A line that a close
+cuts short is ignored.
 
 **A shopper** says `shopper TOKEN NAME`, and hears `welcome`. Then each command gets one reply, in
 order: `begin JOURNEY` starts a visit, `ask SERVICE TEXT` requests its next step, and `retry` takes up
-a visit that failed.
+a visit that failed. A connection has one visit at a time, and two with the same name have separate visits.
 
 | Reply | Meaning | The visit |
 |-|-|-|
@@ -87,10 +132,14 @@ a visit that failed.
 | `error WHAT` | `unknown_journey`, `visit_in_progress`, `no_visit` or `wrong_service` | is unchanged |
 
 **To abandon a visit,** and any that were sent ahead, close the connection, or just its sending side while
-a request waits. **This holds while at most 60,000 bytes that the shopper sent have no reply yet.** A close
-can't be seen behind enough unread input, so beyond that a worker may still get the shopper's jobs, and
-charge a card. Nothing is refused for being over the limit. A front end that waits for each reply is
-always within it.
+a request is queued, held or with a worker. That request and each of those visits then get `refused left`.
+There are two cases in which a worker may still get a job of the shopper's, and charge a card:
+
+- The relay sees a close only while it waits. So **an `ask` that arrives together with the close may still
+  go to a worker who is ready.**
+- A close can't be seen behind enough unread input. So **closing works only while at most 60,000 bytes that
+  the shopper sent have no reply yet.** Nothing is refused for being over that limit, and a front end that
+  waits for each reply is always within it.
 
 **A connection's visits are turned away at most once a second,** so that shoppers who come straight
 back don't crowd out the admitted. A `begin` is judged and counted when it's read. If it's refused
@@ -103,8 +152,8 @@ connection, or pause before dialing again.
 step that failed, with the same rank and whatever is left of its `--max-hold`. The reply is `begun RANK`,
 and the shopper then asks for that step again, with any text. Any step may be retried, as often as it fails.
 
-- `retry` is never refused or held, and starts no job. The `ask` that follows is admitted, held or refused
-  like any other of a visit that's under way.
+- `retry` is never refused or held, even in a shutdown or after a half close, and starts no job. The `ask`
+  that follows is admitted, held or refused like any other of a visit that's under way.
 - It works while this connection's last visit is one that ended with `failed`. An `error` changes nothing,
   but a `begin` that starts another visit ends the chance, even if it's refused.
 - During a visit, the reply is `error visit_in_progress`. With nothing to take up, it's `error no_visit`.
@@ -139,6 +188,19 @@ A line for each service follows, with its `cutoff`, `workers`, `idle` workers, `
 and the longest of their delays as `delay_ms`. A worker that has hung isn't counted, and nor is a held
 request. Last comes `blocking`, the held requests for which this is the first service on their remaining
 route that would refuse them.
+
+**When the relay drops a caller,** it says `bye` and one of these reasons:
+
+| Reason | Meaning |
+|-|-|
+| `denied` | The token is wrong, or is for another role |
+| `try_later` | This public address has tried too many wrong tokens. A token of 16 bytes or more is checked anyway |
+| `unknown_service` | No journey needs this worker's service |
+| `bad_line` | The line is malformed, or a worker spoke out of turn |
+| `too_long` | The line is over 16 KiB |
+| `full` | There's no place for this caller, or it was partway through a line when a full relay needed its place |
+| `idle` | The caller was silent for too long, or was silent and made room for a newcomer |
+| `shutting_down` | The relay is stopping |
 
 ## What's proved, and what's tested
 **Proved**
