@@ -1,7 +1,8 @@
 # Turning Away Whole Visits
 
 This is a TCP relay that stands between a shop's shoppers and the workers who run its services, such as
-the cart and payment. Its job is to keep purchases finishing when the shop has more shoppers than it can serve.
+the cart and payment. Its job is to keep purchases finishing when the shop has more shoppers than it can
+serve.
 
 If six services each drop a tenth of their requests at random, nearly half of all purchases fail partway,
 and the work that was done for them is wasted. The relay instead refuses the same shoppers at every service,
@@ -11,8 +12,8 @@ purchases and the wasted work.
 ## Run it
 A *visit* is one shopper's way through the shop, and a *journey* is a kind of visit. Give the relay each
 journey's name, its importance from 0 to 9, and the services that it needs in order. Here a checkout
-matters more than a gift, and both need the cart and then payment. The two long times are only there so that you
-can take this example slowly.
+matters more than a gift, and both need the cart and then payment. The two long times are only there so
+that you can take this example slowly.
 
     stet build
     export TOKENS=shopper:demo-shopper-token,worker:demo-worker-token,report:demo-report-token
@@ -41,8 +42,8 @@ Ann makes a purchase of two steps. The number in place of `RANK` changes every h
     say $ann 'ask payment card 42';                  hear $payment  # job ann RANK card 42
     say $payment 'done receipt 7';                   hear $ann      # finished receipt 7
 
-Now payment falls behind, since its worker doesn't say `ready` again. Bo waits a second for it, and is refused.
-That tells the relay that payment is overloaded.
+Now payment falls behind, since its worker doesn't say `ready` again. Bo waits a second for it, and is
+refused. That tells the relay that payment is overloaded.
 
     say $cart ready
     say $bo 'begin checkout';                        hear $bo       # begun RANK
@@ -202,96 +203,49 @@ route that would refuse them.
 | `idle` | The caller was silent for too long, or was silent and made room for a newcomer |
 | `shutting_down` | The relay is stopping |
 
-## What's proved, and what's tested
-**Proved**
+## What's proved, and what's only tested
+The proofs cover the relay's state and its decisions, for every input. What surrounds those is only tested,
+for every rule: reading and writing lines, passing the options on, keeping time, counting a service's
+workers, and putting the shopper's name and text in a job. The numbers are those of the rules in NOTES.md.
 
-The proofs cover the relay's state and its decisions. These are only tested throughout: reading and
-writing lines, passing the options on, keeping time, counting a service's workers, and that a job
-carries its shopper's name and text. src/relay.stet has the claims that hold across every change.
+| Rule | Proved | Only tested |
+|-|-|-|
+| 1. One rank | A visit keeps its rank, whether its request is queued, held, retried or with a worker. | |
+| 2. Fair refusals | Under the same cutoff, a new request that a service admits outranks any new one that it refuses for overload. No request stays queued below the cutoff, and a rising cutoff takes no others out. | |
+| 3. One reply | A command never gets two replies. A waiting request is in just one queue, hold or job, and is never dropped while its shopper stays. None of those names a shopper who isn't waiting for it. A worker's outcome goes only to the shopper who waits for that worker. | A reply does come. |
+| 4. No doomed work | A request is queued or given to a worker only if every service that its visit still needs has a worker, and a cutoff that admits it. | Every such request is let in, and none waits while a worker is ready. |
+| 5. No job twice | Once a worker has a request, it's never queued, held or given to another. | A request that's refused for overload went to no worker. |
+| 6. Taking turns | No shopper is in the lower half of the groups for three periods in a row. | The group comes from the name and the time, and a shopper has every group in turn. |
+| 7. The report | `visits` is the sum of `open` and the five endings. A visit that ends with a reply counts as finished exactly if that reply is `finished`. Its work counts as useful if so, and otherwise as wasted. | Each visit and job is counted once, under the right ending. Work is measured correctly, a retry takes its failure back, and `held`, `saved` and `blocking` are right. |
+| 8. Kept places | No more shoppers are signed in than there are places for them. | The number of places follows from the options and the memory. |
+| 9. No lost place | Removing a shopper frees its place. A free place is never refused, if the relay has room for the connection. | A shopper is removed however its connection ends. |
+| 10. Making room | If the relay has room for the connection, a new shopper displaces at most one other, and only if the shoppers' places are all taken. | Room is made at the right time, and by the right shopper when the whole relay is full. |
+| 11. Holds | Only a visit that's under way, and has time left, is held. Its holds add up, and each check ends those whose time has run out. | A request is held whenever it may be, and held requests go on in the right order. |
+| 12. Steps | A step that's done moves its visit on by one, and gets `finished` exactly if it's the last. A retry goes on at the step that failed, with the visit's held time, and starts no job. | Nothing else moves a visit on, and an `ask` for another service gets `error`. |
+| 13. Who may retry | A shopper has something to retry only after its own worker said `failed`. Otherwise `retry` gets its `error`. | A refused `begin` ends the chance, and errors and waiting don't. |
+| 14. Prompt admission | | An admitted `begin` is answered at once, and only a repeated refusal waits. |
+| Queues | Importance always outweighs group, and the first in a queue has its highest rank. | Workers get requests in that order, and equal ranks in order of arrival. |
+| Cutoffs | A cutoff rises just past the best request that has queued for too long, and no further. | It's shown every queued request, and it falls as NOTES.md says. |
 
-*Ranks and cutoffs*
-- A visit keeps one rank, whether its request is queued, held or with a worker. Importance always
-  outweighs group.
-- No shopper is in the lower half of the groups for three periods in a row. Getting the group from a name
-  and the time is only tested.
-- A request joins a queue, or goes to a worker, only if at that moment every service that its visit still
-  needs has a worker, and a cutoff that admits it. That every such request is let in, and that none waits
-  while a worker is ready, are only tested.
-- Under the same cutoff, a new request that a service admits outranks any new request that it refuses for
-  overload.
-- No request stays in a service's queue below its cutoff, and a rising cutoff takes no others out.
-- The first in a queue has its highest rank. That workers are given requests in that order, and the order
-  among equal ranks, are only tested.
-- A cutoff rises just past the best request that has queued for too long, and no further. Finding the
-  queued requests, and how a cutoff falls, are only tested.
-
-*Requests and replies*
-- A request that has no reply yet is in exactly one place: the queue of its next service, a hold, or one
-  worker's job. No queue, hold or job names a shopper who isn't waiting for it.
-- While its shopper stays, a request is never dropped. Once a worker has it, it's never queued or held
-  again, or given to a second worker.
-- A command never gets two replies. That a reply comes at all is only tested.
-- A worker's outcome goes to the shopper who was waiting for that worker, and to nobody else.
-- A step that's done moves its visit on by one step, and gets `finished` exactly if it's the last. That
-  nothing else moves a visit on, and that an `ask` for another service gets `error`, are only tested.
-
-*Holds and retries*
-- Only a visit that's under way, and has time left, is held. Its holds add up, and each check ends those
-  whose time has run out. That a request is held whenever it may be, and the order in which held requests
-  go on, are only tested.
-- A shopper has something to retry only after its own worker said `failed`. Otherwise `retry` gets its
-  `error`.
-- `retry` gives back that visit at the step that failed, with its rank and its held time, and starts no
-  job. That a refused `begin` ends the chance, and that errors and waiting don't, are only tested.
-
-*Places*
-- No more shoppers are signed in than there are places for them, and removing a shopper frees its place.
-  Working out how many places there are, and removing a shopper however its connection ends, are only
-  tested.
-- A shopper is never refused a free shopper's place, provided that the relay has room for its connection.
-  If workers and other callers have filled the relay, it can still hear `bye full`.
-- When the relay has room, a new shopper displaces at most one other, and only if the shoppers' places are
-  all taken. Making room when the whole relay is full is only tested.
-
-*The report*
-- A journey's `visits` is the sum of `open` and the five endings.
-- When a visit is counted, its work is useful if it finished, and otherwise wasted. A visit that ends with
-  a reply is counted as finished exactly if that reply is `finished`.
-- The rest is only tested: measuring the work, counting each visit and job just once, taking a failure
-  back at a retry, which other ending a visit counts as, and `held`, `saved` and `blocking`.
-
-**Checked on every call,** and not proved
-- A shopper's last reply was taken before its next command, and a worker that asks for a job has none.
-- A request that's refused for overload is below the cutoff of the service that the refusal names.
-- A held request goes to a worker of its next service.
-- A shopper who gives up its place to a new shopper has no visit, and isn't in its 2 minutes to retry.
-- A retry takes no count below 0.
+These are **checked on every call,** and not proved:
+- A request that's refused for overload is below the cutoff of the service that the refusal names (rule
+  2).
+- A shopper's last reply was taken before its next command, and a worker that asks for a job has none
+  (rule 3).
+- A retry takes no count below 0 (rule 7).
+- A shopper whose place a new shopper takes has no visit, and isn't in its 2 minutes to retry (rule 10).
+- A held request goes to a worker of its next service (rule 12).
 - The library's queue holds the key that it says is first.
 
-**Tested**
-- Rules 1 to 5, 7 and 11 to 13 in NOTES.md, who is held and served next, each refusal's reason and the
-  report's counts, while the shoppers of four journeys and their workers come, go and act in any order.
-  That includes retries, mistaken commands, giving up and a shutdown (src/relay_rules.tests).
-- Rule 6: a shopper has every group in turn (src/rank.tests).
-- Holds through a restart and a stall, and each way that they end, on a simulated network
-  (src/holding.tests).
-- Retries, with rotations, holds, refusals and the report, on a simulated network (src/retrying.tests).
-- Rule 14, and when each reply comes, whatever shoppers send and whenever, on a simulated network
-  (src/pacing.tests).
-- The protocol, tokens, options, timeouts and shutdown, on a simulated network (src/main.tests).
-- Rules 8 to 10, and that a restarted worker and the report get in, while shoppers dial together,
-  speak, fall silent and leave in any order, on a simulated network (src/places.tests).
-- Simulated sales of six services at 1.1 and 2 times capacity (src/sale.tests). After the first
-  10 s, purchases finish at over 80% of capacity, at most 6 are cut short for each 100 that finish,
-  and at most 3% of jobs are wasted. Those are three runs of each, whose shoppers pause for 0.1 s or
-  1 s between steps. Slower shoppers do worse: with 10 s, a trial reached about 75 to 85% of capacity.
-  With `--max-hold 10s`, at least 95% as many purchases finish as without it.
-- Simulated sales at half capacity, in which payment stalls for 1.5 s or restarts for 2 s. With
-  `--max-hold 10s`, at most a tenth as many visits are cut short (src/sale.tests).
-- The built relay, with 600 shoppers who send the longest lines (test/run.stet).
-- The built relay, with 7,000 shoppers who rush in and queue for one worker (test/crowd.stet).
-- The built relay, with 5,000 shoppers who are held until payment is back (test/held_crowd.stet).
-- The built relay, with workers who dial in behind shoppers who got no place (test/kept_places.stet).
-- The built relay, with half closes, and a shopper who first sends 60,000 bytes ahead (test/leaving.stet).
-- The built relay, full and with 32 MiB to 1 GiB of memory, whose shoppers send the longest lines ahead,
-  and read late (test/small_machine.stet).
+**How well it works is only tested,** in simulated sales of six services (src/sale.tests).
+- At 1.1 and 2 times capacity, and after the first 10 s, purchases finish at over 80% of capacity. At
+  most 6 are cut short for each 100 that finish, and at most 3% of jobs are wasted. Those are three runs
+  of each, whose shoppers pause for 0.1 s or 1 s between steps. With pauses of 10 s, a trial reached only
+  75 to 85%.
+- With `--max-hold 10s`, at least 95% as many purchases finish. At half capacity, it leaves at most a
+  tenth as many visits cut short when payment stalls for 1.5 s or restarts for 2 s.
+
+`stet prove` proves the claims, and `stet test --scripts` runs the tests. src/relay_rules.tests checks
+the relay against a model while shoppers and workers act in any order. Other tests in src/ run the whole
+program on a simulated network. The scripts in test/ run the built relay on real sockets, with up to
+7,000 shoppers, the longest lines, half closes and as little as 32 MiB of memory.
