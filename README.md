@@ -228,8 +228,8 @@ workers, and putting the shopper's name and text in a job. The numbers are those
 | Cutoffs | A cutoff rises just past the best request that has queued for too long, and no further. | It's shown every queued request, and it falls as NOTES.md says. |
 
 These are **checked on every call,** and not proved:
-- A request that's refused for overload is below the cutoff of the service that the refusal names (rule
-  2).
+- A request that's refused for overload is below the cutoff of the service that the refusal names
+  (rule 2).
 - A shopper's last reply was taken before its next command, and a worker that asks for a job has none
   (rule 3).
 - A retry takes no count below 0 (rule 7).
